@@ -68,7 +68,9 @@ pub fn Board.with_peg(self, row: Int, column: Int, peg: Peg) -> Board {
 pub fn Board.with_another_row(self) -> Board {
   require @rows() < max_rows
 
-  Board.of(@pegs + [List.filled(@rows() + 1, Peg.pin)])
+  var pegs: List<List<Peg>> = copy @pegs
+  pegs.push(List.filled(@rows() + 1, Peg.pin))
+  Board.of(pegs)
 }
 
 // Returns the slot in which this ticket's marble lands.

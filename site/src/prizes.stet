@@ -1,0 +1,20 @@
+// The prizes that the wholesaler sells.
+import json { Json }
+
+// `cost` is what the booth pays, and `worth` is what a visitor thinks it would cost in a shop, both
+// in cents. `fame` is how many visitors see a winner carry it past.
+pub table Prize | cost: Int | worth: Int | fame: Int | label: Str    | plural: Str {
+  sticker       | 10        | 50         | 0         | "Sticker"     | "stickers"
+  lollipop      | 30        | 1_20       | 0         | "Lollipop"    | "lollipops"
+  duck          | 75        | 2_40       | 1         | "Rubber duck" | "rubber ducks"
+  crown         | 2_00      | 5_00       | 4         | "Crown"       | "crowns"
+  robot         | 6_00      | 12_00      | 12        | "Tin robot"   | "tin robots"
+  bear          | 25_00     | 45_00      | 40        | "Giant bear"  | "giant bears"
+}
+
+pub Prize is Json
+
+// Such as "1 crown" or "3 giant bears".
+pub fn Prize.counted(self, count: Int) -> Text { count.with_noun(@label.lower_ascii(), @plural) }
+
+expect Prize.bear.counted(1) == "1 giant bear" and Prize.duck.counted(0) == "0 rubber ducks"

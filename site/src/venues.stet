@@ -1,0 +1,22 @@
+// Each size of board earns a pitch at a larger fair.
+import ./board { max_rows, min_rows }
+
+// `cost` is the price of the row that gets the booth there, and `purse` is the most that anyone
+// there would pay for a turn, both in cents.
+pub table Venue  | cost: Int | visitors: Int | purse: Int | label: Str {
+  village_green  | 0         | 40            | 4_00       | "Village Green"
+  school_fete    | 50_00     | 55            | 4_50       | "School Fête"
+  market_square  | 100_00    | 75            | 5_00       | "Market Square"
+  harbor_regatta | 180_00    | 100           | 5_50       | "Harbor Regatta"
+  county_fair    | 300_00    | 125           | 6_00       | "County Fair"
+  city_carnival  | 450_00    | 150           | 7_00       | "City Carnival"
+  grand_pier     | 700_00    | 180           | 8_00       | "Grand Pier"
+}
+
+pub fn venue_for(rows: Int) -> Venue {
+  require min_rows <= rows <= max_rows
+
+  Venue.all[rows - min_rows]
+}
+
+expect venue_for(min_rows) == :village_green and venue_for(max_rows) == :grand_pier
