@@ -1,0 +1,119 @@
+// The visitors, and what each of them will pay for a turn.
+import json { Json }
+import random { Rng }
+import ./booth { Booth }
+import ./odds
+import ./prizes { Prize }
+
+pub table Kind | label: Str {
+  reader       | "Odds readers"
+  chaser       | "Bear chasers"
+  follower     | "Followers"
+}
+
+pub Kind is Json
+
+// `turnout` is a percentage of the venue's usual crowd. `readers` and `chasers` are percentages of
+// those who come, and the rest are followers.
+pub table Occasion | turnout: Int | readers: Int | chasers: Int | label: Str {
+  sunny            | 100          | 40           | 30           | "A sunny afternoon"
+  school_trip      | 100          | 20           | 60           | "A school trip"
+  math_club        | 100          | 70           | 10           | "The math club's outing"
+  holiday          | 130          | 20           | 20           | "A public holiday"
+  drizzle          | 70           | 50           | 30           | "Drizzle"
+}
+
+// The occasions come round in order, from day 1.
+pub fn occasion_on(day: Int) -> Occasion { Occasion.all[(day - 1).floor_mod(Occasion.all.size)] }
+
+// The percentage of the crowd who are of this kind.
+pub fn Occasion.share(self, kind: Kind) -> Int {
+  match kind {
+    :reader => @readers
+    :chaser => @chasers
+    :follower => 100 - @readers - @chasers
+  }
+}
+
+pub fn Occasion.visitors(self, booth: Booth) -> Int { booth.venue().visitors * @turnout / 100 }
+
+// The keenest visitor pays the whole of their kind's top price, and the least keen about half.
+pub type Keenness = Int where 1 <= it <= 100
+
+// `ticket` is the marble that they'll get if they play. It has no say in whether they do.
+pub data Visitor is Json { kind: Kind, keenness: Keenness, ticket: Int }
+
+// Draws an afternoon's visitors. Every ticket is as likely as every other, whoever holds it.
+pub fn gather(booth: Booth, occasion: Occasion, edit rng: Rng) -> List<Visitor> {
+  claim every visitor in result { 0 <= visitor.ticket < booth.board.tickets() }
+
+  tickets = booth.board.tickets()
+  var line = List<Visitor>()
+  for _ in 0..occasion.visitors(booth) {
+    kind = kind_for(occasion, rng.below(100))
+    line.push(Visitor { kind, keenness: 1 + rng.below(100), ticket: rng.below(tickets) })
+  }
+
+  line
+}
+
+fn kind_for(occasion: Occasion, percentile: Int) -> Kind {
+  if percentile < occasion.readers { return :reader }
+  if percentile < occasion.readers + occasion.chasers { :chaser } else { :follower }
+}
+
+// At odds of one in this many, a bear chaser would spend half of their purse.
+const long_shot = 150
+
+// The most that the keenest visitor of each kind would pay at a booth, in cents.
+pub data Appeal is Json { reader: Int, chaser: Int, follower: Int }
+
+pub fn appeal_of(booth: Booth) -> Appeal {
+  purse = booth.venue().purse
+  hope = odds.ways_to_win(booth, :bear) * long_shot
+  has_showy_prize = Prize.all.any(prize => prize.fame > 0 and booth.can_award(prize))
+  Appeal {
+    reader: min(odds.average_worth(booth), purse),
+    chaser: purse * hope / (hope + booth.board.tickets()),
+    follower: if has_showy_prize { purse } else { 0 },
+  }
+}
+
+pub fn Appeal.top_price(self, kind: Kind) -> Int {
+  match kind {
+    :reader => @reader
+    :chaser => @chaser
+    :follower => @follower
+  }
+}
+
+pub fn Appeal.tempts(self, visitor: Visitor, price: Int, sees_winner: Bool) -> Bool {
+  if visitor.kind == :follower and not sees_winner { return false }
+  would_pay(@top_price(visitor.kind), visitor.keenness, price)
+}
+
+// The percentage of this kind who would play, given a winner for the followers to see.
+pub fn Appeal.percent_tempted(self, kind: Kind, price: Int) -> Int {
+  var tempted = 0
+  for keenness in 1..=100 {
+    if would_pay(@top_price(kind), keenness, price) { tempted += 1 }
+  }
+
+  tempted
+}
+
+fn would_pay(top_price: Int, keenness: Keenness, price: Int) -> Bool {
+  200 * price <= top_price * (100 + keenness)
+}
+
+// What a visitor sees of their own marble can't bend the odds.
+pub proof fn luck_has_no_say(
+  appeal: Appeal,
+  visitor: Visitor,
+  ticket: Int,
+  price: Int,
+  sees: Bool,
+) {
+  claim appeal.tempts(Visitor { ..visitor, ticket }, price, sees)
+    == appeal.tempts(visitor, price, sees)
+}

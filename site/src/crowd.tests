@@ -1,0 +1,61 @@
+fn visitor(kind: Kind, keenness: Keenness) -> Visitor { Visitor { kind, keenness, ticket: 0 } }
+
+test "odds readers pay up to what the average prize is worth, as far as their purse goes" {
+  var booth = Booth()
+  expect appeal_of(booth).reader == 4_00
+  booth.offer(4, :crown)
+
+  // (2 × 500 + 4 × 120 + 6 × 50 + 4 × 240) / 16 is 171.25.
+  expect appeal_of(booth).reader == 1_71
+}
+
+test "bear chasers pay more for better odds of a bear, and nothing for one they can't win" {
+  var booth = Booth()
+
+  // 400 × 150 / (150 + 16), and then 400 × 150 / (150 + 32).
+  expect appeal_of(booth).chaser == 3_61
+  booth.fit(0, 0, :left_deflector)
+  expect appeal_of(booth).chaser == 3_29
+  booth.fit(0, 0, :left_ramp)
+  expect appeal_of(booth).chaser == 0
+}
+
+test "followers play only while they can see a winner" {
+  appeal = appeal_of(Booth())
+  expect appeal.tempts(visitor(:follower, 100), 4_00, true)
+  expect not appeal.tempts(visitor(:follower, 100), 25, false)
+  expect appeal.tempts(visitor(:reader, 100), 4_00, false)
+}
+
+test "followers never come to a booth whose prizes all fit in a pocket" {
+  var booth = Booth()
+  for slot in 0..5 { booth.offer(slot, :lollipop) }
+  expect appeal_of(booth).follower == 0
+}
+
+test "everyone plays at half the top price, and nobody above it" {
+  appeal = Appeal { reader: 4_00, chaser: 0, follower: 0 }
+  tempted = [2_00, 3_00, 4_00, 4_01].map(price => appeal.percent_tempted(:reader, price))
+  expect tempted == [100, 51, 1, 0]
+  expect appeal.tempts(visitor(:reader, 50), 3_00, false)
+  expect not appeal.tempts(visitor(:reader, 49), 3_00, false)
+}
+
+test "the crowd has the occasion's size and mix, and its marbles land as posted" {
+  booth = Booth()
+  var rng = random.new(1), line = List<Visitor>()
+  for _ in 0..500 { line.append(gather(booth, :holiday, edit rng)) }
+  expect line.size == 500 * 52
+
+  // Each count is allowed about four standard deviations.
+  for (kind, expected) in [(Kind.reader, 5200), (Kind.chaser, 5200), (Kind.follower, 15_600)] {
+    expect (line.count(one => one.kind == kind) - expected).abs() < 300
+  }
+
+  for slot, expected in [1625, 6500, 9750, 6500, 1625] {
+    landed = line.count(one => booth.board.slot_of(one.ticket) == slot)
+    expect (landed - expected).pow(2) < 16 * expected
+  }
+}
+
+expect [1, 2, 5, 6].map(occasion_on) == [:sunny, :school_trip, :drizzle, :sunny]
