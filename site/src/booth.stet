@@ -53,7 +53,7 @@ pub fn Booth.next_venue(self) -> Venue? {
 }
 
 // The cash, and the stock at what it cost.
-pub fn Booth.assets(self) -> Int { @cash + @stock_value() }
+pub spec fn Booth.assets(self) -> Int { @cash + Prize.all.sum(prize => @stock(prize) * prize.cost) }
 
 pub fn Booth.stock_value(self) -> Int { Prize.all.sum(prize => @stock(prize) * prize.cost) }
 

@@ -1,7 +1,7 @@
 // The visitors, and what each of them will pay for a turn.
 import json { Json }
 import random { Rng }
-import ./booth { Booth }
+import ./booth { Booth, Price, max_price }
 import ./odds
 import ./prizes { Prize }
 
@@ -65,8 +65,10 @@ fn kind_for(occasion: Occasion, percentile: Int) -> Kind {
 // At odds of one in this many, a bear chaser would spend half of their purse.
 const long_shot = 150
 
-// The most that the keenest visitor of each kind would pay at a booth, in cents.
-pub data Appeal is Json { reader: Int, chaser: Int, follower: Int }
+// The most that the keenest visitor of a kind would pay at a booth, in cents.
+pub type TopPrice = Int where 0 <= it <= max_price
+
+pub data Appeal is Json { reader: TopPrice, chaser: TopPrice, follower: TopPrice }
 
 pub fn appeal_of(booth: Booth) -> Appeal {
   purse = booth.venue().purse
@@ -79,7 +81,7 @@ pub fn appeal_of(booth: Booth) -> Appeal {
   }
 }
 
-pub fn Appeal.top_price(self, kind: Kind) -> Int {
+pub fn Appeal.top_price(self, kind: Kind) -> TopPrice {
   match kind {
     :reader => @reader
     :chaser => @chaser
@@ -87,13 +89,13 @@ pub fn Appeal.top_price(self, kind: Kind) -> Int {
   }
 }
 
-pub fn Appeal.tempts(self, visitor: Visitor, price: Int, sees_winner: Bool) -> Bool {
+pub fn Appeal.tempts(self, visitor: Visitor, price: Price, sees_winner: Bool) -> Bool {
   if visitor.kind == :follower and not sees_winner { return false }
   would_pay(@top_price(visitor.kind), visitor.keenness, price)
 }
 
 // The percentage of this kind who would play, given a winner for the followers to see.
-pub fn Appeal.percent_tempted(self, kind: Kind, price: Int) -> Int {
+pub fn Appeal.percent_tempted(self, kind: Kind, price: Price) -> Int {
   var tempted = 0
   for keenness in 1..=100 {
     if would_pay(@top_price(kind), keenness, price) { tempted += 1 }
@@ -102,16 +104,16 @@ pub fn Appeal.percent_tempted(self, kind: Kind, price: Int) -> Int {
   tempted
 }
 
-fn would_pay(top_price: Int, keenness: Keenness, price: Int) -> Bool {
+fn would_pay(top_price: TopPrice, keenness: Keenness, price: Price) -> Bool {
   200 * price <= top_price * (100 + keenness)
 }
 
-// What a visitor sees of their own marble can't bend the odds.
+// Visitors can't bend the odds by playing only when their marble is a lucky one.
 pub proof fn luck_has_no_say(
   appeal: Appeal,
   visitor: Visitor,
   ticket: Int,
-  price: Int,
+  price: Price,
   sees: Bool,
 ) {
   claim appeal.tempts(Visitor { ..visitor, ticket }, price, sees)

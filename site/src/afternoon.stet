@@ -1,0 +1,160 @@
+// An afternoon at the booth. It goes in beats, and in each one a marble may land and a visitor may
+// step up. Nothing here is left to chance, since all the luck came with the visitors.
+import json { Json }
+import ./booth { Booth, Count, Marble, Refusal, shelf_size }
+import ./crowd { Appeal, Visitor }
+import ./odds
+import ./prizes { Prize }
+
+pub const beats_to_fall = 5
+
+// Packing up costs this percentage of the stock that's left, so full shelves aren't free.
+pub const packing_percent = 5
+
+pub data Win is Json { player: Int, slot: Int, prize: Prize }
+
+// A winner who is showing off a prize, and how many more visitors will see it.
+pub data Parade is Json { player: Int, prize: Prize, audience: Int }
+
+// All in cents. `runner` is what rushed prizes cost beyond their usual price.
+pub data Accounts is Json { takings: Int = 0, prizes: Int = 0, runner: Int = 0, packing: Int = 0 }
+
+pub fn Accounts.profit(self) -> Int { @takings - @prizes - @runner - @packing }
+
+// `line` has all of the day's visitors, of whom the first `served` have played or walked on.
+pub type Afternoon {
+  pub readonly booth: Booth,
+  pub readonly line: List<Visitor>,
+  pub readonly served: Int = 0,
+  pub readonly beat: Int = 0,
+  pub readonly wins: List<Win> = [],
+  pub readonly parade: Parade? = none,
+  pub readonly accounts: Accounts = Accounts {},
+  pub readonly emptied: List<Prize> = [],
+  appeal: Appeal,
+}
+  claim 0 <= @served <= @line.size
+  claim every visitor in @line { 0 <= visitor.ticket < @booth.board.tickets() }
+
+pub Afternoon is Json
+
+pub fn Afternoon.new(booth: Booth, take line: List<Visitor>) -> Afternoon {
+  require every visitor in line { 0 <= visitor.ticket < booth.board.tickets() }
+
+  Afternoon { booth, line, appeal: crowd.appeal_of(booth) }
+}
+
+pub fn Afternoon.to_come(self) -> Int { @line.size - @served }
+
+pub fn Afternoon.turns_sold(self) -> Int { @wins.size + @booth.falling.size }
+
+pub fn Afternoon.times_won(self, prize: Prize) -> Int { @wins.count(win => win.prize == prize) }
+
+pub fn Afternoon.is_over(self) -> Bool { @to_come() == 0 and @booth.falling.is_empty() }
+
+// Whether a shelf is bare, with visitors still to come. Nothing happens until it's filled.
+pub fn Afternoon.is_stalled(self) -> Bool {
+  @to_come() > 0 and @booth.falling.is_empty() and not @booth.can_sell()
+}
+
+// Whether the next visitor wants a turn, but has to wait until a marble has landed.
+pub fn Afternoon.is_holding(self) -> Bool {
+  @next_is_tempted() and not @booth.can_sell() and not @booth.falling.is_empty()
+}
+
+fn Afternoon.next_is_tempted(self) -> Bool {
+  visitor = @line.get(@served) else return false
+  @appeal.tempts(visitor, @booth.price, @parade is not none)
+}
+
+// What the booth had when it opened, going by the accounts.
+pub spec fn Afternoon.opening_assets(self) -> Int {
+  @booth.assets() - (@accounts.takings - @accounts.prizes - @accounts.runner - @accounts.packing)
+}
+
+pub fn Afternoon.step(edit self) {
+  // Prizes leave the shelves only by being won, one for each win.
+  claim every prize: Prize {
+    @booth.stock(prize) + @times_won(prize)
+      == (old @booth).stock(prize) + (old self).times_won(prize)
+  }
+
+  // Everyone who has paid has a prize, or a marble that's still falling.
+  claim @accounts.takings - old @accounts.takings
+    == (@turns_sold() - (old self).turns_sold()) * @booth.price
+  claim @opening_assets() == (old self).opening_assets()
+  claim @booth.board == old @booth.board and @booth.slots == old @booth.slots
+
+  @beat += 1
+  if @booth.falling.first() is some(marble) and @beat - marble.sold_at >= beats_to_fall { @land() }
+  if @to_come() > 0 and not @is_stalled() { @serve() }
+}
+
+fn Afternoon.land(edit self) {
+  require not @booth.falling.is_empty()
+
+  player = @booth.falling[0].player
+  slot = @booth.land()
+  prize = @booth.slots[slot]
+  @wins.push(Win { player, slot, prize })
+  @accounts.prizes += prize.cost
+  if @booth.stock(prize) == 0 and not @emptied.has(prize) { @emptied.push(prize) }
+  if prize.fame > (@parade?.audience else 0) {
+    @parade = Parade { player, prize, audience: prize.fame }
+  }
+}
+
+fn Afternoon.serve(edit self) {
+  require @to_come() > 0
+
+  if @next_is_tempted() {
+    marble = Marble { ticket: @line[@served].ticket, player: @served, sold_at: @beat }
+    if not @booth.sell(marble) { return }
+    @accounts.takings += @booth.price
+  }
+
+  @served += 1
+  if @parade is some(parade) {
+    audience = parade.audience - 1
+    @parade = if audience > 0 { Parade { ..parade, audience } } else { none }
+  }
+}
+
+// Plays on until everyone has gone home, or a shelf is bare.
+pub fn Afternoon.play_out(edit self) {
+  claim @is_over() or @is_stalled()
+  claim @opening_assets() == (old self).opening_assets()
+
+  while not @is_over() and not @is_stalled() { @step() }
+}
+
+// A runner fetches prizes at once, for twice their cost.
+pub fn runner_cost(prize: Prize, count: Int) -> Int { 2 * prize.cost * count }
+
+// How many to send the runner for: what would be won on average if two in three of those who are
+// left played, or as many as the till can pay for.
+pub fn Afternoon.runner_load(self, prize: Prize) -> Int {
+  wanted = (2 * @to_come() * odds.ways_to_win(@booth, prize)).ceil_div(3 * @booth.board.tickets())
+  min(min(wanted, shelf_size), @booth.cash / runner_cost(prize, 1))
+}
+
+pub fn Afternoon.send_runner(edit self, prize: Prize) {
+  claim @opening_assets() == (old self).opening_assets()
+
+  if not @is_stalled() or @booth.stock(prize) > 0 { return }
+  count = @runner_load(prize)
+  surcharge = runner_cost(prize, count) - prize.cost * count
+  @booth.set_stock(prize, count)
+  @booth.pay(surcharge)
+  @accounts.runner += surcharge
+}
+
+// Pays for packing up, as far as the till can. It's refused while anyone is owed a prize.
+pub fn Afternoon.pack_up(edit self) {
+  claim succeeds == (old @booth).falling.is_empty()
+  claim @opening_assets() == (old self).opening_assets()
+
+  fee = min(@booth.stock_value() * packing_percent / 100, @booth.cash)
+  @booth.pay(fee)
+  @accounts.packing += fee
+}

@@ -1,0 +1,104 @@
+import random
+import ./board { Peg }
+import ./crowd { Kind, Occasion }
+
+// Tickets that land on each prize of the first board.
+const for_bear = 0
+const for_sticker = 15
+const for_crown = 255
+
+fn keen(kind: Kind, ticket: Int) -> Visitor { Visitor { kind, keenness: 100, ticket } }
+
+fn played_out(line: List<Visitor>) -> Afternoon {
+  var afternoon = Afternoon(Booth(), line)
+  afternoon.play_out()
+  afternoon
+}
+
+test "a marble lands five beats after it's sold" {
+  var afternoon = Afternoon(Booth(), [keen(:reader, for_crown)])
+  for _ in 0..5 { afternoon.step() }
+  expect afternoon.wins.is_empty() and afternoon.accounts.takings == 3_00
+  afternoon.step()
+  expect afternoon.wins == [Win { player: 0, slot: 0, prize: :crown }] and afternoon.is_over()
+}
+
+test "the profit is the takings, less the prizes and packing up" {
+  stingy = Visitor { kind: :reader, keenness: 1, ticket: for_bear }
+  var afternoon = played_out([keen(:reader, for_crown), stingy, keen(:chaser, for_sticker)])
+  afternoon.pack_up()
+
+  // What's left cost 1.70 + 4.20 + 10.50 + 6.00 + 50.00, and 5% of that is 3.62.
+  expect afternoon.accounts == Accounts { takings: 6_00, prizes: 2_10, packing: 3_62 }
+  expect afternoon.accounts.profit() == 28 and afternoon.booth.cash == 32_38
+}
+
+test "a crown tempts the four visitors who come next after it lands" {
+  afternoon = played_out([keen(:reader, for_crown)] + List.filled(12, keen(:follower, for_sticker)))
+  expect afternoon.wins.map(win => win.player) == [0, 5, 6, 7, 8]
+}
+
+test "a crown doesn't cut short a bear's parade" {
+  line = [keen(:reader, for_bear), keen(:reader, for_crown)]
+  afternoon = played_out(line + List.filled(10, keen(:follower, for_sticker)))
+  expect afternoon.parade == Parade { player: 0, prize: :bear, audience: 33 }
+}
+
+test "a visitor who is held at the counter isn't lost" {
+  var afternoon = Afternoon(Booth(), List.filled(3, keen(:reader, for_sticker)))
+  for _ in 0..4 { afternoon.step() }
+  expect afternoon.served == 2 and afternoon.is_holding() and not afternoon.is_stalled()
+  afternoon.play_out()
+  expect afternoon.wins.size == 3
+}
+
+test "a bare shelf stalls the afternoon until the runner fills it" {
+  var afternoon = played_out(List.filled(2, keen(:chaser, for_bear)) + [keen(:reader, for_crown)])
+  expect afternoon.is_stalled() and afternoon.emptied == [:bear] and afternoon.served == 2
+
+  // The till has $36, and a rushed bear is $50.
+  expect afternoon.runner_load(:bear) == 0
+  afternoon.send_runner(:bear)
+  expect afternoon.is_stalled() and afternoon.booth.cash == 36_00
+
+  afternoon = played_out(List.filled(30, keen(:reader, for_crown)))
+  expect afternoon.is_stalled() and afternoon.served == 4
+
+  // Two thirds of 26 visitors, at 1 in 16, is just over one crown.
+  afternoon.send_runner(:crown)
+  afternoon.send_runner(:crown)
+  expect afternoon.booth.stock(:crown) == 2 and afternoon.accounts.runner == 4_00
+  expect afternoon.booth.cash == 34_00 and not afternoon.is_stalled()
+}
+
+test "the last marble can empty a shelf without stalling anything" {
+  afternoon = played_out(List.filled(2, keen(:chaser, for_bear)))
+  expect afternoon.is_over() and not afternoon.is_stalled() and afternoon.emptied == [:bear]
+}
+
+test "nobody packs up under a falling marble, or pays more for it than the till has" {
+  var afternoon = Afternoon(Booth(), [keen(:reader, for_crown)])
+  afternoon.step()
+  expect afternoon.pack_up() fails Refusal.marbles_falling
+
+  var booth = Booth()
+  booth.pay(29_00)
+  afternoon = Afternoon(booth, [])
+  afternoon.pack_up()
+  expect afternoon.accounts.packing == 1_00 and afternoon.booth.cash == 0
+}
+
+test "each player wins the prize in their own marble's slot" (seed: u32, top: Peg, day: Occasion) {
+  var booth = Booth(), rng = random.new(seed)
+  booth.fit(0, 0, top)
+  var afternoon = Afternoon(booth, crowd.gather(booth, day, edit rng))
+  afternoon.play_out()
+  for win in afternoon.wins {
+    expect win.slot == booth.board.slot_of(afternoon.line[win.player].ticket)
+    expect win.prize == booth.slots[win.slot]
+  }
+
+  expect afternoon.accounts.takings == afternoon.wins.size * booth.price
+  expect afternoon.accounts.prizes == afternoon.wins.sum(win => win.prize.cost)
+  expect afternoon.emptied == afternoon.booth.sold_out()
+}
