@@ -1,4 +1,5 @@
 // Each size of board earns a pitch at a larger fair.
+import json { Json }
 import ./board { max_rows, min_rows }
 
 // `cost` is the price of the row that gets the booth there, and `purse` is the most that anyone
@@ -12,6 +13,8 @@ pub table Venue  | cost: Int | visitors: Int | purse: Int | label: Str {
   city_carnival  | 450_00    | 150           | 7_00       | "City Carnival"
   grand_pier     | 700_00    | 180           | 8_00       | "Grand Pier"
 }
+
+pub Venue is Json
 
 pub fn venue_for(rows: Int) -> Venue {
   require min_rows <= rows <= max_rows

@@ -1,0 +1,122 @@
+// The season is the whole game, and is what gets saved. Each day has a morning in which to set up
+// the booth, an afternoon in which it's open, and an evening in which to count the takings.
+import json { Json }
+import random
+import ./afternoon { Accounts, Afternoon }
+import ./board { Peg }
+import ./booth { Booth, Count, Price }
+import ./crowd { Occasion }
+import ./prizes { Prize }
+import ./venues { Venue }
+
+// An afternoon at the Grand Pier that makes this much, and empties no shelf, is Best in Show.
+pub const winning_profit = 400_00
+
+// What the forecast said when the booth opened. `risk` is the percent chance of running out.
+pub data Promise is Json { profit: Int, risk: Int }
+
+// A line of the ledger. `missed` counts the visitors who came after the booth had packed up.
+pub data Day is Json {
+  venue: Venue,
+  promise: Promise,
+  accounts: Accounts,
+  turns: Int,
+  missed: Int,
+  emptied: List<Prize>,
+}
+
+pub fn Day.is_best_in_show(self) -> Bool {
+  @venue == :grand_pier and @emptied.is_empty() and @accounts.profit() >= winning_profit
+}
+
+pub type Phase = morning | open(Afternoon) | evening(Afternoon)
+
+pub Phase is Json
+
+pub type Change =
+  | fit(row: Int, column: Int, peg: Peg)
+  | offer(slot: Int, prize: Prize)
+  | stock(prize: Prize, count: Count)
+  | price(Price)
+  | add_row
+
+// `booth` is as it was in the morning. Later in the day, the afternoon has the one that's in use.
+pub type Season {
+  pub readonly booth: Booth = Booth(),
+  pub readonly phase: Phase = :morning,
+  pub readonly promise: Promise = Promise { profit: 0, risk: 0 },
+  pub readonly ledger: List<Day> = [],
+}
+
+pub Season is Json
+
+pub fn Season.new() -> Season { Season {} }
+
+pub fn Season.day(self) -> Int {
+  if @phase is :evening(_) { @ledger.size } else { @ledger.size + 1 }
+}
+
+pub fn Season.occasion(self) -> Occasion { crowd.occasion_on(@day()) }
+
+// The first day that was Best in Show.
+pub fn Season.winning_day(self) -> Int? {
+  @ledger.find_where(day => day.is_best_in_show()).map(index => index + 1)
+}
+
+// Once the odds are posted for the afternoon, changes are ignored.
+pub fn Season.prepare(edit self, change: Change) {
+  claim if fails or old @phase != :morning { identical(self, old self) }
+
+  if @phase != :morning { return }
+  match change {
+    :fit(row, column, peg) => @booth.fit(row, column, peg)
+    :offer(slot, prize) => @booth.offer(slot, prize)
+    :stock(prize, count) => @booth.set_stock(prize, count)
+    :price(price) => @booth.set_price(price)
+    :add_row => @booth.add_row()
+  }
+}
+
+pub fn Season.open(edit self, seed: u64, promise: Promise) {
+  if @phase != :morning or not @booth.can_sell() { return }
+  var rng = random.new(seed)
+  @phase = :open(Afternoon(@booth, crowd.gather(@booth, @occasion(), edit rng)))
+  @promise = promise
+}
+
+// Plays one beat of the afternoon.
+pub fn Season.step(edit self) {
+  if edit @phase is :open(afternoon) and not afternoon.is_stalled() { afternoon.step() }
+}
+
+pub fn Season.play_out(edit self) {
+  if edit @phase is :open(afternoon) { afternoon.play_out() }
+}
+
+pub fn Season.send_runner(edit self, prize: Prize) {
+  if edit @phase is :open(afternoon) { afternoon.send_runner(prize) }
+}
+
+// Closes for the day, if everyone has gone or the booth has sold out.
+pub fn Season.close(edit self) {
+  :open(running) = @phase else return
+  if not running.is_over() and not running.is_stalled() { return }
+  var afternoon = copy running
+  afternoon.pack_up() catch _ { panic("a marble was left falling") }
+  @ledger.push(Day {
+    venue: @booth.venue(),
+    promise: @promise,
+    accounts: afternoon.accounts,
+    turns: afternoon.turns_sold(),
+    missed: afternoon.to_come(),
+    emptied: afternoon.emptied,
+  })
+
+  @phase = :evening(afternoon)
+}
+
+pub fn Season.next_morning(edit self) {
+  :evening(afternoon) = @phase else return
+  @booth = afternoon.booth
+  @phase = :morning
+}
