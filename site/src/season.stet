@@ -7,6 +7,7 @@ import ./board { Peg }
 import ./booth { Booth, Count, Price }
 import ./crowd { Occasion }
 import ./prizes { Prize }
+import ./stocking
 import ./venues { Venue }
 
 // An afternoon at the Grand Pier that makes this much, and empties no shelf, is Best in Show.
@@ -39,6 +40,7 @@ pub type Change =
   | stock(prize: Prize, count: Count)
   | price(Price)
   | add_row
+  | stock_for_a_lucky_day
 
 // `booth` is as it was in the morning. Later in the day, the afternoon has the one that's in use.
 pub type Season {
@@ -65,7 +67,7 @@ pub fn Season.winning_day(self) -> Int? {
 
 // Once the odds are posted for the afternoon, changes are ignored.
 pub fn Season.prepare(edit self, change: Change) {
-  claim if fails or old @phase != :morning { identical(self, old self) }
+  claim if old @phase != :morning { identical(self, old self) }
 
   if @phase != :morning { return }
   match change {
@@ -74,6 +76,10 @@ pub fn Season.prepare(edit self, change: Change) {
     :stock(prize, count) => @booth.set_stock(prize, count)
     :price(price) => @booth.set_price(price)
     :add_row => @booth.add_row()
+    :stock_for_a_lucky_day => {
+      counts = stocking.for_a_lucky_day(@booth, @occasion())
+      stocking.restock(edit @booth, counts)
+    }
   }
 }
 
