@@ -28,9 +28,9 @@ test "the profit is the takings, less the prizes and packing up" {
   var afternoon = played_out([keen(:reader, for_crown), stingy, keen(:chaser, for_sticker)])
   afternoon.pack_up()
 
-  // What's left cost 1.70 + 4.20 + 10.50 + 6.00 + 50.00, and 5% of that is 3.62.
-  expect afternoon.accounts == Accounts { takings: 6_00, prizes: 2_10, packing: 3_62 }
-  expect afternoon.accounts.profit() == 28 and afternoon.booth.cash == 32_38
+  // What's left cost 1.70 + 4.20 + 10.50 + 6.00 + 40.00, and 5% of that is 3.12.
+  expect afternoon.accounts == Accounts { takings: 6_00, prizes: 2_10, packing: 3_12 }
+  expect afternoon.accounts.profit() == 78 and afternoon.booth.cash == 32_88
 }
 
 test "a crown tempts the four visitors who come next after it lands" {
@@ -56,7 +56,7 @@ test "a bare shelf stalls the afternoon until the runner fills it" {
   var afternoon = played_out(List.filled(2, keen(:chaser, for_bear)) + [keen(:reader, for_crown)])
   expect afternoon.is_stalled() and afternoon.emptied == [:bear] and afternoon.served == 2
 
-  // The till has $36, and a rushed bear is $50.
+  // The till has $36, and a rushed bear is $40.
   expect afternoon.runner_load(:bear) == 0
   afternoon.send_runner(:bear)
   expect afternoon.is_stalled() and afternoon.booth.cash == 36_00

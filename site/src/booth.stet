@@ -6,7 +6,7 @@ import ./venues { Venue, venue_for }
 
 pub const shelf_size = 999
 pub const min_price = 25
-pub const max_price = 8_00
+pub const max_price = 10_00
 
 pub type Count = Int where 0 <= it <= shelf_size, "A shelf holds from 0 to 999."
 pub type Price = Int where min_price <= it <= max_price

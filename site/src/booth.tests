@@ -52,7 +52,7 @@ test "pegs and prizes go back for what they cost, and nothing is bought on credi
   expect booth.set_stock(:bear, 3) fails Refusal.too_dear
   booth.fit(1, 0, :pin)
   booth.set_stock(:bear, 3)
-  expect booth.cash == 5_00
+  expect booth.cash == 10_00
   booth.set_stock(:bear, 2)
   expect booth == Booth()
 }
@@ -60,7 +60,7 @@ test "pegs and prizes go back for what they cost, and nothing is bought on credi
 test "a new row adds a slot in the middle, up to the largest board" {
   var booth = Booth()
   expect booth.add_row() fails Refusal.too_dear
-  booth.pay(-1750_00)
+  booth.pay(-1330_00)
   booth.add_row()
   expect booth.slots == [:crown, :lollipop, :sticker, :sticker, :duck, :bear]
   for _ in 0..5 { booth.add_row() }

@@ -2,20 +2,23 @@ fn visitor(kind: Kind, keenness: Keenness) -> Visitor { Visitor { kind, keenness
 
 test "odds readers pay up to what the average prize is worth, as far as their purse goes" {
   var booth = Booth()
-  expect appeal_of(booth).reader == 4_00
+  expect appeal_of(booth).reader == 4_84
+  booth.offer(0, :robot)
+  expect appeal_of(booth).reader == 5_00
+  booth.offer(0, :crown)
   booth.offer(4, :crown)
 
-  // (2 × 500 + 4 × 120 + 6 × 50 + 4 × 240) / 16 is 171.25.
-  expect appeal_of(booth).reader == 1_71
+  // (2 × 750 + 4 × 160 + 6 × 60 + 4 × 300) / 16 is 231.25.
+  expect appeal_of(booth).reader == 2_31
 }
 
 test "bear chasers pay more for better odds of a bear, and nothing for one they can't win" {
   var booth = Booth()
 
-  // 400 × 150 / (150 + 16), and then 400 × 150 / (150 + 32).
-  expect appeal_of(booth).chaser == 3_61
+  // 500 × 150 / (150 + 16), and then 500 × 150 / (150 + 32).
+  expect appeal_of(booth).chaser == 4_51
   booth.fit(0, 0, :left_deflector)
-  expect appeal_of(booth).chaser == 3_29
+  expect appeal_of(booth).chaser == 4_12
   booth.fit(0, 0, :left_ramp)
   expect appeal_of(booth).chaser == 0
 }

@@ -13,11 +13,11 @@ test "a prize's odds add up its slots" {
 }
 
 test "the average prize is weighted by the odds" {
-  // (200 + 4 × 30 + 6 × 10 + 4 × 75 + 2500) / 16 is 198.75.
-  expect average_cost(Booth()) == 1_99
+  // (200 + 4 × 30 + 6 × 10 + 4 × 75 + 2000) / 16 is 167.5.
+  expect average_cost(Booth()) == 1_68
 
-  // (500 + 4 × 120 + 6 × 50 + 4 × 240 + 4500) / 16 is 421.25.
-  expect average_worth(Booth()) == 4_21
+  // (750 + 4 × 160 + 6 × 60 + 4 × 300 + 4800) / 16 is 484.375.
+  expect average_worth(Booth()) == 4_84
 }
 
 test "only a certainty is called always or never" {

@@ -4,12 +4,12 @@ import json { Json }
 // `cost` is what the booth pays, and `worth` is what a visitor thinks it would cost in a shop, both
 // in cents. `fame` is how many visitors see a winner carry it past.
 pub table Prize | cost: Int | worth: Int | fame: Int | label: Str    | plural: Str {
-  sticker       | 10        | 50         | 0         | "Sticker"     | "stickers"
-  lollipop      | 30        | 1_20       | 0         | "Lollipop"    | "lollipops"
-  duck          | 75        | 2_40       | 1         | "Rubber duck" | "rubber ducks"
-  crown         | 2_00      | 5_00       | 4         | "Crown"       | "crowns"
-  robot         | 6_00      | 12_00      | 12        | "Tin robot"   | "tin robots"
-  bear          | 25_00     | 45_00      | 40        | "Giant bear"  | "giant bears"
+  sticker       | 10        | 60         | 0         | "Sticker"     | "stickers"
+  lollipop      | 30        | 1_60       | 0         | "Lollipop"    | "lollipops"
+  duck          | 75        | 3_00       | 1         | "Rubber duck" | "rubber ducks"
+  crown         | 2_00      | 7_50       | 4         | "Crown"       | "crowns"
+  robot         | 6_00      | 19_00      | 12        | "Tin robot"   | "tin robots"
+  bear          | 20_00     | 48_00      | 40        | "Giant bear"  | "giant bears"
 }
 
 pub Prize is Json

@@ -11,9 +11,9 @@ test "with enough money, the suggested stock seldom runs out" {
 test "when money is short, the bears go short, but there's still one" {
   var booth = Booth()
   booth.set_stock(:bear, 0)
-  booth.pay(70_00)
+  booth.pay(65_00)
 
-  // That leaves $34.50, of which one of each prize takes $28.15.
+  // That leaves $29.50, of which one of each prize takes $23.15.
   restock(edit booth, for_a_lucky_day(booth, :sunny))
   expect booth.stock(:bear) == 1 and booth.can_sell() and booth.cash < Prize.duck.cost
 }

@@ -5,13 +5,13 @@ import ./board { max_rows, min_rows }
 // `cost` is the price of the row that gets the booth there, and `purse` is the most that anyone
 // there would pay for a turn, both in cents.
 pub table Venue  | cost: Int | visitors: Int | purse: Int | label: Str {
-  village_green  | 0         | 40            | 4_00       | "Village Green"
-  school_fete    | 50_00     | 55            | 4_50       | "School Fête"
-  market_square  | 100_00    | 75            | 5_00       | "Market Square"
-  harbor_regatta | 180_00    | 100           | 5_50       | "Harbor Regatta"
-  county_fair    | 300_00    | 125           | 6_00       | "County Fair"
-  city_carnival  | 450_00    | 150           | 7_00       | "City Carnival"
-  grand_pier     | 700_00    | 180           | 8_00       | "Grand Pier"
+  village_green  | 0         | 40            | 5_00       | "Village Green"
+  school_fete    | 40_00     | 55            | 5_50       | "School Fête"
+  market_square  | 80_00     | 75            | 6_00       | "Market Square"
+  harbor_regatta | 140_00    | 100           | 7_00       | "Harbor Regatta"
+  county_fair    | 240_00    | 125           | 8_00       | "County Fair"
+  city_carnival  | 360_00    | 150           | 9_00       | "City Carnival"
+  grand_pier     | 500_00    | 180           | 10_00      | "Grand Pier"
 }
 
 pub Venue is Json
