@@ -1,0 +1,28 @@
+.page { max-width: 88rem; margin: 0 auto; padding: 0 1.25rem 1rem; background: none }
+
+header {
+  display: flex;
+  flex-wrap: wrap;
+  align-items: center;
+  gap: 0.25rem 1rem;
+  padding: 0.7rem 0;
+  color: var(--cream);
+}
+
+h1 { margin: 0 auto 0 0; color: var(--gold); font-size: 1.65rem; font-weight: 700 }
+
+.till { margin: 0 }
+.till strong { color: var(--gold); font: 700 1.5rem var(--font-heading) }
+
+/* The picture is a square, and is as large as the window's height allows. */
+main {
+  display: grid;
+  grid-template-columns: minmax(0, max(30rem, 100dvh - 5rem)) minmax(32rem, 1fr);
+  align-items: start;
+  gap: 1.25rem;
+}
+
+@media (max-width: 62rem) {
+  .page { max-width: 44rem; padding-inline: 0.5rem }
+  main { grid-template-columns: minmax(0, 1fr); gap: 0.75rem }
+}
