@@ -1,3 +1,4 @@
+import widgets/toasts
 import ./game
 import ./money { dollars }
 import ./scene { Scene }
@@ -11,5 +12,6 @@ view Page() {
     <main>
       <Scene/>
     </main>
+    <toasts.ToastList/>
   </div>
 }

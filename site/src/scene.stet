@@ -1,6 +1,7 @@
 // The picture of the booth.
 import ./board_art
 import ./booth { Booth }
+import ./fittings { Fittings }
 import ./game
 import ./layout { board_left, board_width, slots_bottom }
 import ./money { dollars }
@@ -18,6 +19,7 @@ pub view Scene() {
       <Counter/>
       <Awning/>
     </svg>
+    <Fittings booth={game.booth}/>
   </div>
 }
 

@@ -1,0 +1,27 @@
+.fitting {
+  position: absolute;
+  translate: -50% -50%;
+  min-width: 0;
+  min-height: 0;
+  padding: 0;
+  border: 0;
+  border-radius: 8px;
+  background: none;
+  box-shadow: none;
+  cursor: pointer;
+}
+
+.peg-button { border-radius: 50% }
+
+.fitting:is(:hover, :focus-visible, [aria-expanded="true"]) {
+  background: #ffffff26;
+  outline: 2px solid var(--cream);
+  outline-offset: 0;
+}
+
+.peg-icon { flex: none; width: 2.6rem; height: 1.9rem; border-radius: 6px; background: var(--teal) }
+
+.menu-title { margin: 0; padding: 0.3rem 0.6rem; font-weight: 700 }
+.choice { display: grid; flex: 1; line-height: 1.25; text-align: start }
+.choice small { color: var(--muted-foreground) }
+.cost { margin-left: 1rem; font-weight: 600; white-space: nowrap }

@@ -1,0 +1,48 @@
+import test_tabs { css, open_tab }
+import ./helpers { booth_with, open_with, posted, till }
+
+with test_tabs
+
+test "a deflector is paid for, changes the odds, and can be returned" {
+  tab = open_tab("/")
+  tab.click("Row 1, peg 1: Plain peg")
+  expect tab.texts(css(".cost")) == ["$12", "$4", "fitted", "$4", "$12"]
+  tab.click("Left deflector")
+  expect till(tab) == "$26.00" and posted(tab) == "3 32 5 16 3 8 3 16 1 32"
+  expect tab.count(css(".scene .peg[data-peg=left_deflector]")) == 1
+
+  tab.reload()
+  tab.click("Row 1, peg 1: Left deflector")
+  expect tab.texts(css(".cost")) == ["$8", "fitted", "$4 back", "$0", "$8"]
+  tab.click("Plain peg")
+  expect till(tab) == "$30.00" and posted(tab) == "1 16 1 4 3 8 1 4 1 16"
+}
+
+test "the streams are as wide as their share, and a ramp cuts one off" {
+  tab = open_tab("/")
+  expect tab.count(css(".streams path")) == 21
+  tab.click("Row 4, peg 4: Plain peg")
+  tab.click("Left ramp")
+  expect posted(tab) == "1 16 1 4 3 8 5 16 0" and tab.count(css(".unreachable")) == 1
+  expect tab.count(css(".streams path")) == 20
+
+  // An eighth of the marbles reach the ramp, and the chute's stream is 40 wide.
+  expect tab.attribute(css(".streams path:last-child"), "stroke-width") == "5"
+}
+
+test "a peg that the till can't pay for can't be chosen" {
+  tab = open_with(booth_with(4_00))
+  tab.click("Row 2, peg 1: Plain peg")
+  expect tab.is_disabled("Right ramp") and not tab.is_disabled("Right deflector")
+  tab.press("escape")
+  expect till(tab) == "$4.00"
+}
+
+test "a slot takes another prize" {
+  tab = open_tab("/")
+  tab.click("Slot 2: Lollipop, odds 1/4")
+  expect tab.is_visible("Odds 1/4, or 1 in 4")
+  tab.click("Tin robot")
+  expect tab.is_visible("Slot 2: Tin robot, odds 1/4")
+  expect tab.count(css(".slot .prize[data-prize=robot]")) == 1 and till(tab) == "$30.00"
+}
