@@ -11,6 +11,7 @@
   --wood: #8a5330;
   --dark-wood: #5b321c;
   --ink: #2e2019;
+  --good: #1d6f5c;
   --font-heading: Rockwell, "Roboto Slab", Georgia, "DejaVu Serif", serif;
   --radius: 10px;
   color-scheme: light;
@@ -19,4 +20,12 @@
 body {
   min-height: 100dvh;
   background: linear-gradient(var(--night), #37295a 60%, #69375e) fixed var(--night);
+}
+
+.panel {
+  padding: 0.75rem 1rem;
+  border-radius: 14px;
+  background: var(--cream);
+  color: var(--ink);
+  box-shadow: 0 3px 0 #0004;
 }

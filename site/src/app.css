@@ -22,6 +22,8 @@ main {
   gap: 1.25rem;
 }
 
+.panels { display: grid; grid-template-columns: minmax(0, 1fr); gap: 0.65rem }
+
 @media (max-width: 62rem) {
   .page { max-width: 44rem; padding-inline: 0.5rem }
   main { grid-template-columns: minmax(0, 1fr); gap: 0.75rem }

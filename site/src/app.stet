@@ -1,4 +1,5 @@
 import widgets/toasts
+import ./forecast_panel { ForecastPanel }
 import ./game
 import ./money { dollars }
 import ./scene { Scene }
@@ -11,6 +12,9 @@ view Page() {
     </header>
     <main>
       <Scene/>
+      <div class="panels">
+        <ForecastPanel/>
+      </div>
     </main>
     <toasts.ToastList/>
   </div>

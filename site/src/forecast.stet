@@ -34,7 +34,7 @@ fn rehearse(booth: Booth, take line: List<Visitor>) -> Outcome {
   Outcome {
     profit: afternoon.accounts.profit(),
     turns: afternoon.turns_sold(),
-    emptied: afternoon.emptied,
+    emptied: afternoon.booth.sold_out(),
   }
 }
 
@@ -58,6 +58,20 @@ pub fn Forecast.runs_out(self) -> Int { @outcomes.count(outcome => not outcome.e
 // In how many rehearsals this prize's shelf was the one.
 pub fn Forecast.runs_out_of(self, prize: Prize) -> Int {
   @outcomes.count(outcome => outcome.emptied.has(prize))
+}
+
+// The percent chance that any shelf is emptied.
+pub fn Forecast.risk(self) -> Int { rounded(100 * @runs_out(), @outcomes.size) }
+
+pub fn Forecast.risk_of(self, prize: Prize) -> Int {
+  rounded(100 * @runs_out_of(prize), @outcomes.size)
+}
+
+// Rehearsals can't show that something is impossible, or certain.
+pub table risk_text(percent: Int) -> Text {
+  0    => "<1%"
+  100  => ">99%"
+  else => "{percent}%"
 }
 
 // A bar of the chart, which counts the rehearsals whose profit was at least `from` and below `to`.

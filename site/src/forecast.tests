@@ -69,3 +69,8 @@ test "each rehearsal is in one bar of the chart" {
   bars = forecast_of([310_00]).bars()
   expect bars.size == 16 and bars[15] == Bar { from: 300_00, to: 320_00, stocked: 1 }
 }
+
+test "the risk is the share of rehearsals that ran out" {
+  forecast = forecast_of([-2, -1, 5])
+  expect forecast.risk() == 67 and forecast.risk_of(:bear) == 67 and forecast.risk_of(:duck) == 0
+}

@@ -1,0 +1,22 @@
+.forecast {
+  display: grid;
+  grid-template-columns: auto minmax(0, 1fr);
+  align-items: center;
+  gap: 0.2rem 1rem;
+}
+
+dl { display: grid; gap: 0.3rem; margin: 0 }
+dt { color: var(--muted-foreground); font-size: 0.85rem }
+
+.figure { margin: 0; color: var(--good); font: 700 1.6rem/1.1 var(--font-heading) }
+.uneasy { color: #9a5b00 }
+.bad { color: var(--red) }
+
+svg { width: 100%; max-height: 8.5rem }
+svg text { fill: var(--muted-foreground); font-size: 12px; text-anchor: middle }
+.stocked { fill: #2f8f8a }
+.ran-out { fill: var(--red) }
+.axis { stroke: var(--muted-foreground) }
+
+.summary { grid-column: 1 / -1; margin: 0; color: var(--muted-foreground); font-size: 0.8rem }
+.key { color: var(--red); font-weight: 600 }

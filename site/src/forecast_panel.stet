@@ -1,0 +1,65 @@
+// Shows the forecast's two figures, and a chart of all its rehearsals.
+import ./forecast { Bar, Forecast, risk_text }
+import ./game
+import ./money { dollars, short_dollars }
+
+pub view ForecastPanel() {
+  live outlook = game.outlook
+  live usual = @outlook.usual_range()
+  live risk = @outlook.risk()
+
+  <section class="panel forecast" aria-label="Forecast">
+    <dl>
+      <div>
+        <dt>"Average profit"</dt>
+        <dd class="figure profit" class.bad={@outlook.average_profit() < 0}>
+          {dollars(@outlook.average_profit())}
+        </dd>
+      </div>
+      <div>
+        <dt>"Chance of running out"</dt>
+        <dd class="figure risk" class.bad={@risk > 20} class.uneasy={5 < @risk <= 20}>
+          {risk_text(@risk)}
+        </dd>
+      </div>
+    </dl>
+    <Chart bars={@outlook.bars()}/>
+    <p class="summary">
+      "Forecast from {forecast.rehearsals} rehearsals: about "
+      "{@outlook.average_turns().with_noun("turn", "turns")}, and nine in ten made "
+      "{dollars(@usual.0)} to {dollars(@usual.1)}. "
+      <span class="key">"Red ones ran out"</span>
+      " and packed up."
+    </p>
+  </section>
+}
+
+const chart_width = 320.0
+const chart_height = 84.0
+
+view Chart(bars: List<Bar>) {
+  live pitch = chart_width / F64(bars.size)
+  live scale = chart_height / F64(bars.map(bar => bar.stocked + bar.ran_out).max() else 1)
+  live label_every = bars.size.ceil_div(5)
+
+  <svg
+    viewBox="-18 -4 {chart_width + 36.0} {chart_height + 22.0}"
+    role="img"
+    aria-label="A chart of the rehearsals' profits"
+  >
+    for index, bar in bars key index {
+      (stocked, ran_out) = (F64(bar.stocked) * @scale, F64(bar.ran_out) * @scale)
+      <g transform="translate({F64(index) * @pitch} {chart_height})">
+        <rect class="ran-out" x="0.5" y={-ran_out} width={@pitch - 1.0} height={ran_out}/>
+        <rect class="stocked" x="0.5" y={-ran_out - stocked} width={@pitch - 1.0} height={stocked}/>
+        if bar.from == 0 {
+          <path class="axis" d="M0 0V{-chart_height}" stroke-dasharray="3"/>
+        }
+        if bar.from % (@label_every * (bar.to - bar.from)) == 0 {
+          <text y="15">{short_dollars(bar.from)}</text>
+        }
+      </g>
+    }
+    <path class="axis" d="M0 {chart_height}H{chart_width}"/>
+  </svg>
+}

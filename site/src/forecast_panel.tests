@@ -1,0 +1,44 @@
+import test_tabs { css, open_tab }
+import ./booth { Booth }
+import ./helpers { booth_with, open_with }
+import ./prizes { Prize }
+
+with test_tabs
+
+test "the panel shows the forecast for the booth as it stands" {
+  tab = open_tab("/")
+  var booth = Booth()
+  for _ in 0..2 {
+    expected = Forecast(booth, :sunny)
+    (low, high) = expected.usual_range()
+    expect tab.texts(css(".figure")) == [dollars(expected.average_profit()), "{expected.risk()}%"]
+    expect tab.has_text(css(".summary"), "about {expected.average_turns()} turns")
+    expect tab.has_text(css(".summary"), "made {dollars(low)} to {dollars(high)}.")
+    expect tab.count(css(".stocked")) == expected.bars().size
+
+    booth.fit(0, 0, :left_deflector)
+    tab.click(css(".peg-button[aria-label^='Row 1,']"))
+    tab.click("Left deflector")
+  }
+}
+
+test "a booth at which nobody would play is forecast to lose its packing fee" {
+  var booth = booth_with(30_00)
+  booth.set_price(10_00)
+  tab = open_with(booth)
+
+  // The stock cost $64.50, and 5% of that is $3.22.
+  expect tab.texts(css(".figure")) == ["−$3.22", "<1%"]
+  heights =
+    [".stocked", ".ran-out"].map(part => tab.attribute(css("g:first-child > {part}"), "height"))
+  expect heights == ["84", "0"]
+  expect tab.texts(css(".forecast text")) == ["−$4", "−$3", "−$2", "−$1", "$0"]
+}
+
+test "a shelf that's bare to begin with counts as running out" {
+  var booth = booth_with(30_00)
+  booth.set_stock(Prize.bear, 0)
+  tab = open_with(booth)
+  expect tab.texts(css(".risk")) == [">99%"]
+  expect tab.attribute(css("g:first-child > .ran-out"), "height") == "84"
+}
