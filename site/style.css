@@ -29,3 +29,7 @@ body {
   color: var(--ink);
   box-shadow: 0 3px 0 #0004;
 }
+
+/* The data tables sit directly on a panel's paper, and are tighter than usual. */
+.plain-table { --row-background: var(--cream); border: 0; border-radius: 0; background: none }
+.plain-table :is(th, td) { height: auto; padding: 0.2rem 0.35rem; background: var(--cream) }

@@ -3,6 +3,7 @@ import ./forecast_panel { ForecastPanel }
 import ./game
 import ./money { dollars }
 import ./scene { Scene }
+import ./shelves_panel { ShelvesPanel }
 
 view Page() {
   <div class="page light">
@@ -14,6 +15,7 @@ view Page() {
       <Scene/>
       <div class="panels">
         <ForecastPanel/>
+        <section class="panel"><ShelvesPanel/></section>
       </div>
     </main>
     <toasts.ToastList/>

@@ -10,6 +10,8 @@ pub live season = @saved.value
 
 pub live booth = @season.booth
 
+pub live is_morning = @season.phase is :morning
+
 pub live occasion = @season.occasion()
 
 // This is a value of its own, so that the forecast isn't run again at each beat of the afternoon.

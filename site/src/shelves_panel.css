@@ -1,0 +1,10 @@
+.name { display: flex; align-items: center; gap: 0.5rem }
+.lines { display: grid; line-height: 1.15 }
+.lines small { color: var(--muted-foreground); font-size: 0.75rem }
+
+.stepper { display: flex; align-items: center; gap: 0.2rem; min-width: 0; margin: 0; padding: 0; border: 0 }
+.stepper input { width: 3rem; min-height: 0; height: 1.8rem; padding: 0; text-align: center }
+.stepper input:invalid { outline: 2px solid var(--red) }
+
+footer { display: flex; flex-wrap: wrap; align-items: center; gap: 0.4rem 1rem; margin-top: 0.5rem }
+footer p { flex: 1 1 14rem; margin: 0; color: var(--muted-foreground); font-size: 0.8rem }

@@ -1,0 +1,109 @@
+// The table of prizes: their odds, their stock, and how likely each is to run out.
+import fields
+import icons { Icon }
+import extra/data_table
+import ./afternoon
+import ./booth { Count, shelf_size }
+import ./forecast { risk_text }
+import ./game
+import ./money { dollars }
+import ./odds
+import ./prize_art { PrizeIcon }
+import ./prizes { Prize }
+
+data Shelf { prize: Prize }
+
+Shelf is fields.Fields
+
+fn column(field: Str, label: Str) -> data_table.Column {
+  data_table.column(field, label, sortable: false, has_data: field == "prize")
+}
+
+pub view ShelvesPanel() {
+  live columns = [
+    column("prize", "Prize"),
+    column("odds", "Posted odds"),
+    column("stock", "In stock"),
+    column("risk", "Runs out"),
+  ]
+  live shelves = Prize.all.reversed().map(prize => Shelf { prize })
+  live table = data_table.table(@shelves, shelf => shelf.prize.name, @columns)
+
+  <data_table.Table table={@table} label="Prizes" cards={false} class="plain-table">
+    view cell(shelf, field) {
+      match field {
+        "prize" => <Name prize={shelf.prize}/>
+        "odds" => <Odds prize={shelf.prize}/>
+        "stock" => <Stepper prize={shelf.prize}/>
+        else => <Risk prize={shelf.prize}/>
+      }
+    }
+  </data_table.Table>
+  <footer>
+    <p>
+      "The odds total exactly 1. Stock goes back for what it cost, but packing up each evening "
+      "costs {afternoon.packing_percent}% of what's left."
+    </p>
+    <button disabled={not game.is_morning} on.click={game.prepare(:stock_for_a_lucky_day)}>
+      "Stock for a lucky day"
+    </button>
+  </footer>
+}
+
+view Name(prize: Prize) {
+  <span class="name">
+    <PrizeIcon prize={prize}/>
+    <span class="lines">{prize.label} <small>{dollars(prize.cost)}</small></span>
+  </span>
+}
+
+view Odds(prize: Prize) {
+  live chance = odds.of_prize(game.booth, prize)
+
+  <span class="lines odds"><b>{@chance.text()}</b> <small>{@chance.in_words()}</small></span>
+}
+
+view Stepper(prize: Prize) {
+  live stock = game.booth.stock(prize)
+
+  fn set(count: Count) { game.prepare(:stock(prize, count)) }
+
+  <fieldset class="stepper" disabled={not game.is_morning}>
+    <button
+      class="icon small"
+      aria-label="Return a {prize.label.lower_ascii()}"
+      disabled={@stock == 0}
+      on.click={set(@stock - 1)}
+    >
+      <Icon name={icons.minus}/>
+    </button>
+    <input
+      inputmode="numeric"
+      aria-label="Stock of {prize.plural}"
+      value={@stock}
+      on.change={set(value)}
+    />
+    <button
+      class="icon small"
+      aria-label="Buy a {prize.label.lower_ascii()}"
+      disabled={@stock == shelf_size or game.booth.cash < prize.cost}
+      on.click={set(@stock + 1)}
+    >
+      <Icon name={icons.plus}/>
+    </button>
+  </fieldset>
+}
+
+view Risk(prize: Prize) {
+  live risk = game.outlook.risk_of(prize)
+
+  if not game.booth.can_award(prize) {
+    <span class="shelf-risk muted">"–"</span>
+  } else if game.booth.stock(prize) == 0 {
+    <span class="shelf-risk badge danger">"Empty"</span>
+  } else {
+    <span class="shelf-risk badge" class.warning={5 < @risk <= 20} class.danger={@risk > 20}>
+      {risk_text(@risk)}
+    </span>
+  }
+}

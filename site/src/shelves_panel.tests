@@ -1,0 +1,57 @@
+import test_tabs { css, open_tab }
+import ./booth { Booth }
+import ./forecast { Forecast }
+import ./helpers { booth_with, open_with, till }
+
+with test_tabs
+
+test "a prize's posted odds add up the slots that it's in" {
+  tab = open_tab("/")
+  tab.click("Slot 3: Sticker, odds 3/8")
+  tab.click("Crown")
+  expect tab.texts(css(".odds b")) == ["1/16", "0", "7/16", "1/4", "1/4", "0"]
+  expect tab.texts(css(".odds small"))
+    == ["1 in 16", "never", "about 44%", "1 in 4", "1 in 4", "never"]
+}
+
+test "stock is bought and returned at cost, by button or by typing" {
+  tab = open_tab("/")
+  tab.click("Buy a giant bear")
+  expect till(tab) == "$10.00" and tab.value("Stock of giant bears") == "3"
+  expect tab.is_disabled("Buy a giant bear") and tab.is_disabled("Return a tin robot")
+  tab.click("Return a crown")
+  tab.type("Stock of stickers", "38")
+  tab.press("enter")
+  expect till(tab) == "$10.00" and tab.is_visible("38 stickers") and tab.is_visible("3 crowns")
+}
+
+test "an order that's too dear, or isn't a count, buys nothing" {
+  tab = open_tab("/")
+  tab.type("Stock of giant bears", "4")
+  tab.press("enter")
+  expect tab.has_text(css(".toast"), "There isn't enough in the till.")
+  expect tab.value("Stock of giant bears") == "2"
+
+  tab.type("Stock of stickers", each("-1", "1000", "2.5", "lots", ""))
+  tab.press("enter")
+  expect till(tab) == "$30.00" and tab.is_visible("18 stickers")
+}
+
+test "each shelf shows its own risk, and an empty one says so" {
+  tab = open_tab("/")
+  expected = Forecast(Booth(), :sunny)
+  risks = tab.texts(css(".shelf-risk"))
+  expect risks[..3] == ["{expected.risk_of(:bear)}%", "–", "{expected.risk_of(:crown)}%"]
+  tab.click("Slot 3: Sticker, odds 3/8")
+  tab.click("Tin robot")
+  expect tab.texts(css(".shelf-risk"))[1] == "Empty"
+}
+
+test "stocking for a lucky day brings the risk down" {
+  tab = open_with(booth_with(500_00))
+  tab.click("Stock for a lucky day")
+  expect tab.texts(css(".risk"))[0] is "<1%" | "1%"
+  stocked = till(tab)
+  tab.click("Stock for a lucky day")
+  expect till(tab) == stocked and stocked != "$500.00"
+}
