@@ -24,6 +24,9 @@ main {
 
 .panels { display: grid; grid-template-columns: minmax(0, 1fr); gap: 0.65rem }
 
+.books { padding-top: 0.25rem }
+.book { min-height: 19.5rem; margin: 0; padding: 0.4rem 0 0 }
+
 @media (max-width: 62rem) {
   .page { max-width: 44rem; padding-inline: 0.5rem }
   main { grid-template-columns: minmax(0, 1fr); gap: 0.75rem }

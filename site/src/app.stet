@@ -1,4 +1,6 @@
+import widgets/tabs
 import widgets/toasts
+import ./crowd_panel { CrowdPanel }
 import ./forecast_panel { ForecastPanel }
 import ./game
 import ./money { dollars }
@@ -15,9 +17,36 @@ view Page() {
       <Scene/>
       <div class="panels">
         <ForecastPanel/>
-        <section class="panel"><ShelvesPanel/></section>
+        <Books/>
       </div>
     </main>
     <toasts.ToastList/>
   </div>
+}
+
+table Book | label: Str {
+  shelves  | "Odds and stock"
+  crowd    | "Price and crowd"
+}
+
+view Books() {
+  var book = Book.shelves
+
+  <section class="panel books">
+    <tabs.Tabs
+      id="books"
+      aria-label="The booth's books"
+      items={Book.all}
+      selected={@book}
+      on.select={@book = value}
+    >
+      view label(item) { {item.label} }
+    </tabs.Tabs>
+    <tabs.Panel id="books" class="book">
+      match @book {
+        :shelves => <ShelvesPanel/>
+        :crowd => <CrowdPanel/>
+      }
+    </tabs.Panel>
+  </section>
 }

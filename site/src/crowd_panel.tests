@@ -1,0 +1,30 @@
+import test_tabs { css, open_tab }
+
+with test_tabs
+
+test "the price changes the sign, the margin, who will play and the forecast" {
+  tab = open_tab("/")
+  tab.click("Price and crowd")
+  expect tab.texts(css(".share")).map(text => Text(text[..3])) == ["40%", "30%", "30%"]
+
+  // The top prices are $4.84, $4.51 and $5.00. At $3, a reader needs a keenness of 600 / 4.84
+  // − 100.
+  expect tab.texts(css(".tempted strong")) == ["77%", "67%", "81%"]
+  expect tab.is_visible("The average prize costs you $1.68, so each turn makes $1.32.")
+
+  tab.type("Price of a turn", "100")
+  expect tab.texts(css(".tempted strong")) == ["100%", "100%", "100%"]
+  expect tab.is_visible("The average prize costs you $1.68, so each turn loses $0.68.")
+  expect tab.has_text(css(".price-sign"), "$1.00 a turn")
+  expect tab.texts(css(".profit"))[0].starts_with("−$")
+}
+
+test "bear chasers lose interest when the bear can't be won" {
+  tab = open_tab("/")
+  tab.click("Price and crowd")
+  expect tab.texts(css(".about p"))[1].ends_with("The keenest will pay $4.51.")
+  tab.click("Row 1, peg 1: Plain peg")
+  tab.click("Left ramp")
+  expect tab.is_visible("There's no giant bear to win, so they walk on.")
+  expect tab.texts(css(".tempted strong"))[1] == "0%"
+}
