@@ -1,13 +1,7 @@
 import random
 import ./board { Peg }
-import ./crowd { Kind, Occasion }
-
-// Tickets that land on each prize of the first board.
-const for_bear = 0
-const for_sticker = 15
-const for_crown = 255
-
-fn keen(kind: Kind, ticket: Int) -> Visitor { Visitor { kind, keenness: 100, ticket } }
+import ./crowd { Occasion }
+import ./helpers { for_bear, for_crown, for_sticker, keen, stingy }
 
 fn played_out(line: List<Visitor>) -> Afternoon {
   var afternoon = Afternoon(Booth(), line)
@@ -24,7 +18,6 @@ test "a marble lands five beats after it's sold" {
 }
 
 test "the profit is the takings, less the prizes and packing up" {
-  stingy = Visitor { kind: :reader, keenness: 1, ticket: for_bear }
   var afternoon = played_out([keen(:reader, for_crown), stingy, keen(:chaser, for_sticker)])
   afternoon.pack_up()
 

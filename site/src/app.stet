@@ -6,6 +6,7 @@ import ./game
 import ./money { dollars }
 import ./scene { Scene }
 import ./shelves_panel { ShelvesPanel }
+import ./today_panel { TodayPanel }
 
 view Page() {
   <div class="page light">
@@ -16,6 +17,7 @@ view Page() {
     <main>
       <Scene/>
       <div class="panels">
+        <TodayPanel/>
         <ForecastPanel/>
         <Books/>
       </div>

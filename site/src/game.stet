@@ -1,14 +1,20 @@
 // The page's state. The season is saved at every change, so a reload carries on where it was.
 import storage
 import widgets/toasts
+import ./afternoon { Afternoon }
 import ./forecast { Forecast }
-import ./season { Change, Season }
+import ./season { Change, Promise, Season }
 
 live saved = storage.slot("season", Season())
 
 pub live season = @saved.value
 
-pub live booth = @season.booth
+pub live today: Afternoon? = match @season.phase {
+  :morning => none
+  :open(afternoon) | :evening(afternoon) => afternoon
+}
+
+pub live booth = @today?.booth else @season.booth
 
 pub live is_morning = @season.phase is :morning
 
@@ -31,4 +37,20 @@ pub fn prepare(change: Change) {
       kind: :warning,
     )
   }
+}
+
+pub fn open() {
+  seed = Random.bytes(8).load_le64(0)
+  promise = Promise { profit: @outlook.average_profit(), risk: @outlook.risk() }
+  @saved.change(it => it.open(seed, promise))
+}
+
+pub fn step() { @saved.change(it => it.step()) }
+
+// Jumps to closing time, or to the moment when a shelf is emptied.
+pub fn skip_ahead() {
+  @saved.change(it => {
+    it.play_out()
+    it.step()
+  })
 }

@@ -1,10 +1,30 @@
 // Steps and questions that the page tests share.
 import json
 import test_tabs { BrowserTab, css, open_blank_tab }
+import ./afternoon { Afternoon }
 import ./booth { Booth }
+import ./crowd { Kind, Visitor }
 
 // Opens the page on a morning with this booth.
 pub fn open_with(booth: Booth) -> BrowserTab { open_saved(`{"booth":` + json.encode(booth) + "}") }
+
+// Opens the page at the start of an afternoon with these visitors, and sets it going.
+pub fn open_afternoon(booth: Booth, line: List<Visitor>) -> BrowserTab {
+  phase = `{"open":` + json.encode(Afternoon(booth, line)) + "}"
+  tab = open_saved(`{"booth":` + json.encode(booth) + `,"phase":` + phase + "}")
+  tab.click("Go on")
+  tab
+}
+
+// Tickets that land on each prize of the first board.
+pub const for_bear = 0
+pub const for_sticker = 15
+pub const for_crown = 255
+
+pub fn keen(kind: Kind, ticket: Int) -> Visitor { Visitor { kind, keenness: 100, ticket } }
+
+// An odds reader who won't pay the first booth's price.
+pub const stingy = Visitor { kind: :reader, keenness: 1, ticket: for_bear }
 
 pub fn open_saved(season: Str) -> BrowserTab {
   tab = open_blank_tab()

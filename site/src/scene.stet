@@ -4,6 +4,7 @@ import ./booth { Booth }
 import ./fittings { Fittings }
 import ./game
 import ./layout { board_left, board_width, slots_bottom }
+import ./marbles { Marbles, Tallies }
 import ./money { dollars }
 import ./prize_art { PrizeArt }
 import ./prizes { Prize }
@@ -16,10 +17,14 @@ pub view Scene() {
       <Shelves booth={game.booth}/>
       <board_art.Pegs board={game.booth.board}/>
       <board_art.Slots booth={game.booth}/>
+      if game.today is some(today) {
+        <Tallies today={today}/>
+        <Marbles today={today}/>
+      }
       <Counter/>
       <Awning/>
     </svg>
-    <Fittings booth={game.booth}/>
+    if game.is_morning { <Fittings booth={game.booth}/> }
   </div>
 }
 

@@ -90,8 +90,9 @@ pub fn Season.open(edit self, seed: u64, promise: Promise) {
   @promise = promise
 }
 
-// Plays one beat of the afternoon.
+// Plays one beat of the afternoon, or closes if it's over.
 pub fn Season.step(edit self) {
+  if @phase is :open(afternoon) and afternoon.is_over() { return @close() }
   if edit @phase is :open(afternoon) and not afternoon.is_stalled() { afternoon.step() }
 }
 

@@ -1,0 +1,37 @@
+// Plays the afternoon in real time.
+import ./game
+
+const beat_ms = 480.0
+
+// A page that's opened partway through an afternoon waits to be told to go on.
+pub var is_paused = true
+pub var is_fast = false
+
+// How far it is from one beat to the next, from 0 to 1.
+pub var progress = 0.0
+
+pub live beat_length = if @is_fast { beat_ms / 3.0 } else { beat_ms }
+
+pub live is_ticking =
+  not @is_paused and game.season.phase is :open(today) and not today.is_stalled()
+
+pub fn set_paused(is_now_paused: Bool) { @is_paused = is_now_paused }
+
+pub fn toggle_speed() { @is_fast = not @is_fast }
+
+task tick {
+  run while @is_ticking
+
+  var last_frame = await Window.next_frame()
+  loop {
+    now = await Window.next_frame()
+
+    // A hidden tab gets no frames, so a long gap counts as one beat at most.
+    @progress += min((now - last_frame) / @beat_length, 1.0)
+    last_frame = now
+    if @progress >= 1.0 {
+      @progress -= 1.0
+      game.step()
+    }
+  }
+}

@@ -1,0 +1,10 @@
+.today { display: flex; flex-wrap: wrap; align-items: center; gap: 0.4rem 0.75rem; outline: 0 }
+.words { flex: 1 1 13rem }
+
+h2 { margin: 0; font-size: 1.15rem; font-weight: 700 }
+.news { margin: 0; font-size: 0.9rem }
+
+.go { padding: 0.6rem 1.1rem; font: 700 1.05rem var(--font-heading) }
+
+.controls { display: flex; gap: 0.3rem; min-width: 0; margin: 0; padding: 0; border: 0 }
+.controls [aria-pressed="true"] { background: var(--teal); color: var(--cream) }

@@ -1,0 +1,67 @@
+// Says what day it is, and has the buttons that move it along.
+import icons { Icon }
+import ./afternoon { Afternoon }
+import ./clock
+import ./game
+import ./prizes { Prize }
+
+pub view TodayPanel() {
+  <section class="panel today" aria-label="Today" tabindex="-1">
+    <div class="words">
+      <h2>"Day {game.season.day()} · {game.booth.venue().label}"</h2>
+      <p class="news">
+        match game.season.phase {
+          :morning => <Prospects/>
+          :open(today) => <Progress today={today}/>
+          :evening(_) => "The booth has closed for the day."
+        }
+      </p>
+    </div>
+    if game.season.phase is :open(today) {
+      <Controls is_stalled={today.is_stalled()}/>
+    } else if game.is_morning {
+      <button class="primary go" disabled={not game.booth.can_sell()} on.click={open()}>
+        "Open the booth"
+      </button>
+    }
+  </section>
+}
+
+fn open() {
+  game.open()
+  clock.set_paused(false)
+}
+
+// Such as "crowns and giant bears".
+pub fn names_of(prizes: [Prize]) -> Text { prizes.map(prize => Text(prize.plural)).join(" and ") }
+
+view Prospects() {
+  live missing = game.booth.sold_out()
+
+  if @missing.is_empty() {
+    "{game.occasion.label} will bring {game.occasion.visitors(game.booth)} visitors."
+  } else {
+    <strong class="danger">"You can't open until you have {names_of(@missing)} in stock."</strong>
+  }
+}
+
+view Progress(today: Afternoon) {
+  "{today.served} of {today.line.size} have come by, and {today.turns_sold()} played."
+}
+
+// Skip is farthest from where "Open the booth" was, so that a double click doesn't reach it.
+view Controls(is_stalled: Bool) {
+  <fieldset class="controls" disabled={is_stalled}>
+    <button on.click={game.skip_ahead()}>"Skip"</button>
+    <button aria-pressed={clock.is_fast} on.click={clock.toggle_speed()}>"Fast"</button>
+    <button class="primary" autofocus on.click={clock.set_paused(not clock.is_paused)}>
+      if clock.is_paused {
+        <Icon name={icons.play}/>
+        "Go on"
+      } else {
+        <Icon name={icons.pause}/>
+        "Pause"
+      }
+    </button>
+  </fieldset>
+}

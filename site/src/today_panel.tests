@@ -1,0 +1,66 @@
+import test_tabs { css, open_tab, wait }
+import ./booth { Booth }
+import ./helpers { for_crown, for_sticker, keen, open_afternoon, stingy, till }
+
+with test_tabs
+
+test "a turn is paid for, falls to its slot, and takes a prize off the shelf" {
+  tab = open_afternoon(Booth(), [keen(:reader, for_crown), stingy, keen(:chaser, for_sticker)])
+  wait(1600ms)
+  expect till(tab) == "$36.00" and tab.count(css(".marble")) == 2 and tab.is_visible("4 crowns")
+  expect tab.is_visible("3 of 3 have come by, and 2 played.")
+
+  // Just before it lands, the first marble is over the leftmost slot, which ends at 170.
+  wait(1250ms)
+  place = tab.attribute(css(".tally + .marble"), "transform") else panic("there's no marble")
+  expect place.starts_with("translate(11")
+
+  wait(200ms)
+  expect tab.texts(css(".tally")) == ["1", "0", "0", "0", "0"] and tab.is_visible("3 crowns")
+  wait(2s)
+  expect tab.texts(css(".tally")) == ["1", "0", "1", "0", "0"] and tab.is_visible("17 stickers")
+  expect tab.is_visible("The booth has closed for the day.")
+}
+
+test "pausing stops the afternoon, and Fast runs it at three times the pace" {
+  tab = open_afternoon(Booth(), List.filled(30, stingy))
+  wait(1100ms)
+  tab.click("Pause")
+  wait(10s)
+  expect tab.is_visible("2 of 30 have come by, and 0 played.")
+  tab.click("Fast")
+  tab.click("Go on")
+  wait(1s)
+  expect tab.is_visible("8 of 30 have come by, and 0 played.")
+}
+
+test "a reload keeps the marbles that are falling, and waits" {
+  tab = open_afternoon(Booth(), [keen(:reader, for_crown)])
+  wait(1s)
+  tab.reload()
+  wait(10s)
+  expect tab.count(css(".marble")) == 1 and till(tab) == "$33.00"
+  tab.click("Skip")
+  expect tab.is_visible("3 crowns") and tab.count(css(".marble")) == 0
+}
+
+test "the booth won't open without a prize that could be won" {
+  tab = open_tab("/")
+  expect tab.is_visible("A sunny afternoon will bring 40 visitors.")
+  tab.click("Slot 3: Sticker, odds 3/8")
+  tab.click("Tin robot")
+  expect tab.is_visible("You can't open until you have tin robots in stock.")
+  expect tab.is_disabled("Open the booth")
+  tab.click("Buy a tin robot")
+  expect not tab.is_disabled("Open the booth")
+}
+
+test "once the booth is open, nothing about it can be changed" {
+  tab = open_tab("/")
+  expect tab.count(css(".fitting")) == 15
+  tab.click("Open the booth")
+  expect tab.count(css(".fitting")) == 0 and tab.is_focused("Pause")
+  expect tab.is_disabled("Buy a crown") and tab.is_disabled("Stock for a lucky day")
+  tab.click("Price and crowd")
+  expect tab.is_disabled("Price of a turn")
+}
