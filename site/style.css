@@ -33,3 +33,5 @@ body {
 /* The data tables sit directly on a panel's paper, and are tighter than usual. */
 .plain-table { --row-background: var(--cream); border: 0; border-radius: 0; background: none }
 .plain-table :is(th, td) { height: auto; padding: 0.2rem 0.35rem; background: var(--cream) }
+
+h2 { font-family: var(--font-heading) }

@@ -2,7 +2,9 @@
 import storage
 import widgets/toasts
 import ./afternoon { Afternoon }
+import ./booth { Refusal }
 import ./forecast { Forecast }
+import ./prizes { Prize }
 import ./season { Change, Promise, Season }
 
 live saved = storage.slot("season", Season())
@@ -26,17 +28,7 @@ live morning_booth = @season.booth
 pub live outlook = Forecast(@morning_booth, @occasion)
 
 pub fn prepare(change: Change) {
-  @saved.change(it => it.prepare(change)) catch refusal {
-    toasts.show(
-      match refusal {
-        :too_dear =>
-          "There isn't enough in the till. Stock and pegs can go back for what they cost."
-        :marbles_falling => "Wait until the marbles have landed."
-        :largest_board => "This is the largest board there is."
-      },
-      kind: :warning,
-    )
-  }
+  @saved.change(it => it.prepare(change)) catch refusal { explain(refusal) }
 }
 
 pub fn open() {
@@ -53,4 +45,20 @@ pub fn skip_ahead() {
     it.play_out()
     it.step()
   })
+}
+
+pub fn send_runner(prize: Prize) {
+  @saved.change(it => it.send_runner(prize)) catch refusal { explain(refusal) }
+}
+
+pub fn close() { @saved.change(it => it.close()) }
+
+pub fn next_morning() { @saved.change(it => it.next_morning()) }
+
+fn explain(refusal: Refusal) { toasts.show(reason_for(refusal), kind: :warning) }
+
+table reason_for(refusal: Refusal) -> Str {
+  :too_dear        => "There isn't enough in the till. Stock and pegs can go back for what they cost."
+  :marbles_falling => "Wait until the marbles have landed."
+  :largest_board   => "This is the largest board there is."
 }

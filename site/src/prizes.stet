@@ -17,4 +17,12 @@ pub Prize is Json
 // Such as "1 crown" or "3 giant bears".
 pub fn Prize.counted(self, count: Int) -> Text { count.with_noun(@label.lower_ascii(), @plural) }
 
+// Such as "crowns, tin robots and giant bears".
+pub fn names_of(prizes: [Prize]) -> Text {
+  last = prizes.last() else return ""
+  others = prizes[..prizes.size - 1].map(prize => Text(prize.plural))
+  if others.is_empty() { Text(last.plural) } else { "{others.join(", ")} and {last.plural}" }
+}
+
+expect names_of([:crown, :robot, :bear]) == "crowns, tin robots and giant bears"
 expect Prize.bear.counted(1) == "1 giant bear" and Prize.duck.counted(0) == "0 rubber ducks"

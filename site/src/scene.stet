@@ -6,6 +6,7 @@ import ./game
 import ./layout { board_left, board_width, slots_bottom }
 import ./marbles { Marbles, Tallies }
 import ./money { dollars }
+import ./notices { Notice }
 import ./prize_art { PrizeArt }
 import ./prizes { Prize }
 
@@ -25,6 +26,7 @@ pub view Scene() {
       <Awning/>
     </svg>
     if game.is_morning { <Fittings booth={game.booth}/> }
+    <Notice/>
   </div>
 }
 

@@ -24,7 +24,7 @@ pub view ShelvesPanel() {
     column("prize", "Prize"),
     column("odds", "Posted odds"),
     column("stock", "In stock"),
-    column("risk", "Runs out"),
+    column("risk", if game.is_morning { "Runs out" } else { "Won today" }),
   ]
   live shelves = Prize.all.reversed().map(prize => Shelf { prize })
   live table = data_table.table(@shelves, shelf => shelf.prize.name, @columns)
@@ -35,7 +35,13 @@ pub view ShelvesPanel() {
         "prize" => <Name prize={shelf.prize}/>
         "odds" => <Odds prize={shelf.prize}/>
         "stock" => <Stepper prize={shelf.prize}/>
-        else => <Risk prize={shelf.prize}/>
+        else => {
+          if game.today is some(today) {
+            <b class="won">"{today.times_won(shelf.prize)}"</b>
+          } else {
+            <Risk prize={shelf.prize}/>
+          }
+        }
       }
     }
   </data_table.Table>

@@ -3,7 +3,7 @@ import icons { Icon }
 import ./afternoon { Afternoon }
 import ./clock
 import ./game
-import ./prizes { Prize }
+import ./prizes { names_of }
 
 pub view TodayPanel() {
   <section class="panel today" aria-label="Today" tabindex="-1">
@@ -31,9 +31,6 @@ fn open() {
   game.open()
   clock.set_paused(false)
 }
-
-// Such as "crowns and giant bears".
-pub fn names_of(prizes: [Prize]) -> Text { prizes.map(prize => Text(prize.plural)).join(" and ") }
 
 view Prospects() {
   live missing = game.booth.sold_out()

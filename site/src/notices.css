@@ -1,0 +1,46 @@
+.notice {
+  position: absolute;
+  top: 11%;
+  left: 50%;
+  z-index: 1;
+  display: grid;
+  gap: 0.5rem;
+  width: min(20rem, 86%);
+  outline: 0;
+  translate: -50% 0;
+  box-shadow: 0 0 0 4px var(--gold), 0 12px 40px #000a;
+  animation: pin-up 0.25s ease-out;
+}
+
+h2 { display: flex; align-items: center; gap: 0.5rem; margin: 0; font-size: 1.2rem; font-weight: 700 }
+p, dl, dd { margin: 0 }
+dl { display: grid; gap: 0.1rem }
+.aside { color: var(--muted-foreground); font-size: 0.85rem }
+
+.entry { display: flex; justify-content: space-between; font-variant-numeric: tabular-nums }
+.entry dt { color: inherit; font: inherit }
+
+.entry:last-child {
+  margin-top: 0.2rem;
+  padding-top: 0.2rem;
+  border-top: 2px solid var(--ink);
+  font: 700 1.2rem var(--font-heading);
+}
+
+.holding {
+  position: absolute;
+  top: 1.8%;
+  left: 50%;
+  padding: 0.15rem 0.9rem;
+  border: 2px solid var(--ink);
+  border-radius: 1rem;
+  background: var(--gold);
+  color: var(--ink);
+  font-weight: 700;
+  white-space: nowrap;
+  translate: -50% 0;
+}
+
+@keyframes pin-up {
+  from { opacity: 0; scale: 0.92 }
+}

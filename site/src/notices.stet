@@ -1,0 +1,75 @@
+// The cards that are pinned over the board: when sales pause, and when the day is done.
+import ./afternoon { Afternoon, runner_cost }
+import ./forecast { risk_text }
+import ./game
+import ./money { dollars }
+import ./prize_art { PrizeIcon }
+import ./prizes { Prize, names_of }
+import ./season { Day }
+
+pub view Notice() {
+  match game.season.phase {
+    :open(today) if today.is_stalled() => {
+      if today.booth.sold_out().first() is some(prize) { <SoldOut today={today} prize={prize}/> }
+    }
+    :open(today) if today.is_holding() => <p class="holding">"Sales wait for a marble to land"</p>
+    :evening(_) => {
+      if game.season.ledger.last() is some(day) { <Receipt day={day}/> }
+    }
+    else => {}
+  }
+}
+
+// The card takes the focus and not its buttons, so that a key meant for Pause spends nothing.
+view SoldOut(today: Afternoon, prize: Prize) {
+  live load = today.runner_load(prize)
+
+  <section class="panel notice" role="alert" tabindex="-1" autofocus>
+    <h2><PrizeIcon prize={prize}/>"Out of {prize.plural}!"</h2>
+    <p>
+      "The next marble could win one, so sales are paused with "
+      "{today.to_come().with_noun("visitor", "visitors")} still to come."
+    </p>
+    if @load > 0 {
+      <p>"A runner can fetch {prize.counted(@load)} at twice the usual cost."</p>
+      <button class="primary" on.click={game.send_runner(prize)}>
+        "Send the runner for {dollars(runner_cost(prize, @load))}"
+      </button>
+    } else {
+      <p>"A runner would want {dollars(runner_cost(prize, 1))} for one, which you don't have."</p>
+    }
+    <button on.click={game.close()}>"Pack up early"</button>
+  </section>
+}
+
+view Receipt(day: Day) {
+  live accounts = day.accounts
+
+  <section class="panel notice" aria-label="The day's takings">
+    <h2>
+      if day.emptied.is_empty() {
+        "The shelves held"
+      } else {
+        "You ran out of {names_of(day.emptied)}"
+      }
+    </h2>
+    <dl>
+      <Line label={day.turns.with_noun("turn", "turns")} cents={@accounts.takings}/>
+      <Line label="Prizes won" cents={-@accounts.prizes}/>
+      if @accounts.runner > 0 { <Line label="Runner's extra" cents={-@accounts.runner}/> }
+      <Line label="Packing up" cents={-@accounts.packing}/>
+      <Line label="Profit" cents={@accounts.profit()}/>
+    </dl>
+    <p class="aside">
+      if day.missed > 0 {
+        "{day.missed.with_noun("visitor", "visitors")} found the booth shut. "
+      }
+      "The forecast was {dollars(day.promise.profit)}, with a risk of {risk_text(day.promise.risk)}."
+    </p>
+    <button class="primary" autofocus on.click={game.next_morning()}>"Next morning"</button>
+  </section>
+}
+
+view Line(label: Str, cents: Int) {
+  <div class="entry"><dt>{label}</dt><dd>{dollars(cents)}</dd></div>
+}

@@ -1,0 +1,65 @@
+import test_tabs { css, role, wait }
+import ./booth { Booth }
+import ./helpers { for_bear, for_crown, for_sticker, keen, open_afternoon, stingy, till }
+
+with test_tabs
+
+test "the receipt adds up the day, and the next morning starts from what's left" {
+  tab = open_afternoon(Booth(), [keen(:reader, for_crown), stingy, keen(:chaser, for_sticker)])
+  tab.click("Skip")
+  expect tab.is_visible("The shelves held")
+  expect tab.texts(css(".entry dt")) == ["2 turns", "Prizes won", "Packing up", "Profit"]
+  expect tab.texts(css(".entry dd")) == ["$6.00", "−$2.10", "−$3.12", "$0.78"]
+  expect tab.texts(css(".won")) == ["0", "0", "1", "0", "0", "1"]
+
+  tab.reload()
+  tab.click("Next morning")
+  expect tab.is_visible("Day 2 · Village Green") and till(tab) == "$32.88"
+  expect tab.is_visible("A school trip will bring 40 visitors.")
+  expect tab.value("Stock of crowns") == "3" and tab.value("Stock of stickers") == "17"
+}
+
+test "with two bears on the shelf, a third marble is never in the air" {
+  tab = open_afternoon(Booth(), List.filled(6, keen(:reader, for_sticker)))
+  wait(1600ms)
+  expect tab.is_visible("Sales wait for a marble to land") and till(tab) == "$36.00"
+  always(() => tab.count(css(".marble")) <= 2, () => wait(8s))
+  expect not tab.is_visible("Sales wait for a marble to land") and tab.is_visible("6 turns")
+}
+
+test "sales pause at an empty shelf, until the runner has been" {
+  tab = open_afternoon(Booth(), List.filled(4, keen(:reader, for_crown)) + List.filled(26, stingy))
+  tab.click("Skip")
+  expect tab.has_text(role(:alert), "Out of crowns!") and tab.is_disabled("Skip")
+  wait(10s)
+
+  // Those who weren't tempted went on walking by while the last crown's marble fell.
+  expect tab.has_text(role(:alert), "22 visitors still to come") and till(tab) == "$42.00"
+  tab.click("Send the runner for $4.00")
+  expect tab.is_visible("1 crown") and till(tab) == "$38.00"
+  wait(12s)
+  expect tab.is_visible("You ran out of crowns")
+  expect tab.texts(css(".entry dd")) == ["$12.00", "−$8.00", "−$2.00", "−$2.92", "−$0.92"]
+}
+
+test "a booth that can't pay the runner has to pack up" {
+  tab = open_afternoon(Booth(), List.filled(5, keen(:chaser, for_bear)))
+  wait(10s)
+  expect tab.is_visible("A runner would want $40.00 for one, which you don't have.")
+  tab.press("space")
+  tab.click("Pack up early")
+  expect tab.has_text(css(".aside"), "3 visitors found the booth shut.")
+  tab.click("Next morning")
+  expect tab.is_visible("You can't open until you have giant bears in stock.")
+}
+
+test "the receipt repeats the morning's forecast" {
+  tab = test_tabs.open_tab("/")
+  tab.click("Buy a giant bear")
+  figures = tab.texts(css(".figure"))
+  tab.click("Open the booth")
+  tab.click("Skip")
+  if tab.is_visible("Pack up early") { tab.click("Pack up early") }
+  expect tab.has_text(css(".aside"), "The forecast was {figures[0]}, with a risk of {figures[1]}.")
+  expect tab.texts(css(".figure")) == figures
+}
