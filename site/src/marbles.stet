@@ -11,13 +11,16 @@ pub view Marbles(today: Afternoon) {
   }
 }
 
+// A player holds a marble of the same color as the one that they're watching.
+pub fn hue_of(player: Int) -> Int { player * 67 % 360 }
+
 view FallingMarble(marble: Marble, board: Board, beat: Int) {
   live route = board.route(marble.ticket)
   live fallen = (F64(beat - marble.sold_at) + clock.progress) / F64(beats_to_fall)
   live radius = layout.marble_radius(board.rows())
 
   <g class="marble" transform={layout.along(@route, @fallen).transform()}>
-    <circle r={@radius} fill="hsl({marble.player * 67 % 360} 90% 68%)"/>
+    <circle r={@radius} fill="hsl({hue_of(marble.player)} 90% 68%)"/>
     <circle class="glint" cx={-@radius / 3.0} cy={-@radius / 3.0} r={@radius / 3.5}/>
   </g>
 }

@@ -21,7 +21,8 @@ test "the receipt adds up the day, and the next morning starts from what's left"
 
 test "with two bears on the shelf, a third marble is never in the air" {
   tab = open_afternoon(Booth(), List.filled(6, keen(:reader, for_sticker)))
-  wait(1600ms)
+  tab.set_frame_rate(8)
+  wait(1800ms)
   expect tab.is_visible("Sales wait for a marble to land") and till(tab) == "$36.00"
   always(() => tab.count(css(".marble")) <= 2, () => wait(8s))
   expect not tab.is_visible("Sales wait for a marble to land") and tab.is_visible("6 turns")

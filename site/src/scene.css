@@ -1,12 +1,11 @@
 .scene { position: relative }
 .scene > svg { display: block; width: 100%; user-select: none }
 
-.midway { fill: #e9a86b }
 .frame, .post { fill: var(--dark-wood) }
 .felt { fill: var(--teal) }
 .paper, .cream { fill: var(--cream) }
 .red { fill: var(--red) }
-.chute { fill: var(--gold); stroke: #0a262b; stroke-width: 2 }
+.chute, .register { fill: var(--gold); stroke: #0a262b; stroke-width: 2 }
 .counter { fill: var(--red) }
 .counter-top { fill: var(--wood) }
 

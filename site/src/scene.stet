@@ -5,6 +5,7 @@ import ./fittings { Fittings }
 import ./game
 import ./layout { board_left, board_width, slots_bottom }
 import ./marbles { Marbles, Tallies }
+import ./midway { Midway }
 import ./money { dollars }
 import ./notices { Notice }
 import ./prize_art { PrizeArt }
@@ -13,6 +14,7 @@ import ./prizes { Prize }
 pub view Scene() {
   <div class="scene">
     <svg viewBox="0 0 {layout.size} {layout.size}" role="img" aria-label="The marble booth">
+      <Midway/>
       <Cabinet/>
       <board_art.Streams board={game.booth.board}/>
       <Shelves booth={game.booth}/>
@@ -31,7 +33,6 @@ pub view Scene() {
 }
 
 view Cabinet() {
-  <rect class="midway" x="20" y="540" width="680" height="150"/>
   <rect class="frame" x="14" y="30" width="692" height="528" rx="10"/>
   <rect class="felt" x={board_left - 6.0} y="40" width={board_width + 12.0} height="462"/>
   <rect
@@ -61,6 +62,7 @@ view Awning() {
 view Counter() {
   <rect class="counter" x="0" y="676" width="720" height="44" rx="8"/>
   <rect class="counter-top" x="0" y="672" width="720" height="11" rx="5"/>
+  <path class="register" d="M163 674l5-13h9v-9h12v9h9l5 13Z"/>
   <text class="price-sign" x={layout.middle} y="709">
     "★ {dollars(game.booth.price)} a turn ★ everyone wins something ★"
   </text>
