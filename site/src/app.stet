@@ -1,3 +1,4 @@
+import widgets/dialog
 import widgets/tabs
 import widgets/toasts
 import ./crowd_panel { CrowdPanel }
@@ -7,6 +8,7 @@ import ./money { dollars }
 import ./scene { Scene }
 import ./shelves_panel { ShelvesPanel }
 import ./today_panel { TodayPanel }
+import ./trail_panel { TrailPanel }
 
 view Page() {
   <div class="page light">
@@ -20,8 +22,10 @@ view Page() {
         <TodayPanel/>
         <ForecastPanel/>
         <Books/>
+        <TrailPanel/>
       </div>
     </main>
+    <dialog.ConfirmDialog/>
     <toasts.ToastList/>
   </div>
 }

@@ -27,6 +27,8 @@ dl { display: grid; gap: 0.1rem }
   font: 700 1.2rem var(--font-heading);
 }
 
+.rosette { position: absolute; top: -3.4rem; right: -1rem; width: 5rem; rotate: 12deg }
+
 .holding {
   position: absolute;
   top: 1.8%;

@@ -3,7 +3,7 @@ import ./afternoon { Afternoon, runner_cost }
 import ./forecast { risk_text }
 import ./game
 import ./money { dollars }
-import ./prize_art { PrizeIcon }
+import ./prize_art { PrizeArt, PrizeIcon }
 import ./prizes { Prize, names_of }
 import ./season { Day }
 
@@ -44,10 +44,14 @@ view SoldOut(today: Afternoon, prize: Prize) {
 
 view Receipt(day: Day) {
   live accounts = day.accounts
+  live is_crowned = game.season.winning_day() == game.season.day()
 
   <section class="panel notice" aria-label="The day's takings">
+    if @is_crowned { <Rosette/> }
     <h2>
-      if day.emptied.is_empty() {
+      if @is_crowned {
+        "Best in Show!"
+      } else if day.emptied.is_empty() {
         "The shelves held"
       } else {
         "You ran out of {names_of(day.emptied)}"
@@ -72,4 +76,15 @@ view Receipt(day: Day) {
 
 view Line(label: Str, cents: Int) {
   <div class="entry"><dt>{label}</dt><dd>{dollars(cents)}</dd></div>
+}
+
+view Rosette() {
+  <svg class="rosette" viewBox="-40 -36 80 96" aria-hidden="true">
+    <path fill="#2c5cb8" d="M-20 14-30 56l14-7 9 10L2 18ZM20 14l10 42-14-7-9 10-9-41Z"/>
+    for angle in 0..360 by 24 {
+      <circle fill="#4f7fd1" cy="-26" r="8" transform="rotate({angle})"/>
+    }
+    <circle fill="#f3c35a" r="23" stroke="#fffbe8" stroke-width="3"/>
+    <PrizeArt prize={:bear} size={30.0}/>
+  </svg>
 }
