@@ -11,7 +11,11 @@ header {
 
 h1 { margin: 0 auto 0 0; color: var(--gold); font-size: 1.65rem; font-weight: 700 }
 
-.till { margin: 0 }
+nav { display: flex; gap: 0.1rem }
+nav button { padding-inline: 0.55rem; border: 0; background: none; box-shadow: none; color: inherit }
+nav button:hover { background: #ffffff1f }
+
+.till { min-width: 11rem; margin: 0; text-align: end }
 .till strong { color: var(--gold); font: 700 1.5rem var(--font-heading) }
 
 /* The picture is a square, and is as large as the window's height allows. */

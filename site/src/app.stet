@@ -1,21 +1,24 @@
+import icons { Icon }
 import widgets/dialog
 import widgets/tabs
 import widgets/toasts
 import ./crowd_panel { CrowdPanel }
 import ./forecast_panel { ForecastPanel }
 import ./game
+import ./help { Help }
+import ./ledger_panel { LedgerPanel }
 import ./money { dollars }
 import ./scene { Scene }
 import ./shelves_panel { ShelvesPanel }
 import ./today_panel { TodayPanel }
 import ./trail_panel { TrailPanel }
 
+// A season is never thrown away without asking.
+claim before game.start_over() { dialog.confirm returned true }
+
 view Page() {
   <div class="page light">
-    <header>
-      <h1>"Everyone Wins Something"</h1>
-      <p class="till">"In the till " <strong>{dollars(game.booth.cash)}</strong></p>
-    </header>
+    <Marquee/>
     <main>
       <Scene/>
       <div class="panels">
@@ -30,9 +33,38 @@ view Page() {
   </div>
 }
 
+view Marquee() {
+  var shows_help = false
+
+  <header>
+    <h1>"Everyone Wins Something"</h1>
+    <nav aria-label="Game">
+      <button on.click={@shows_help = true}>
+        <Icon name={icons.circle_question_mark}/>"How to play"
+      </button>
+      <button on.click={await start_over()}><Icon name={icons.rotate_ccw}/>"Start over"</button>
+    </nav>
+    <p class="till">"In the till " <strong>{dollars(game.booth.cash)}</strong></p>
+  </header>
+  if @shows_help { <Help on.close={@shows_help = false}/> }
+}
+
+fn start_over() {
+  detail = "Your board, your takings and your ledger will be gone."
+  if await dialog.confirm(
+    "Start a new season?",
+    detail: detail,
+    accept: "Start again",
+    is_destructive: true,
+  ) {
+    game.start_over()
+  }
+}
+
 table Book | label: Str {
   shelves  | "Odds and stock"
   crowd    | "Price and crowd"
+  ledger   | "Ledger"
 }
 
 view Books() {
@@ -52,6 +84,7 @@ view Books() {
       match @book {
         :shelves => <ShelvesPanel/>
         :crowd => <CrowdPanel/>
+        :ledger => <LedgerPanel/>
       }
     </tabs.Panel>
   </section>

@@ -1,4 +1,6 @@
-import test_tabs { css, open_tab }
+import json
+import test_tabs { css, open_tab, wait }
+import ./helpers { booth_with, open_saved, open_with, till }
 
 with test_tabs
 
@@ -10,4 +12,41 @@ test "the first board shows its pegs, prizes, odds and shelves" {
   expect tab.texts(css(".shelf[data-prize=bear] > text")) == ["2 giant bears"]
   expect tab.count(css(".shelf .prize[data-prize=bear]")) == 2
   expect tab.texts(css(".till strong")) == ["$30.00"]
+}
+
+test "the help opens and closes" {
+  tab = open_tab("/")
+  tab.click("How to play")
+  expect tab.has_text(css("dialog"), "Make $400 in one afternoon")
+  tab.click("Roll up!")
+  expect tab.count(css("dialog")) == 0
+}
+
+test "starting over asks first, and works in the middle of an afternoon" {
+  tab = open_with(booth_with(77_00))
+  tab.click("Start over")
+  tab.press("escape")
+  expect till(tab) == "$77.00"
+
+  tab.click("Open the booth")
+  wait(2s)
+  tab.click("Start over")
+  tab.click("Start again")
+  wait(2s)
+  expect till(tab) == "$30.00" and tab.count(css(".marble")) == 0
+  expect tab.is_visible("Open the booth") and tab.is_visible("2 giant bears")
+}
+
+test "a save that's damaged, or breaks a rule, gives a new season" {
+  saved = `{"booth":` + json.encode(booth_with(77_00)) + "}"
+  expect saved.contains(`"cash":7700`) and saved.contains(`"crown",`)
+  tab = open_saved(each(saved[..40], saved.replace("7700", "-1"), saved.replace(`"crown",`, "")))
+  expect till(tab) == "$30.00" and tab.is_visible("Open the booth")
+}
+
+test "nothing that a person presses makes the page fail" {
+  set_time_limit(120s)
+  tab = open_with(booth_with(each(0, 900_00)))
+  tab.set_frame_rate(4)
+  tab.run_random_steps(80)
 }

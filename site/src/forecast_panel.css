@@ -20,3 +20,6 @@ svg text { fill: var(--muted-foreground); font-size: 12px; text-anchor: middle }
 
 .summary { grid-column: 1 / -1; margin: 0; color: var(--muted-foreground); font-size: 0.8rem }
 .key { color: var(--red); font-weight: 600 }
+
+.today path { stroke: var(--ink); stroke-width: 2 }
+.today text { fill: var(--ink); font-weight: 700; stroke: var(--cream); stroke-width: 3; paint-order: stroke }

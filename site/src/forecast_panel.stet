@@ -37,6 +37,12 @@ pub view ForecastPanel() {
 const chart_width = 320.0
 const chart_height = 84.0
 
+// A profit beyond every rehearsal's is marked at the end of the chart.
+fn place_of(profit: Int, bars: [Bar]) -> F64 {
+  (from, to) = (bars[0].from, bars[bars.size - 1].to)
+  chart_width * F64(profit.clamp(from, to) - from) / F64(to - from)
+}
+
 view Chart(bars: List<Bar>) {
   live pitch = chart_width / F64(bars.size)
   live scale = chart_height / F64(bars.map(bar => bar.stocked + bar.ran_out).max() else 1)
@@ -61,5 +67,11 @@ view Chart(bars: List<Bar>) {
       </g>
     }
     <path class="axis" d="M0 {chart_height}H{chart_width}"/>
+    if game.season.phase is :evening(today) {
+      <g class="today" transform="translate({place_of(today.accounts.profit(), bars)} 0)">
+        <path d="M0 10V{chart_height}"/>
+        <text y="6">"Today"</text>
+      </g>
+    }
   </svg>
 }

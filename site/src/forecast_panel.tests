@@ -1,6 +1,6 @@
 import test_tabs { css, open_tab }
 import ./booth { Booth }
-import ./helpers { booth_with, open_with }
+import ./helpers { booth_with, open_afternoon, open_with, stingy }
 import ./prizes { Prize }
 
 with test_tabs
@@ -41,4 +41,15 @@ test "a shelf that's bare to begin with counts as running out" {
   tab = open_with(booth)
   expect tab.texts(css(".risk")) == [">99%"]
   expect tab.attribute(css("g:first-child > .ran-out"), "height") == "84"
+}
+
+test "in the evening, the chart marks the day's own profit" {
+  var booth = booth_with(30_00)
+  booth.set_price(10_00)
+  tab = open_afternoon(booth, [stingy])
+  expect tab.count(css(".forecast .today")) == 0
+  tab.click("Skip")
+
+  // The chart runs from −$4 to $1 in 320 units, and the day lost $3.22.
+  expect tab.attribute(css(".forecast .today"), "transform") == "translate(49.92 0)"
 }

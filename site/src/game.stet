@@ -55,6 +55,8 @@ pub fn close() { @saved.change(it => it.close()) }
 
 pub fn next_morning() { @saved.change(it => it.next_morning()) }
 
+pub fn start_over() { @saved.set(Season()) }
+
 fn explain(refusal: Refusal) { toasts.show(reason_for(refusal), kind: :warning) }
 
 table reason_for(refusal: Refusal) -> Str {

@@ -1,0 +1,39 @@
+// How to play.
+import widgets/dialog
+import ./money { short_dollars }
+import ./season { winning_profit }
+
+pub view Help(on.close) {
+  <dialog.Dialog aria-label="How to play" class="light" on.close={on.close()}>
+    <div class="stack">
+      <h2>"How to play"</h2>
+      <p>
+        "Every slot holds a prize, so everyone wins something. Make the odds tempting enough to "
+        "draw a crowd, but not so kind that a lucky afternoon empties your shelves."
+      </p>
+      <ol>
+        <li>
+          <b>"Bend the odds. "</b>
+          "Pick a peg to fit a deflector or a ramp, and a slot to change its prize. The fractions "
+          "under the slots are exact, and every marble obeys them."
+        </li>
+        <li>
+          <b>"Set the price. "</b>
+          "Some visitors read the odds, some want only the giant bear, and some play because they "
+          "saw a winner go by. The mix changes every day."
+        </li>
+        <li>
+          <b>"Stock the shelves. "</b>
+          "A turn is sold only if there's a prize for it wherever it lands, even if every marble "
+          "that's falling lands there too. With one bear left, they go one at a time."
+        </li>
+        <li>
+          <b>"Grow. "</b>
+          "Each new row earns a pitch at a bigger fair. Make {short_dollars(winning_profit)} in "
+          "one afternoon at the Grand Pier, without emptying a shelf, to win Best in Show."
+        </li>
+      </ol>
+      <button class="primary" on.click={on.close()}>"Roll up!"</button>
+    </div>
+  </dialog.Dialog>
+}
