@@ -10,6 +10,7 @@ import ./ledger_panel { LedgerPanel }
 import ./money { dollars }
 import ./scene { Scene }
 import ./shelves_panel { ShelvesPanel }
+import ./sound
 import ./today_panel { TodayPanel }
 import ./trail_panel { TrailPanel }
 
@@ -39,6 +40,10 @@ view Marquee() {
   <header>
     <h1>"Everyone Wins Something"</h1>
     <nav aria-label="Game">
+      <button aria-pressed={sound.is_on} on.click={sound.toggle()}>
+        <Icon name={if sound.is_on { icons.volume_2 } else { icons.volume_x }}/>
+        "Sound"
+      </button>
       <button on.click={@shows_help = true}>
         <Icon name={icons.circle_question_mark}/>"How to play"
       </button>

@@ -50,3 +50,11 @@ test "nothing that a person presses makes the page fail" {
   tab.set_frame_rate(4)
   tab.run_random_steps(80)
 }
+
+test "the sound stays off once it's been turned off" {
+  tab = open_tab("/")
+  expect tab.attribute("Sound", "aria-pressed") == "true"
+  tab.click("Sound")
+  tab.reload()
+  expect tab.attribute("Sound", "aria-pressed") == "false"
+}

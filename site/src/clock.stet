@@ -1,5 +1,7 @@
 // Plays the afternoon in real time.
 import ./game
+import ./sound
+import ./tune
 
 const beat_ms = 480.0
 
@@ -31,7 +33,15 @@ task tick {
     last_frame = now
     if @progress >= 1.0 {
       @progress -= 1.0
-      game.step()
+      play_beat()
     }
   }
+}
+
+fn play_beat() {
+  earlier_wins = game.today?.wins.size else 0
+  game.step()
+  today = game.today else return
+  cheers = today.wins[min(earlier_wins, today.wins.size)..].flat_map(win => tune.cheer(win.prize))
+  sound.play(tune.rattle(today) + cheers, @beat_length / 1000.0)
 }

@@ -22,6 +22,7 @@ test "a bear is carried back past the booth, and followers play for as long as i
     + List.filled(43, stingy)
     + List.filled(3, keen(:follower, for_sticker))
   tab = open_afternoon(Booth(), line)
+  tab.set_frame_rate(8)
   wait(10s)
   expect tab.attribute(css(".parade .prize"), "data-prize") == "bear"
 
