@@ -35,3 +35,8 @@ body {
 .plain-table :is(th, td) { height: auto; padding: 0.2rem 0.35rem; background: var(--cream) }
 
 h2 { font-family: var(--font-heading) }
+
+@media (max-width: 36rem) {
+  .plain-table :is(th, td) { padding-inline: 0.12rem; font-size: 0.8rem }
+  .plain-table th * { white-space: normal }
+}

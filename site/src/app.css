@@ -35,3 +35,11 @@ main {
   .page { max-width: 44rem; padding-inline: 0.5rem }
   main { grid-template-columns: minmax(0, 1fr); gap: 0.75rem }
 }
+
+/* On a phone the header's buttons keep only their icons, and share a row with the till. */
+@media (max-width: 36rem) {
+  header { gap: 0; justify-content: space-between; padding: 0.4rem 0.25rem }
+  h1 { flex-basis: 100%; font-size: min(1.65rem, 6.2vw); text-align: center }
+  nav span { position: absolute; width: 1px; overflow: hidden; opacity: 0; white-space: nowrap }
+  .books { padding-inline: 0.65rem }
+}

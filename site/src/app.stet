@@ -42,12 +42,14 @@ view Marquee() {
     <nav aria-label="Game">
       <button aria-pressed={sound.is_on} on.click={sound.toggle()}>
         <Icon name={if sound.is_on { icons.volume_2 } else { icons.volume_x }}/>
-        "Sound"
+        <span>"Sound"</span>
       </button>
       <button on.click={@shows_help = true}>
-        <Icon name={icons.circle_question_mark}/>"How to play"
+        <Icon name={icons.circle_question_mark}/><span>"How to play"</span>
       </button>
-      <button on.click={await start_over()}><Icon name={icons.rotate_ccw}/>"Start over"</button>
+      <button on.click={await start_over()}>
+        <Icon name={icons.rotate_ccw}/><span>"Start over"</span>
+      </button>
     </nav>
     <p class="till">"In the till " <strong>{dollars(game.booth.cash)}</strong></p>
   </header>

@@ -58,3 +58,14 @@ test "the sound stays off once it's been turned off" {
   tab.reload()
   expect tab.attribute("Sound", "aria-pressed") == "false"
 }
+
+test "the longest fractions fit on a phone" {
+  var booth = booth_with(2000_00)
+  for _ in 0..6 { booth.add_row() }
+  for row in 0..10 { booth.fit(row, row, :left_deflector) }
+  tab = open_with(booth)
+  tab.resize(390, 800)
+  expect tab.texts(css(".odds b"))[0] == "1/1048576"
+  expect not tab.overflows_horizontally(css("html"))
+  expect not tab.overflows_horizontally(css(".plain-table"))
+}

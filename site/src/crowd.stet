@@ -15,12 +15,12 @@ pub Kind is Json
 
 // `turnout` is a percentage of the venue's usual crowd. `readers` and `chasers` are percentages of
 // those who come, and the rest are followers.
-pub table Occasion | turnout: Int | readers: Int | chasers: Int | label: Str {
-  sunny            | 100          | 40           | 30           | "A sunny afternoon"
-  school_trip      | 100          | 20           | 60           | "A school trip"
-  math_club        | 100          | 70           | 10           | "The math club's outing"
-  holiday          | 130          | 20           | 20           | "A public holiday"
-  drizzle          | 70           | 50           | 30           | "Drizzle"
+pub table Occasion | turnout: Int | readers: Int | chasers: Int | label: Str               | outlook: Str {
+  sunny            | 100          | 40           | 30           | "A sunny afternoon"      | "A bit of everybody."
+  school_trip      | 100          | 20           | 60           | "A school trip"          | "Most of them want the bear."
+  math_club        | 100          | 70           | 10           | "The math club's outing" | "They'll check your sums."
+  holiday          | 130          | 20           | 20           | "A public holiday"       | "Crowds, who follow winners."
+  drizzle          | 70           | 50           | 30           | "Drizzle"                | "Thin crowds, so stock light."
 }
 
 // The occasions come round in order, from day 1.

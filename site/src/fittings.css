@@ -25,3 +25,7 @@
 .choice { display: grid; flex: 1; line-height: 1.25; text-align: start }
 .choice small { color: var(--muted-foreground) }
 .cost { margin-left: 1rem; font-weight: 600; white-space: nowrap }
+
+/* This shows only for someone who reaches it with the Tab key. */
+.skip { position: absolute; top: 0.5rem; left: 0.5rem }
+.skip:not(:focus) { opacity: 0; pointer-events: none }

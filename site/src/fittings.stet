@@ -14,6 +14,7 @@ import ./prizes { Prize }
 const centered = Placement { align: :center }
 
 pub view Fittings(booth: Booth) {
+  <button class="skip" on.click={Window.focus("today")}>"Skip past the pegs"</button>
   for slot in 0..booth.slots.size { <SlotButton booth={booth} slot={slot}/> }
   for row in 0..booth.board.rows() {
     for column in 0..=row { <PegButton booth={booth} row={row} column={column}/> }

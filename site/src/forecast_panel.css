@@ -12,7 +12,7 @@ dt { color: var(--muted-foreground); font-size: 0.85rem }
 .uneasy { color: #9a5b00 }
 .bad { color: var(--red) }
 
-svg { width: 100%; max-height: 8.5rem }
+svg { width: 100%; max-height: 6.75rem }
 svg text { fill: var(--muted-foreground); font-size: 12px; text-anchor: middle }
 .stocked { fill: #2f8f8a }
 .ran-out { fill: var(--red) }

@@ -11,7 +11,7 @@ pub view Help(on.close) {
         "Every slot holds a prize, so everyone wins something. Make the odds tempting enough to "
         "draw a crowd, but not so kind that a lucky afternoon empties your shelves."
       </p>
-      <ol>
+      <ol style.display="grid" style.gap="0.6rem">
         <li>
           <b>"Bend the odds. "</b>
           "Pick a peg to fit a deflector or a ramp, and a slot to change its prize. The fractions "

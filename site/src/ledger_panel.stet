@@ -25,12 +25,12 @@ pub view LedgerPanel() {
   live ledger = game.season.ledger
   live entries = List.filled_by(@ledger.size, index => entry_for(index + 1, @ledger[index]))
   live columns = [
-    data_table.column("day", "Day", numeric: true),
+    data_table.column("day", "Day"),
+    data_table.column("shelves", "Shelves"),
+    data_table.column("risk", "Risk", numeric: true),
     data_table.column("turns", "Turns", numeric: true),
     data_table.column("forecast", "Forecast", numeric: true),
     data_table.column("profit", "Profit", numeric: true),
-    data_table.column("risk", "Risk", numeric: true),
-    data_table.column("shelves", "Shelves"),
   ]
   live table = data_table.table(
     @entries,

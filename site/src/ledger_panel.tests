@@ -33,7 +33,7 @@ test "the ledger has the latest day first, adds them up, and sorts by profit" {
   tab = open_saved(`{"ledger":` + json.encode([good, bad]) + "}")
   tab.click("Ledger")
   expect tab.texts(css("td")).join(" ")
-    == "2 4 $9.99 −$50.00 45% Ran out 1 20 $25.00 $37.50 <1% Held"
+    == "2 Ran out 45% 4 $9.99 −$50.00 1 Held <1% 20 $25.00 $37.50"
   expect tab.is_visible("In 2 days you've made −$12.50, against forecasts of $34.99.")
 
   tab.click(css("th button", text: "Profit"))

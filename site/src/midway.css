@@ -1,5 +1,5 @@
 .walker { transition: translate var(--beat) ease-in-out }
-.declined { filter: saturate(0.25) contrast(0.7) brightness(1.2) }
+.declined { opacity: 0.55 }
 .parade { transition-timing-function: linear; animation: appear 0.5s }
 
 .held-marble { stroke: #fff; stroke-width: 1.5 }

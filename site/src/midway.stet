@@ -1,6 +1,7 @@
 // The view over the counter, where the visitors file past from left to right.
 import ./afternoon { Afternoon }
 import ./clock
+import ./crowd
 import ./game
 import ./marbles { hue_of }
 import ./money { short_dollars }
@@ -80,10 +81,27 @@ view Parade(today: Afternoon) {
 view Chalkboard() {
   <g class="chalkboard">
     <rect x="112" y="18" width="430" height="104" rx="6"/>
-    <text x="327" y="52">"Pick a peg to bend the odds,"</text>
-    <text x="327" y="76">"or a slot to change its prize."</text>
-    <text x="327" y="100">"Then stock the shelves, and open!"</text>
+    for row, line in chalked_on(game.season.day()) key row {
+      <text x="327" y={52 + 24 * row}>{line}</text>
+    }
   </g>
+}
+
+fn chalked_on(day: Int) -> List<Text> {
+  if day == 1 {
+    return [
+      "Pick a peg to bend the odds,",
+      "or a slot to change its prize.",
+      "Then stock the shelves, and open!",
+    ]
+  }
+
+  (today, tomorrow) = (crowd.occasion_on(day), crowd.occasion_on(day + 1))
+  [
+    "Today: {today.label.lower_ascii()}.",
+    today.outlook,
+    "Tomorrow: {tomorrow.label.lower_ascii()}.",
+  ]
 }
 
 view Skyline() {

@@ -31,3 +31,12 @@ test "a bear is carried back past the booth, and followers play for as long as i
   wait(20s)
   expect tab.count(css(".parade")) == 0 and tab.is_visible("2 turns")
 }
+
+test "from the second morning, the chalkboard says who's coming" {
+  tab = open_afternoon(Booth(), [stingy])
+  tab.click("Skip")
+  tab.click("Next morning")
+  expect tab.texts(css(".chalkboard text"))
+    == ["Today: a school trip.", "Most of them want the bear.", "Tomorrow: the math club's outing."]
+  expect tab.is_focused(css("#today"))
+}

@@ -32,7 +32,7 @@ view SoldOut(today: Afternoon, prize: Prize) {
     </p>
     if @load > 0 {
       <p>"A runner can fetch {prize.counted(@load)} at twice the usual cost."</p>
-      <button class="primary" on.click={game.send_runner(prize)}>
+      <button class="primary" on.click={send_runner(prize)}>
         "Send the runner for {dollars(runner_cost(prize, @load))}"
       </button>
     } else {
@@ -70,8 +70,19 @@ view Receipt(day: Day) {
       }
       "The forecast was {dollars(day.promise.profit)}, with a risk of {risk_text(day.promise.risk)}."
     </p>
-    <button class="primary" autofocus on.click={game.next_morning()}>"Next morning"</button>
+    <button class="primary" autofocus on.click={next_morning()}>"Next morning"</button>
   </section>
+}
+
+// These take away the button that was pressed, so they give the focus somewhere to go.
+fn send_runner(prize: Prize) {
+  game.send_runner(prize)
+  Window.focus("today")
+}
+
+fn next_morning() {
+  game.next_morning()
+  Window.focus("today")
 }
 
 view Line(label: Str, cents: Int) {

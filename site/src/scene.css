@@ -5,7 +5,7 @@
 .felt { fill: var(--teal) }
 .paper, .cream { fill: var(--cream) }
 .red { fill: var(--red) }
-.chute, .register { fill: var(--gold); stroke: #0a262b; stroke-width: 2 }
+.chute { fill: var(--gold); stroke: #0a262b; stroke-width: 2 }
 .counter { fill: var(--red) }
 .counter-top { fill: var(--wood) }
 

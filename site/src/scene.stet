@@ -62,7 +62,6 @@ view Awning() {
 view Counter() {
   <rect class="counter" x="0" y="676" width="720" height="44" rx="8"/>
   <rect class="counter-top" x="0" y="672" width="720" height="11" rx="5"/>
-  <path class="register" d="M163 674l5-13h9v-9h12v9h9l5 13Z"/>
   <text class="price-sign" x={layout.middle} y="709">
     "★ {dollars(game.booth.price)} a turn ★ everyone wins something ★"
   </text>

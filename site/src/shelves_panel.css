@@ -6,5 +6,15 @@
 .stepper input { width: 3rem; min-height: 0; height: 1.8rem; padding: 0; text-align: center }
 .stepper input:invalid { outline: 2px solid var(--red) }
 
+.shelf-risk { margin: 0 }
+
 footer { display: flex; flex-wrap: wrap; align-items: center; gap: 0.4rem 1rem; margin-top: 0.5rem }
 footer p { flex: 1 1 14rem; margin: 0; color: var(--muted-foreground); font-size: 0.8rem }
+
+@media (max-width: 36rem) {
+  .name { gap: 0.15rem; font-size: 0.8rem }
+  .name :global(.prize-icon) { width: 1.3rem }
+  .odds b { font-size: 0.72rem }
+  .stepper { gap: 0.1rem }
+  .stepper input { width: 2.3rem }
+}

@@ -24,7 +24,7 @@ pub view ShelvesPanel() {
     column("prize", "Prize"),
     column("odds", "Posted odds"),
     column("stock", "In stock"),
-    column("risk", if game.is_morning { "Runs out" } else { "Won today" }),
+    column("risk", if game.is_morning { "Runs out first" } else { "Won today" }),
   ]
   live shelves = Prize.all.reversed().map(prize => Shelf { prize })
   live table = data_table.table(@shelves, shelf => shelf.prize.name, @columns)

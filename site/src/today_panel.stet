@@ -6,7 +6,7 @@ import ./game
 import ./prizes { names_of }
 
 pub view TodayPanel() {
-  <section class="panel today" aria-label="Today" tabindex="-1">
+  <section id="today" class="panel today" aria-label="Today" tabindex="-1">
     <div class="words">
       <h2>"Day {game.season.day()} · {game.booth.venue().label}"</h2>
       <p class="news">
