@@ -35,11 +35,21 @@ pub type Afternoon {
 }
   claim 0 <= @served <= @line.size
   claim every visitor in @line { 0 <= visitor.ticket < @booth.board.tickets() }
+  // Each marble is the one that its player drew, and each win is what that marble's slot holds.
+  claim every marble in @booth.falling {
+    0 <= marble.player < @served and marble.ticket == @line[marble.player].ticket
+  }
+  claim every win in @wins {
+    0 <= win.player < @served
+      and win.slot == @booth.board.slot_of(@line[win.player].ticket)
+      and win.prize == @booth.slots[win.slot]
+  }
 
 pub Afternoon is Json
 
 pub fn Afternoon.new(booth: Booth, take line: List<Visitor>) -> Afternoon {
   require every visitor in line { 0 <= visitor.ticket < booth.board.tickets() }
+  require booth.falling.is_empty()
 
   Afternoon { booth, line, appeal: crowd.appeal_of(booth) }
 }

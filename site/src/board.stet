@@ -59,6 +59,7 @@ pub fn Board.has_peg(self, row: Int, column: Int) -> Bool { 0 <= column <= row <
 
 pub fn Board.with_peg(self, row: Int, column: Int, peg: Peg) -> Board {
   require @has_peg(row, column)
+  claim result.pegs == @pegs.with_item_at(row, @pegs[row].with_item_at(column, peg))
 
   var pegs: List<List<Peg>> = copy @pegs
   pegs[row][column] = peg
@@ -142,9 +143,16 @@ fn follow(pegs: Pegs, rows: Int, ticket: Int) -> Int {
   require 0 <= rows <= pegs.size and ticket >= 0
   claim result == column_after(pegs, rows, ticket)
 
-  if rows == 0 { return 0 }
-  column = follow(pegs, rows - 1, ticket / 4)
-  if ticket % 4 < pegs[rows - 1][column].rightward { column + 1 } else { column }
+  var column = 0
+  for row in 0..rows {
+    invariant column == column_after(pegs, row, ticket >> (2 * (rows - row)))
+
+    digits = ticket >> (2 * (rows - row - 1))
+    prove digits / 4 == ticket >> (2 * (rows - row)) by { cases rows - row }
+    if digits % 4 < pegs[row][column].rightward { column += 1 }
+  }
+
+  column
 }
 
 // The column in which a marble leaves the top `rows` rows. The ticket's last digit is for the

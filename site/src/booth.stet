@@ -116,7 +116,7 @@ pub fn Booth.land(edit self) -> Int {
   }
 
   claim identical(self, Booth { ..old self, shelves: @shelves, falling: @falling })
-  claim never panics except ["deep recursion"]
+  claim never panics
 
   slot = @board.slot_of(@falling[0].ticket)
   shelf = Int(@slots[slot])

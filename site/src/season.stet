@@ -49,6 +49,9 @@ pub type Season {
   pub readonly promise: Promise = Promise { profit: 0, risk: 0 },
   pub readonly ledger: List<Day> = [],
 }
+  // Nobody is left waiting overnight for a prize.
+  claim @booth.falling.is_empty()
+  claim if @phase is :evening(afternoon) { afternoon.booth.falling.is_empty() }
 
 pub Season is Json
 
