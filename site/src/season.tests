@@ -55,3 +55,37 @@ test "Best in Show takes the Grand Pier, the profit, and shelves that held" {
   expect Season { ledger: also_rans }.winning_day() is none
   expect Season { ledger: also_rans + [day, day] }.winning_day() == 4
 }
+
+// A sensible owner's morning: move up when there's money to spare, offer the bear only when a few
+// can be stocked, and ask about half of what the crowd has in its purse.
+fn set_up(edit season: Season) {
+  for prize in Prize.all { season.prepare(:stock(prize, 0)) }
+  if season.booth.next_venue() is some(next)
+      and season.booth.cash >= next.cost + next.visitors * 150 {
+    season.prepare(:add_row)
+  }
+
+  rows = season.booth.board.rows()
+  for slot in 0..=rows {
+    season.prepare(:offer(slot, if slot % 2 == 1 { :crown } else { :duck }))
+  }
+
+  if season.booth.cash >= 150_00 { season.prepare(:offer(max(rows / 2 - 3, 0), :bear)) }
+  season.prepare(:price(season.booth.venue().purse / 50 * 25 + 75))
+  season.prepare(:stock_for_a_lucky_day)
+}
+
+test "a sensible owner wins Best in Show within a month, and the ledger accounts for every cent" {
+  var season = Season(), rng = random.new(each(1..=5))
+  while season.winning_day() is none and season.day() <= 31 {
+    set_up(edit season)
+    season.open(rng.next(), promise)
+    season.play_out()
+    season.close()
+    season.next_morning()
+  }
+
+  expect season.winning_day() is not none
+  earned = season.ledger.sum(day => day.accounts.profit())
+  expect assets(season.booth) == assets(Booth()) + earned - Venue.all.sum(venue => venue.cost)
+}
