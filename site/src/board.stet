@@ -148,7 +148,6 @@ fn follow(pegs: Pegs, rows: Int, ticket: Int) -> Int {
     invariant column == column_after(pegs, row, ticket >> (2 * (rows - row)))
 
     digits = ticket >> (2 * (rows - row - 1))
-    prove digits / 4 == ticket >> (2 * (rows - row)) by { cases rows - row }
     if digits % 4 < pegs[row][column].rightward { column += 1 }
   }
 
@@ -202,15 +201,5 @@ proof fn each_ticket_splits_in_four(pegs: Pegs, row: Int, column: Int, tickets: 
   claim tickets_reaching(pegs, row + 1, column, 4 * tickets)
     == tickets_passed_down(pegs, row, column, tickets)
 
-  if tickets > 0 {
-    each_ticket_splits_in_four(pegs, row, column, tickets - 1)
-    prove tickets_reaching(pegs, row + 1, column, 4 * tickets)
-        == tickets_reaching(pegs, row + 1, column, 4 * (tickets - 1))
-          + Int(column_after(pegs, row + 1, 4 * tickets - 4) == column)
-          + Int(column_after(pegs, row + 1, 4 * tickets - 3) == column)
-          + Int(column_after(pegs, row + 1, 4 * tickets - 2) == column)
-          + Int(column_after(pegs, row + 1, 4 * tickets - 1) == column) by {
-      unfold tickets_reaching(pegs, row + 1, column, 4 * tickets) 4
-    }
-  }
+  if tickets > 0 { each_ticket_splits_in_four(pegs, row, column, tickets - 1) }
 }

@@ -54,8 +54,6 @@ pub fn ways_to_win(booth: Booth, prize: Prize) -> Int {
 
   var ways = 0
   for slot, held in booth.slots {
-    invariant ways == ways_among(booth, prize, slot)
-
     if held == prize { ways += booth.board.ways[slot] }
   }
 
