@@ -64,3 +64,16 @@ test "once the booth is open, nothing about it can be changed" {
   tab.click("Price and crowd")
   expect tab.is_disabled("Price of a turn")
 }
+
+test "two tabs that both run the afternoon serve each visitor once" {
+  first = open_afternoon(Booth(), List.filled(6, keen(:reader, for_sticker)))
+  second = open_tab("/")
+  second.click("Go on")
+  wait(9s)
+  for tab in [first, second] {
+    expect tab.texts(css(".tally")) == ["0", "0", "6", "0", "0"] and tab.is_visible("12 stickers")
+
+    // Six turns took $18.00, and packing the $63.90 of stock that was left cost $3.19.
+    expect till(tab) == "$44.81"
+  }
+}
