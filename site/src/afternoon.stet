@@ -19,7 +19,13 @@ pub data Parade is Json { player: Int, prize: Prize, audience: Int }
 // All in cents. `runner` is what rushed prizes cost beyond their usual price.
 pub data Accounts is Json { takings: Int = 0, prizes: Int = 0, runner: Int = 0, packing: Int = 0 }
 
-pub fn Accounts.profit(self) -> Int { @takings - @prizes - @runner - @packing }
+pub fn Accounts.profit(self) -> Int {
+  claim result == @balance()
+
+  @takings - @prizes - @runner - @packing
+}
+
+pub spec fn Accounts.balance(self) -> Int { @takings - (@prizes + @runner + @packing) }
 
 // `line` has all of the day's visitors, of whom the first `served` have played or walked on.
 pub type Afternoon {
@@ -78,9 +84,7 @@ fn Afternoon.next_is_tempted(self) -> Bool {
 }
 
 // What the booth had when it opened, going by the accounts.
-pub spec fn Afternoon.opening_assets(self) -> Int {
-  @booth.assets() - (@accounts.takings - @accounts.prizes - @accounts.runner - @accounts.packing)
-}
+pub spec fn Afternoon.opening_assets(self) -> Int { @booth.assets() - @accounts.balance() }
 
 pub fn Afternoon.step(edit self) {
   // Prizes leave the shelves only by being won, one for each win.
