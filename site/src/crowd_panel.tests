@@ -1,4 +1,7 @@
 import test_tabs { css, open_tab }
+import ./booth { Booth }
+import ./forecast { Forecast }
+import ./helpers { open_afternoon, stingy }
 
 with test_tabs
 
@@ -27,4 +30,16 @@ test "bear chasers lose interest when the bear can't be won" {
   tab.click("Left ramp")
   expect tab.is_visible("There's no giant bear to win, so they walk on.")
   expect tab.texts(css(".tempted strong"))[1] == "0%"
+}
+
+test "the crowd and the forecast are those of the day's own occasion" {
+  tab = open_afternoon(Booth(), [stingy])
+  tab.click("Skip")
+  tab.click("Next morning")
+  tab.click("Price and crowd")
+  expect tab.texts(css(".share")).map(text => Text(text[..3])) == ["20%", "60%", "20%"]
+
+  profit = Forecast(Booth(), :school_trip).average_profit()
+  expect profit != Forecast(Booth(), :sunny).average_profit()
+  expect tab.texts(css(".profit")) == [dollars(profit)]
 }

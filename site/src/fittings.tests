@@ -46,3 +46,17 @@ test "a slot takes another prize" {
   expect tab.is_visible("Slot 2: Tin robot, odds 1/4")
   expect tab.count(css(".slot .prize[data-prize=robot]")) == 1 and till(tab) == "$30.00"
 }
+
+test "a left deflector points left, and its wider stream goes that way" {
+  tab = open_tab("/")
+  tab.click("Row 1, peg 1: Plain peg")
+  tab.click("Left deflector")
+  expect tab.attribute(css(".scene .peg[data-peg=left_deflector]"), "transform")
+      .map(it => it.starts_with("scale(-"))
+    == true
+
+  // The first stream is the chute's, and the second goes from the top peg to the one on its left.
+  stream = css(".streams path:nth-child(2)")
+  expect tab.attribute(stream, "stroke-width") == "30"
+  expect tab.attribute(stream, "d") == "M360 136Q296.8 136 296.8 208"
+}

@@ -19,6 +19,9 @@ test "a turn is paid for, falls to its slot, and takes a prize off the shelf" {
   expect tab.texts(css(".tally")) == ["1", "0", "0", "0", "0"] and tab.is_visible("3 crowns")
   wait(2s)
   expect tab.texts(css(".tally")) == ["1", "0", "1", "0", "0"] and tab.is_visible("17 stickers")
+
+  // The slot that lit up last is the middle one, which is 122.4 wide.
+  expect tab.attribute(css(".flash"), "x") == "298.8"
   expect tab.is_visible("The booth has closed for the day.")
 }
 
@@ -76,4 +79,18 @@ test "two tabs that both run the afternoon serve each visitor once" {
     // Six turns took $18.00, and packing the $63.90 of stock that was left cost $3.19.
     expect till(tab) == "$44.81"
   }
+}
+
+test "each new season has luck of its own" {
+  tab = open_tab("/")
+  var tallies = Set<List<Text>>()
+  for _ in 0..3 {
+    tab.click("Open the booth")
+    tab.click("Skip")
+    tallies.add(tab.texts(css(".tally")))
+    tab.click("Start over")
+    tab.click("Start again")
+  }
+
+  expect tallies.size == 3
 }
