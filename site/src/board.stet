@@ -55,6 +55,9 @@ pub fn Board.rows(self) -> Int { @pegs.size }
 
 pub fn Board.tickets(self) -> Int { tickets_for(@pegs.size) }
 
+// What the deflectors and ramps would go back for.
+pub spec fn Board.value(self) -> Int { @pegs.sum(row => row.sum(peg => peg.cost)) }
+
 pub fn Board.has_peg(self, row: Int, column: Int) -> Bool { 0 <= column <= row < @pegs.size }
 
 pub fn Board.with_peg(self, row: Int, column: Int, peg: Peg) -> Board {
@@ -68,6 +71,10 @@ pub fn Board.with_peg(self, row: Int, column: Int, peg: Peg) -> Board {
 
 pub fn Board.with_another_row(self) -> Board {
   require @rows() < max_rows
+
+  // The pegs that were fitted stay as they are, and the new ones are plain.
+  claim result.rows() == @rows() + 1 and result.pegs[..@rows()] == @pegs
+  claim every peg in result.pegs[@rows()] { peg == :pin }
 
   var pegs: List<List<Peg>> = copy @pegs
   pegs.push(List.filled(@rows() + 1, Peg.pin))

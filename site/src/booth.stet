@@ -31,6 +31,10 @@ pub type Booth {
   claim every slot, prize in @slots {
     @board.ways[slot] == 0 or @shelves[Int(prize)] >= @falling.size
   }
+  // A marble falls through the board, and for the prizes, that were posted when it was sold.
+  claim every method {
+    (old @falling).is_empty() or (@board == old @board and @slots == old @slots)
+  }
 
 pub Booth is Json
 
@@ -54,6 +58,9 @@ pub fn Booth.next_venue(self) -> Venue? {
 
 // The cash, and the stock at what it cost.
 pub spec fn Booth.assets(self) -> Int { @cash + Prize.all.sum(prize => @stock(prize) * prize.cost) }
+
+// What the till would hold if the stock and the pegs all went back.
+pub spec fn Booth.worth(self) -> Int { @assets() + @board.value() }
 
 pub fn Booth.stock_value(self) -> Int { Prize.all.sum(prize => @stock(prize) * prize.cost) }
 
@@ -127,6 +134,7 @@ pub fn Booth.land(edit self) -> Int {
 
 // Buys prizes, or returns them for what they cost, until the shelf has `count`.
 pub fn Booth.set_stock(edit self, prize: Prize, count: Count) {
+  claim succeeds == (old self).can_pay((count - (old self).stock(prize)) * prize.cost)
   claim if fails { identical(self, old self) } else { @stock(prize) == count }
   claim every other: Prize { other == prize or @stock(other) == (old self).stock(other) }
   claim @assets() == (old self).assets()
@@ -145,10 +153,17 @@ pub fn Booth.cost_to_fit(self, row: Int, column: Int, peg: Peg) -> Int {
 
 pub fn Booth.fit(edit self, row: Int, column: Int, peg: Peg) {
   require @board.has_peg(row, column)
+  spec pegs = old @board.pegs
+  claim succeeds == (old self).can_pay(peg.cost - pegs[row][column].cost)
   claim if fails { identical(self, old self) } else { @board.pegs[row][column] == peg }
 
-  // A marble falls through the board whose odds were posted when it was sold.
-  claim (old @falling).is_empty() or fails
+  // That one peg is all that changes, and the owner is no richer or poorer for it.
+  claim if succeeds {
+    @board.pegs == pegs.with_item_at(row, pegs[row].with_item_at(column, peg))
+  }
+
+  claim identical(self, Booth { ..old self, board: @board, cash: @cash })
+  claim @worth() == (old self).worth()
 
   @pay(@cost_to_fit(row, column, peg))
   @board = @board.with_peg(row, column, peg)
@@ -156,8 +171,19 @@ pub fn Booth.fit(edit self, row: Int, column: Int, peg: Peg) {
 
 // The new slot goes in the middle, with the same prize as its neighbor.
 pub fn Booth.add_row(edit self) {
-  claim if fails { identical(self, old self) } else { @board.rows() == (old @board).rows() + 1 }
-  claim (old @falling).is_empty() or fails
+  spec rows = (old @board).rows()
+  claim succeeds == (rows < max_rows and (old self).can_pay(venue_for(rows + 1).cost))
+  claim if fails { identical(self, old self) } else { @board.rows() == rows + 1 }
+
+  // The owner is poorer by just the row's price, and keeps every peg, prize and shelf.
+  claim if succeeds { @cash == old @cash - @venue().cost }
+  claim if succeeds { @worth() == (old self).worth() - @venue().cost }
+  claim @board.pegs[..rows] == old @board.pegs
+  claim if succeeds {
+    @slots == (old @slots)[..(rows + 1) / 2 + 1] + (old @slots)[(rows + 1) / 2..]
+  }
+
+  claim identical(self, Booth { ..old self, board: @board, slots: @slots, cash: @cash })
 
   venue = @next_venue() else fail Refusal.largest_board
   @pay(venue.cost)
@@ -169,17 +195,24 @@ pub fn Booth.add_row(edit self) {
 pub fn Booth.offer(edit self, slot: Int, prize: Prize) {
   require 0 <= slot < @slots.size
   claim fails == not (old @falling).is_empty()
-  claim if fails { identical(self, old self) } else { @slots[slot] == prize }
+  claim @slots == if fails { old @slots } else { (old @slots).with_item_at(slot, prize) }
+  claim identical(self, Booth { ..old self, slots: @slots })
 
   if not @falling.is_empty() { fail Refusal.marbles_falling }
   @slots[slot] = prize
 }
 
-pub fn Booth.set_price(edit self, price: Price) { @price = price }
+pub fn Booth.set_price(edit self, price: Price) {
+  claim identical(self, Booth { ..old self, price })
+
+  @price = price
+}
+
+pub spec fn Booth.can_pay(self, cents: Int) -> Bool { @falling.is_empty() and cents <= @cash }
 
 // Takes money from the till, or puts a refund in it. Nothing is bought while a marble is falling.
 pub fn Booth.pay(edit self, cents: Int) {
-  claim succeeds == ((old @falling).is_empty() and cents <= old @cash)
+  claim succeeds == (old self).can_pay(cents)
   claim if fails { identical(self, old self) } else { @cash == old @cash - cents }
   claim identical(self, Booth { ..old self, cash: @cash })
 

@@ -67,3 +67,27 @@ test "a new row adds a slot in the middle, up to the largest board" {
   expect booth.venue() == :grand_pier and booth.cash == 0
   expect booth.add_row() fails Refusal.largest_board
 }
+
+test "a new row leaves the pegs, the prizes, the shelves and the price as they were" {
+  var booth = Booth()
+  booth.pay(-100_00)
+  booth.fit(0, 0, :left_deflector)
+  booth.fit(3, 2, :right_ramp)
+  booth.set_stock(:robot, 3)
+  booth.offer(2, :robot)
+  booth.set_price(4_25)
+  booth.add_row()
+  expect booth.board.pegs == [
+    [:left_deflector],
+    [:pin, :pin],
+    [:pin, :pin, :pin],
+    [:pin, :pin, :right_ramp, :pin],
+    [:pin, :pin, :pin, :pin, :pin],
+  ]
+
+  expect booth.slots == [:crown, :lollipop, :robot, :robot, :duck, :bear]
+  expect Prize.all.map(prize => booth.stock(prize)) == [18, 14, 14, 4, 3, 2]
+
+  // Of $130, the pegs took $16, the robots $18 and the row $40.
+  expect booth.cash == 56_00 and booth.price == 4_25
+}

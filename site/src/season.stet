@@ -42,6 +42,36 @@ pub type Change =
   | add_row
   | stock_for_a_lucky_day
 
+// Whether `to` is `from` with just this change. Stocking for a lucky day may set any counts.
+spec fn Change.leads(self, from: Booth, to: Booth) -> Bool {
+  pegs = from.board.pegs
+  has_pegs = match self {
+    :fit(row, column, peg) => from.board.has_peg(row, column)
+      and to.board.pegs == pegs.with_item_at(row, pegs[row].with_item_at(column, peg))
+    :add_row => to.board.rows() == pegs.size + 1 and to.board.pegs[..pegs.size] == pegs
+    else => to.board == from.board
+  }
+
+  middle = from.slots.size / 2
+  has_slots = match self {
+    :offer(slot, prize) =>
+      0 <= slot < from.slots.size and to.slots == from.slots.with_item_at(slot, prize)
+    :add_row => to.slots == from.slots[..middle + 1] + from.slots[middle..]
+    else => to.slots == from.slots
+  }
+
+  has_stock = every shelf: Prize {
+    match self {
+      :stock(prize, count) if prize == shelf => to.stock(shelf) == count
+      :stock_for_a_lucky_day => true
+      else => to.stock(shelf) == from.stock(shelf)
+    }
+  }
+
+  has_price = to.price == if self is :price(price) { price } else { from.price }
+  has_pegs and has_slots and has_stock and has_price
+}
+
 // `booth` is as it was in the morning. Later in the day, the afternoon has the one that's in use.
 pub type Season {
   pub readonly booth: Booth = Booth(),
@@ -71,6 +101,14 @@ pub fn Season.winning_day(self) -> Int? {
 // Once the odds are posted for the afternoon, changes are ignored.
 pub fn Season.prepare(edit self, change: Change) {
   claim if old @phase != :morning { identical(self, old self) }
+  claim identical(self, Season { ..old self, booth: @booth })
+
+  // A change that's accepted is made, and no other is.
+  claim if old @phase == :morning and succeeds { change.leads(from: old @booth, to: @booth) }
+
+  // Only a row costs money that can't be had back.
+  spec has_new_row = old @phase == :morning and change == :add_row and succeeds
+  claim @booth.worth() == (old @booth).worth() - (if has_new_row { @booth.venue().cost } else { 0 })
 
   if @phase != :morning { return }
   match change {

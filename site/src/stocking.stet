@@ -32,6 +32,8 @@ pub fn for_a_lucky_day(booth: Booth, occasion: Occasion) -> List<Int> {
 pub fn restock(edit booth: Booth, counts: [Int]) {
   require counts.size == Prize.all.size
   claim booth.assets() == (old booth).assets()
+  claim booth.board == old booth.board and booth.slots == old booth.slots
+  claim booth.price == old booth.price
 
   for shelf, prize in Prize.all {
     booth.set_stock(prize, min(counts[shelf], booth.stock(prize)))
