@@ -39,7 +39,7 @@ pub type Afternoon {
   pub readonly emptied: List<Prize> = [],
   appeal: Appeal,
 }
-  claim 0 <= @served <= @line.size
+  claim 0 <= @served <= @line.size and @beat >= 0
   claim every visitor in @line { 0 <= visitor.ticket < @booth.board.tickets() }
   // Each marble is the one that its player drew, and each win is what that marble's slot holds.
   claim every marble in @booth.falling {
@@ -50,6 +50,21 @@ pub type Afternoon {
       and win.slot == @booth.board.slot_of(@line[win.player].ticket)
       and win.prize == @booth.slots[win.slot]
   }
+  // Nobody gets a second marble, or a second prize.
+  // allow(slow-guard): The largest crowd is 234 visitors.
+  claim every player in 0..@served {
+    @booth.falling.count(marble => marble.player == player)
+        + @wins.count(win => win.player == player)
+      <= 1
+  }
+  // A marble that was sold in the future would keep its player waiting.
+  claim every marble in @booth.falling { 0 <= marble.sold_at <= @beat }
+  // A shelf that a win has left bare is on record.
+  // allow(slow-guard): There are only six prizes to list.
+  claim every win in @wins { @booth.stock(win.prize) > 0 or @emptied.has(win.prize) }
+  // Each marble was paid for once, and each prize is charged for once.
+  claim @accounts.takings == (@wins.size + @booth.falling.size) * @booth.price
+  claim @accounts.prizes == @wins.sum(win => win.prize.cost)
 
 pub Afternoon is Json
 

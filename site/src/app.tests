@@ -1,6 +1,8 @@
 import json
 import test_tabs { css, open_tab, wait }
-import ./helpers { booth_with, open_saved, open_with, till }
+import ./afternoon { Afternoon }
+import ./booth { Booth }
+import ./helpers { booth_with, for_sticker, keen, open_saved, open_with, till }
 
 with test_tabs
 
@@ -42,6 +44,18 @@ test "a save that's damaged, or breaks a rule, gives a new season" {
   expect saved.contains(`"cash":7700`) and saved.contains(`"crown",`)
   tab = open_saved(each(saved[..40], saved.replace("7700", "-1"), saved.replace(`"crown",`, "")))
   expect till(tab) == "$30.00" and tab.is_visible("Open the booth")
+}
+
+test "a saved afternoon that lists a marble twice doesn't give four prizes to three visitors" {
+  booth = Booth()
+  var afternoon = Afternoon(booth, List.filled(3, keen(:reader, for_sticker)))
+  afternoon.step()
+  marble = json.encode(afternoon.booth.falling[0])
+  saved = `{"booth":` + json.encode(booth) + `,"phase":{"open":` + json.encode(afternoon) + "}}"
+  expect open_saved(saved).is_visible("Go on")
+
+  tab = open_saved(saved.replace(marble, "{marble},{marble}"))
+  expect not tab.is_visible("Go on") and tab.is_visible("Open the booth")
 }
 
 test "nothing that a person presses makes the page fail" {

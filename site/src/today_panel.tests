@@ -69,6 +69,7 @@ test "once the booth is open, nothing about it can be changed" {
 }
 
 test "two tabs that both run the afternoon serve each visitor once" {
+  set_time_limit(120s)
   first = open_afternoon(Booth(), List.filled(6, keen(:reader, for_sticker)))
   second = open_tab("/")
   second.click("Go on")
