@@ -65,14 +65,36 @@ pub type Afternoon {
   // Each marble was paid for once, and each prize is charged for once.
   claim @accounts.takings == (@wins.size + @booth.falling.size) * @booth.price
   claim @accounts.prizes == @wins.sum(win => win.prize.cost)
+  // The odds, the prizes, the price and the crowd are fixed once the booth opens.
+  claim every method {
+    @has_terms_of(old @booth) and @line == old @line and @appeal == old @appeal
+  }
+  // Every cent that comes or goes is in the accounts.
+  claim every method { @opening_assets() == (old self).opening_assets() }
+  // A shelf goes on record only by being bare, and then stays there.
+  claim every method {
+    every prize: Prize {
+      if (old @emptied).has(prize) {
+        @emptied.has(prize)
+      } else {
+        not @emptied.has(prize) or @booth.stock(prize) == 0
+      }
+    }
+  }
 
 pub Afternoon is Json
 
 pub fn Afternoon.new(booth: Booth, take line: List<Visitor>) -> Afternoon {
   require every visitor in line { 0 <= visitor.ticket < booth.board.tickets() }
   require booth.falling.is_empty()
+  claim identical(result, Afternoon { booth, line, appeal: crowd.appeal_of(booth) })
 
   Afternoon { booth, line, appeal: crowd.appeal_of(booth) }
+}
+
+// Whether it has this booth's pegs, prizes and price.
+pub fn Afternoon.has_terms_of(self, booth: Booth) -> Bool {
+  @booth.board == booth.board and @booth.slots == booth.slots and @booth.price == booth.price
 }
 
 pub fn Afternoon.to_come(self) -> Int { @line.size - @served }
@@ -85,6 +107,9 @@ pub fn Afternoon.is_over(self) -> Bool { @to_come() == 0 and @booth.falling.is_e
 
 // Whether a shelf is bare, with visitors still to come. Nothing happens until it's filled.
 pub fn Afternoon.is_stalled(self) -> Bool {
+  spec is_bare = any prize: Prize { @booth.can_award(prize) and @booth.stock(prize) == 0 }
+  claim result == (@served < @line.size and @booth.falling.is_empty() and is_bare)
+
   @to_come() > 0 and @booth.falling.is_empty() and not @booth.can_sell()
 }
 
@@ -101,18 +126,22 @@ fn Afternoon.next_is_tempted(self) -> Bool {
 // What the booth had when it opened, going by the accounts.
 pub spec fn Afternoon.opening_assets(self) -> Int { @booth.assets() - @accounts.balance() }
 
+// How many of this prize the booth has had today, on the shelf or handed over.
+pub spec fn Afternoon.supply(self, prize: Prize) -> Int {
+  @booth.stock(prize) + @wins.count(win => win.prize == prize)
+}
+
 pub fn Afternoon.step(edit self) {
   // Prizes leave the shelves only by being won, one for each win.
-  claim every prize: Prize {
-    @booth.stock(prize) + @times_won(prize)
-      == (old @booth).stock(prize) + (old self).times_won(prize)
-  }
+  claim every prize: Prize { @supply(prize) == (old self).supply(prize) }
 
-  // Everyone who has paid has a prize, or a marble that's still falling.
-  claim @accounts.takings - old @accounts.takings
-    == (@turns_sold() - (old self).turns_sold()) * @booth.price
-  claim @opening_assets() == (old self).opening_assets()
-  claim @booth.board == old @booth.board and @booth.slots == old @booth.slots
+  // Each beat moves a visitor or a marble along, or else brings a landing nearer.
+  claim @moves_left() <= (old self).moves_left()
+  claim if @moves_left() == (old self).moves_left() {
+    (old self).is_over()
+      or (old self).is_stalled()
+      or @beats_to_next_landing() < (old self).beats_to_next_landing()
+  }
 
   @beat += 1
   if @booth.falling.first() is some(marble) and @beat - marble.sold_at >= beats_to_fall { @land() }
@@ -152,9 +181,24 @@ fn Afternoon.serve(edit self) {
 // Plays on until everyone has gone home, or a shelf is bare.
 pub fn Afternoon.play_out(edit self) {
   claim @is_over() or @is_stalled()
-  claim @opening_assets() == (old self).opening_assets()
+  claim every prize: Prize { @supply(prize) == (old self).supply(prize) }
 
-  while not @is_over() and not @is_stalled() { @step() }
+  // No marble falls for ever, and nobody waits for ever at the counter.
+  claim terminates
+
+  while not @is_over() and not @is_stalled() {
+    decreases (@moves_left(), @beats_to_next_landing())
+
+    @step()
+  }
+}
+
+// At most, each visitor has still to step up, and each marble to land.
+spec fn Afternoon.moves_left(self) -> Int { 2 * @to_come() + @booth.falling.size }
+
+spec fn Afternoon.beats_to_next_landing(self) -> Int {
+  marble = @booth.falling.first() else return 0
+  max(marble.sold_at + beats_to_fall - @beat, 0)
 }
 
 // A runner fetches prizes at once, for twice their cost.
@@ -163,12 +207,29 @@ pub fn runner_cost(prize: Prize, count: Int) -> Int { 2 * prize.cost * count }
 // How many to send the runner for: what would be won on average if two in three of those who are
 // left played, or as many as the till can pay for.
 pub fn Afternoon.runner_load(self, prize: Prize) -> Int {
+  claim (result > 0)
+    == (@to_come() > 0 and @booth.can_award(prize) and @booth.cash >= 2 * prize.cost)
+
   wanted = (2 * @to_come() * odds.ways_to_win(@booth, prize)).ceil_div(3 * @booth.board.tickets())
   min(min(wanted, shelf_size), @booth.cash / runner_cost(prize, 1))
 }
 
 pub fn Afternoon.send_runner(edit self, prize: Prize) {
-  claim @opening_assets() == (old self).opening_assets()
+  claim succeeds
+  claim identical(self, Afternoon { ..old self, booth: @booth, accounts: @accounts })
+
+  // If the till can pay for one of a prize that has sold out, the runner brings at least one.
+  claim if (old self).is_stalled() and (old @booth).sold_out().has(prize) {
+    @booth.stock(prize) > 0 or old @booth.cash < 2 * prize.cost
+  }
+
+  // The runner only adds to this one shelf, and is paid twice the cost of what's added.
+  spec had = (old @booth).stock(prize)
+  claim @booth.stock(prize) >= had
+  claim @booth.cash == old @booth.cash - 2 * prize.cost * (@booth.stock(prize) - had)
+  claim every other: Prize {
+    other == prize or @booth.stock(other) == (old @booth).stock(other)
+  }
 
   if not @is_stalled() or @booth.stock(prize) > 0 { return }
   count = @runner_load(prize)
@@ -178,10 +239,21 @@ pub fn Afternoon.send_runner(edit self, prize: Prize) {
   @accounts.runner += surcharge
 }
 
+// Whether this is `earlier`, with nothing changed but that packing up has been paid for.
+pub spec fn Afternoon.is_packed_from(self, earlier: Afternoon) -> Bool {
+  fee = @accounts.packing - earlier.accounts.packing
+  stock = earlier.booth.assets() - earlier.booth.cash
+  fee == min(stock * packing_percent / 100, earlier.booth.cash)
+    and @booth.cash == earlier.booth.cash - fee
+    and (every prize: Prize { @booth.stock(prize) == earlier.booth.stock(prize) })
+    and identical(self, Afternoon { ..earlier, booth: @booth, accounts: @accounts })
+    and @accounts == Accounts { ..earlier.accounts, packing: @accounts.packing }
+}
+
 // Pays for packing up, as far as the till can. It's refused while anyone is owed a prize.
 pub fn Afternoon.pack_up(edit self) {
   claim succeeds == (old @booth).falling.is_empty()
-  claim @opening_assets() == (old self).opening_assets()
+  claim if succeeds { @is_packed_from(old self) } else { identical(self, old self) }
 
   fee = min(@booth.stock_value() * packing_percent / 100, @booth.cash)
   @booth.pay(fee)

@@ -52,6 +52,9 @@ pub fn of_prize(booth: Booth, prize: Prize) -> Fraction {
 pub fn ways_to_win(booth: Booth, prize: Prize) -> Int {
   claim result == ways_among(booth, prize, booth.slots.size)
 
+  // The prizes that have odds posted are just those that the booth has to stock.
+  claim (result > 0) == booth.can_award(prize)
+
   var ways = 0
   for slot, held in booth.slots {
     if held == prize { ways += booth.board.ways[slot] }
@@ -73,6 +76,9 @@ fn average(booth: Booth, value: fn(Prize) -> Int) -> Int {
 // The tickets that win this prize in the first `slots` slots.
 pub spec fn ways_among(booth: Booth, prize: Prize, slots: Int) -> Int {
   require 0 <= slots <= booth.slots.size
+  claim result >= 0
+  claim (result > 0)
+    == any slot in 0..slots { booth.slots[slot] == prize and booth.board.ways[slot] > 0 }
 
   if slots == 0 { return 0 }
   ways_among(booth, prize, slots - 1)
