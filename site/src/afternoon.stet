@@ -119,8 +119,16 @@ pub fn Afternoon.is_holding(self) -> Bool {
 }
 
 fn Afternoon.next_is_tempted(self) -> Bool {
+  claim result == @next_would_play(sees_winner: @parade is not none)
+
   visitor = @line.get(@served) else return false
   @appeal.tempts(visitor, @booth.price, @parade is not none)
+}
+
+// Whether the next visitor wants a turn, asked of someone just like them who has no ticket yet.
+spec fn Afternoon.next_would_play(self, sees_winner: Bool) -> Bool {
+  visitor = @line.get(@served) else return false
+  @appeal.tempts(Visitor { ..visitor, ticket: 0 }, @booth.price, sees_winner)
 }
 
 // What the booth had when it opened, going by the accounts.
@@ -134,6 +142,15 @@ pub spec fn Afternoon.supply(self, prize: Prize) -> Int {
 pub fn Afternoon.step(edit self) {
   // Prizes leave the shelves only by being won, one for each win.
   claim every prize: Prize { @supply(prize) == (old self).supply(prize) }
+
+  // Only the next visitor can be sold a marble, and only if they want one.
+  claim 0 <= @turns_sold() - (old self).turns_sold() <= @served - old @served <= 1
+  claim @turns_sold() == (old self).turns_sold() or (old self).next_would_play(sees_winner: true)
+
+  // Someone who wants a turn waits until it can be sold, and is never sent away without it.
+  claim if (old self).next_is_tempted() {
+    @turns_sold() - (old self).turns_sold() == @served - old @served
+  }
 
   // Each beat moves a visitor or a marble along, or else brings a landing nearer.
   claim @moves_left() <= (old self).moves_left()
@@ -258,4 +275,29 @@ pub fn Afternoon.pack_up(edit self) {
   fee = min(@booth.stock_value() * packing_percent / 100, @booth.cash)
   @booth.pay(fee)
   @accounts.packing += fee
+}
+
+// The posted odds govern the marbles that are sold only if a ticket has no say in whether its
+// visitor plays. So this gives a visitor who is still to come another ticket, and plays a beat both
+// ways. The same people play, and until that visitor has been served the afternoons still differ in
+// just the ticket, so it holds at the next beat too.
+pub fn ticket_has_no_say(afternoon: Afternoon, player: Int, ticket: Int) -> Bool {
+  require afternoon.served <= player < afternoon.line.size
+  require 0 <= ticket < afternoon.booth.board.tickets()
+  claim result
+
+  var drawn = copy afternoon, swapped = afternoon.with_ticket(player, ticket)
+  drawn.step()
+  swapped.step()
+  swapped.served == drawn.served
+    and swapped.turns_sold() == drawn.turns_sold()
+    and (drawn.served > player or swapped == drawn.with_ticket(player, ticket))
+}
+
+fn Afternoon.with_ticket(self, player: Int, ticket: Int) -> Afternoon {
+  require @served <= player < @line.size and 0 <= ticket < @booth.board.tickets()
+
+  var line = copy @line
+  line[player].ticket = ticket
+  Afternoon { ..self, line }
 }

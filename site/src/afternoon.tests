@@ -95,3 +95,22 @@ test "each player wins the prize in their own marble's slot" (seed: u32, top: Pe
   expect afternoon.accounts.prizes == afternoon.wins.sum(win => win.prize.cost)
   expect afternoon.emptied == afternoon.booth.sold_out()
 }
+
+test "whoever plays would have played with any other ticket" (seed: u32, day: Occasion) {
+  var booth = Booth(), rng = random.new(seed)
+  booth.pay(-30_00)
+  booth.offer(1, :robot)
+  booth.set_stock(:robot, 8)
+  line = crowd.gather(booth, day, edit rng)
+  player = rng.below(line.size)
+  var plays = Set<Bool>()
+
+  // These land in each of the five slots.
+  for ticket in [for_crown, 63, for_sticker, 3, for_bear] {
+    var afternoon = Afternoon(booth, line).with_ticket(player, ticket)
+    afternoon.play_out()
+    plays.add(afternoon.wins.any(win => win.player == player))
+  }
+
+  expect plays.size == 1
+}
