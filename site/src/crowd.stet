@@ -46,15 +46,27 @@ pub data Visitor is Json { kind: Kind, keenness: Keenness, ticket: Int }
 // Draws an afternoon's visitors. Every ticket is as likely as every other, whoever holds it.
 pub fn gather(booth: Booth, occasion: Occasion, edit rng: Rng) -> List<Visitor> {
   claim every visitor in result { 0 <= visitor.ticket < booth.board.tickets() }
+  claim result.size == occasion.visitors(booth)
+
+  // The line is everyone who was drawn, just as they were drawn.
+  claim before draw_visitor(_, among, _) { among == booth.board.tickets() }
+  claim result.map(visitor => some(visitor)) == draw_visitor.calls.map(call => call.result)
 
   tickets = booth.board.tickets()
   var line = List<Visitor>()
-  for _ in 0..occasion.visitors(booth) {
-    kind = kind_for(occasion, rng.below(100))
-    line.push(Visitor { kind, keenness: 1 + rng.below(100), ticket: rng.below(tickets) })
-  }
-
+  for _ in 0..occasion.visitors(booth) { line.push(draw_visitor(occasion, tickets, edit rng)) }
   line
+}
+
+fn draw_visitor(occasion: Occasion, tickets: Int, edit rng: Rng) -> Visitor {
+  require tickets > 0
+
+  // The ticket is a draw of its own from all that there are, just as the generator gave it.
+  claim Rng.below.calls.size == 3
+  claim last Rng.below(_, among) returned drawn and among == tickets and result.ticket == drawn
+
+  kind = kind_for(occasion, rng.below(100))
+  Visitor { kind, keenness: 1 + rng.below(100), ticket: rng.below(tickets) }
 }
 
 fn kind_for(occasion: Occasion, percentile: Int) -> Kind {

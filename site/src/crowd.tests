@@ -1,3 +1,6 @@
+import ./board { max_rows, min_rows }
+import ./helpers { booth_of, is_about }
+
 fn visitor(kind: Kind, keenness: Keenness) -> Visitor { Visitor { kind, keenness, ticket: 0 } }
 
 test "odds readers pay up to what the average prize is worth, as far as their purse goes" {
@@ -58,6 +61,33 @@ test "the crowd has the occasion's size and mix, and its marbles land as posted"
   for slot, expected in [1625, 6500, 9750, 6500, 1625] {
     landed = line.count(one => booth.board.slot_of(one.ticket) == slot)
     expect (landed - expected).pow(2) < 16 * expected
+  }
+}
+
+fn digit(ticket: Int, place: Int) -> Int { (ticket >> (2 * place)) % 4 }
+
+test "on every board, each row's luck is even, whoever plays and whatever another row did" {
+  rows = each(min_rows..=max_rows)
+  booth = booth_of(rows)
+  var rng = random.new(rows), line = List<Visitor>()
+  while line.size < 20_000 { line.append(gather(booth, :sunny, edit rng)) }
+  groups = Kind.all.map(kind => line.filter(one => one.kind == kind))
+    + [line.filter(one => one.keenness > 50)]
+  for place in 0..rows {
+    for group in groups {
+      var counts = [0; 4]
+      for one in group { counts[digit(one.ticket, place)] += 1 }
+      expect counts.all(count => is_about(count, group.size, 1.0 / 4.0))
+    }
+
+    for other in 0..place {
+      var pairs = [0; 16]
+      for one in line {
+        pairs[4 * digit(one.ticket, place) + digit(one.ticket, other)] += 1
+      }
+
+      expect pairs.all(count => is_about(count, line.size, 1.0 / 16.0))
+    }
   }
 }
 

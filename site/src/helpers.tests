@@ -44,3 +44,22 @@ pub fn till(tab: BrowserTab) -> Text { tab.texts(css(".till strong")).join("") }
 
 // The numbers of the fractions under the slots, from left to right.
 pub fn posted(tab: BrowserTab) -> Text { tab.texts(css(".posted text")).join(" ") }
+
+// The first booth, grown to this many rows, with $1,000 left in the till.
+pub fn booth_of(rows: Int) -> Booth {
+  var booth = booth_with(10_000_00)
+  {
+    while booth.board.rows() < rows { booth.add_row() }
+    booth.pay(booth.cash - 1000_00)
+  } catch _ {
+    panic("there's no board of {rows} rows")
+  }
+
+  booth
+}
+
+// Whether a count is within five standard deviations of this share of the tries. That's wide enough
+// for thousands of fair counts to pass together, and a share of none or all has to be exact.
+pub fn is_about(count: Int, tries: Int, share: F64) -> Bool {
+  (F64(count) - F64(tries) * share).abs() <= 5.0 * (F64(tries) * share * (1.0 - share)).sqrt()
+}

@@ -1,3 +1,6 @@
+import ./board { max_rows, min_rows }
+import ./helpers { booth_of, is_about }
+
 const promise = Promise { profit: 10_00, risk: 25 }
 
 fn assets(booth: Booth) -> Int { booth.cash + booth.stock_value() }
@@ -41,6 +44,30 @@ test "a season reads back as it was saved, at any beat" (seed: u64, beats: u8) {
   for _ in 0..beats { season.step() }
   season.close()
   expect json.try_decode<Season>(json.encode(season)) == season
+}
+
+test "on every board, the marbles that are really sold land as posted" {
+  rows = each(min_rows..=max_rows)
+  var morning = Season { booth: booth_of(rows) }
+  morning.prepare(:fit(0, 0, :left_deflector))
+  morning.prepare(:fit(rows - 1, rows - 1, :left_ramp))
+  morning.prepare(:offer(1, :robot))
+  morning.prepare(:price(25))
+  morning.prepare(:stock_for_a_lucky_day)
+  var slots = List<Int>()
+  for seed in u64(0)..300 {
+    var season = copy morning
+    season.open(seed, promise)
+    season.play_out()
+    :open(afternoon) = season.phase else panic("the booth didn't open")
+    slots.append(afternoon.wins.map(win => win.slot))
+  }
+
+  expect slots.size > 5000
+  board = morning.booth.board
+  for slot, ways in board.ways {
+    expect is_about(slots.count(it => it == slot), slots.size, F64(ways) / F64(board.tickets()))
+  }
 }
 
 test "Best in Show takes the Grand Pier, the profit, and shelves that held" {
