@@ -97,6 +97,15 @@ pub fn Afternoon.has_terms_of(self, booth: Booth) -> Bool {
   @booth.board == booth.board and @booth.slots == booth.slots and @booth.price == booth.price
 }
 
+// Whether it could have begun with this booth: it has the same terms, and the accounts explain all
+// that has happened to the till and the stock since.
+pub spec fn Afternoon.began_with(self, booth: Booth) -> Bool {
+  @has_terms_of(booth)
+    and @opening_assets() == booth.assets()
+    and Prize.all.all(prize => @supply(prize) >= booth.stock(prize))
+    and @booth.cash == booth.cash + @accounts.takings - 2 * @accounts.runner - @accounts.packing
+}
+
 pub fn Afternoon.to_come(self) -> Int { @line.size - @served }
 
 pub fn Afternoon.turns_sold(self) -> Int { @wins.size + @booth.falling.size }

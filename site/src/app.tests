@@ -58,6 +58,13 @@ test "a saved afternoon that lists a marble twice doesn't give four prizes to th
   expect not tab.is_visible("Go on") and tab.is_visible("Open the booth")
 }
 
+test "a saved evening with no line in the ledger doesn't leave the owner with no way on" {
+  var afternoon = Afternoon(Booth(), [])
+  afternoon.pack_up()
+  tab = open_saved(`{"phase":{"evening":` + json.encode(afternoon) + "}}")
+  expect tab.is_visible("Day 1 · Village Green") and not tab.is_disabled("Open the booth")
+}
+
 test "nothing that a person presses makes the page fail" {
   set_time_limit(120s)
   tab = open_with(booth_with(each(0, 900_00)))

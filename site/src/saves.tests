@@ -1,6 +1,7 @@
 // What a browser may hold. The golden files are one season's second day, as the first release saved
 // it: after a runner has been, and then after packing up early.
 import json
+import ./prizes { Prize }
 import ./season { Season }
 
 const afternoon_save: Str = embed "golden/afternoon.json"
@@ -33,4 +34,47 @@ test "a save's accounts have to match its marbles and prizes" {
 test "a save can't hold a marble in the air for ever, or forget a bare shelf" {
   expect is_refused(afternoon_save, `"sold_at":15`, `"sold_at":9000000000000`)
   expect is_refused(evening_save, `"emptied":["duck","bear"]`, `"emptied":["duck"]`)
+}
+
+// Each of these changes the morning's booth, and leaves the afternoon's as it was.
+test "a saved afternoon has to have begun with the morning's booth" {
+  save = each(afternoon_save, evening_save)
+  start = save.find_bytes(`"phase"`) else panic("the save has no phase")
+  (was, now) = each(
+    (`"bear"]`, `"robot"]`),
+    (`"right_deflector"`, `"left_deflector"`),
+    (`"price":300`, `"price":325`),
+    (`"cash":2584`, `"cash":2585`),
+    (`[23,16,`, `[22,16,`),
+    // These are worth the same, but three stickers can't turn into a lollipop.
+    (`[23,16,`, `[26,15,`),
+  )
+
+  morning = save[..start]
+  expect is_refused(save, morning, morning.replace(was, now))
+}
+
+test "a saved evening has to end the ledger with its own line" {
+  ledger = evening_save.cut_text(`"ledger":`).1 else panic("the save has no ledger")
+  first_day = afternoon_save.cut_text(`"ledger":`).1 else panic("the save has no ledger")
+  expect is_refused(evening_save, ledger, "[]}")
+  expect is_refused(evening_save, ledger, first_day)
+  (was, now) = each(
+    ("village_green", "grand_pier"),
+    (`"risk":25`, `"risk":26`),
+    (`"takings":5400`, `"takings":54000`),
+    (`"turns":18`, `"turns":19`),
+    (`"missed":15`, `"missed":0`),
+    (`["duck","bear"]`, "[]"),
+  )
+
+  expect is_refused(evening_save, ledger, ledger.replace(was, now))
+}
+
+test "the next morning has the evening's till, stock and pegs" {
+  var season = json.decode<Season>(evening_save)
+  season.next_morning()
+  expect season.day() == 3 and season.booth.cash == 68_40
+  expect Prize.all.map(prize => season.booth.stock(prize)) == [17, 15, 1, 6, 0, 0]
+  expect season.booth.board.pegs[1] == [:right_deflector, :pin]
 }

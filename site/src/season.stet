@@ -30,6 +30,16 @@ pub fn Day.is_best_in_show(self) -> Bool {
   @venue == :grand_pier and @emptied.is_empty() and @accounts.profit() >= winning_profit
 }
 
+// Whether this is the line for that afternoon.
+fn Day.records(self, afternoon: Afternoon, promise: Promise) -> Bool {
+  @venue == afternoon.booth.venue()
+    and @promise == promise
+    and @accounts == afternoon.accounts
+    and @turns == afternoon.wins.size
+    and @missed == afternoon.line.size - afternoon.served
+    and @emptied == afternoon.emptied
+}
+
 pub type Phase = morning | open(Afternoon) | evening(Afternoon)
 
 pub Phase is Json
@@ -82,6 +92,28 @@ pub type Season {
   // Nobody is left waiting overnight for a prize.
   claim @booth.falling.is_empty()
   claim if @phase is :evening(afternoon) { afternoon.booth.falling.is_empty() }
+  // The afternoon is played at the booth that was set up, and forecast, in the morning.
+  claim if @phase is :open(afternoon) | :evening(afternoon) { afternoon.began_with(@booth) }
+  // In the evening, the ledger's last line is that afternoon's.
+  claim if @phase is :evening(afternoon) {
+    @ledger.last() is some(day) and day.records(afternoon, @promise)
+  }
+  // What's written in the ledger stays there, and it gains a line only when an afternoon closes.
+  claim every method {
+    if old @phase is :open(_) and @phase is :evening(_) {
+      @ledger.size == old @ledger.size + 1 and @ledger[..@ledger.size - 1] == old @ledger
+    } else {
+      @ledger == old @ledger
+    }
+  }
+  // An afternoon can't be abandoned, or have its crowd or its forecast changed.
+  claim every method {
+    if old @phase is :open(earlier) {
+      @phase is :open(later) | :evening(later)
+        and later.line == earlier.line
+        and identical(self, Season { ..old self, phase: @phase, ledger: @ledger })
+    }
+  }
 
 pub Season is Json
 
@@ -125,6 +157,22 @@ pub fn Season.prepare(edit self, change: Change) {
 }
 
 pub fn Season.open(edit self, seed: u64, promise: Promise) {
+  claim identical(self, Season { ..old self, phase: @phase, promise: @promise })
+  claim if old @phase == :morning and (old @booth).can_sell() {
+    @phase is :open(afternoon)
+      and afternoon.served == 0
+      and afternoon.booth == @booth
+      and @promise == promise
+  } else {
+    identical(self, old self)
+  }
+
+  // The crowd is the first that's gathered, with nobody's ticket changed.
+  claim crowd.gather.calls.size <= 1
+  claim if old @phase == :morning and @phase is :open(afternoon) {
+    last crowd.gather(@booth, _, _) returned line and afternoon.line == line
+  }
+
   if @phase != :morning or not @booth.can_sell() { return }
   var rng = random.new(seed)
   @phase = :open(Afternoon(@booth, crowd.gather(@booth, @occasion(), edit rng)))
@@ -147,6 +195,15 @@ pub fn Season.send_runner(edit self, prize: Prize) {
 
 // Closes for the day, if everyone has gone or the booth has sold out.
 pub fn Season.close(edit self) {
+  // The evening has the afternoon as it ended.
+  claim if old @phase is :open(running) and (running.is_over() or running.is_stalled()) {
+    @phase is :evening(packed) and packed.is_packed_from(running)
+  } else {
+    identical(self, old self)
+  }
+
+  claim identical(self, Season { ..old self, phase: @phase, ledger: @ledger })
+
   :open(running) = @phase else return
   if not running.is_over() and not running.is_stalled() { return }
   var afternoon = copy running
@@ -164,6 +221,18 @@ pub fn Season.close(edit self) {
 }
 
 pub fn Season.next_morning(edit self) {
+  // The booth is just as it was packed up, with its till, its stock and its pegs.
+  claim if old @phase is :evening(afternoon) {
+    identical(self, Season { ..old self, booth: afternoon.booth, phase: :morning })
+  } else {
+    identical(self, old self)
+  }
+
+  // So from one morning to the next, the owner gains just the profit on the ledger's new line.
+  claim if old @phase is :evening(_) and @ledger.last() is some(day) {
+    @booth.worth() == (old @booth).worth() + day.accounts.balance()
+  }
+
   :evening(afternoon) = @phase else return
   @booth = afternoon.booth
   @phase = :morning

@@ -46,6 +46,45 @@ test "a season reads back as it was saved, at any beat" (seed: u64, beats: u8) {
   expect json.try_decode<Season>(json.encode(season)) == season
 }
 
+type Move = change(Change) | open(u8) | beats(u8) | skip | runner(Prize) | close | next_morning
+
+// A save that breaks a claim is thrown away, so no real game may ever come to one.
+test "whatever the owner does, the season can be saved, and no cent is lost" (moves: List<Move>) {
+  var season = Season { booth: booth_of(min_rows) }
+  started_with = assets(season.booth)
+  for move in moves {
+    _ = make(edit season, move) catch _ {}
+    expect json.try_decode<Season>(json.encode(season)) == season
+    booth = season.booth
+    earned = season.ledger[..season.day() - 1].sum(day => day.accounts.profit())
+    rows = Venue.all[..booth.board.rows() - min_rows + 1].sum(venue => venue.cost)
+    pegs = booth.board.pegs.sum(row => row.sum(peg => peg.cost))
+    expect assets(booth) == started_with + earned - rows - pegs
+  }
+}
+
+fn make(edit season: Season, move: Move) {
+  match move {
+    :change(change) => season.prepare(on_board(change, season.booth.board.rows()))
+    :open(seed) => season.open(seed, promise)
+    :beats(count) => for _ in 0..count { season.step() }
+    :skip => season.play_out()
+    :runner(prize) => season.send_runner(prize)
+    :close => season.close()
+    :next_morning => season.next_morning()
+  }
+}
+
+// The page has buttons only for the pegs and slots that there are.
+fn on_board(change: Change, rows: Int) -> Change {
+  match change {
+    :fit(row, column, peg) =>
+      :fit(row.floor_mod(rows), column.floor_mod(row.floor_mod(rows) + 1), peg)
+    :offer(slot, prize) => :offer(slot.floor_mod(rows + 1), prize)
+    else => change
+  }
+}
+
 test "on every board, the marbles that are really sold land as posted" {
   rows = each(min_rows..=max_rows)
   var morning = Season { booth: booth_of(rows) }
