@@ -161,6 +161,16 @@ pub fn Afternoon.step(edit self) {
     @turns_sold() - (old self).turns_sold() == @served - old @served
   }
 
+  // They don't have to wait if the shelves cover every result.
+  claim if (old self).next_is_tempted() and (old @booth).can_sell() { @served > old @served }
+
+  // No win is taken back, and a new one goes to the player whose marble landed.
+  claim @wins == old @wins
+    or (old @booth.falling.first() is some(marble)
+      and @wins.last() is some(win)
+      and win.player == marble.player
+      and @wins == old @wins + [win])
+
   // Each beat moves a visitor or a marble along, or else brings a landing nearer.
   claim @moves_left() <= (old self).moves_left()
   claim if @moves_left() == (old self).moves_left() {

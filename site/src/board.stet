@@ -96,6 +96,9 @@ pub fn Board.slot_of(self, ticket: Int) -> Int {
 pub fn Board.route(self, ticket: Int) -> List<Int> {
   require 0 <= ticket < @tickets()
 
+  // The marble that's drawn starts at the top peg, and ends in the slot whose prize it wins.
+  claim result.size == @rows() + 1 and result[0] == 0 and result[@rows()] == @slot_of(ticket)
+
   List.filled_by(@rows() + 1, row => follow(@pegs, row, ticket / tickets_for(@rows() - row)))
 }
 

@@ -34,6 +34,9 @@ pub fn restock(edit booth: Booth, counts: [Int]) {
   claim booth.assets() == (old booth).assets()
   claim booth.board == old booth.board and booth.slots == old booth.slots
   claim booth.price == old booth.price
+  claim if succeeds {
+    every shelf, prize in Prize.all { booth.stock(prize) == counts[shelf] }
+  }
 
   for shelf, prize in Prize.all {
     booth.set_stock(prize, min(counts[shelf], booth.stock(prize)))
