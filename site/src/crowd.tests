@@ -64,6 +64,25 @@ test "the crowd has the occasion's size and mix, and its marbles land as posted"
   }
 }
 
+test "each occasion brings its own crowd, and every degree of keenness is as common" {
+  (occasion, size, readers, chasers) = each(
+    (Occasion.sunny, 40, 0.4, 0.3),
+    (Occasion.school_trip, 40, 0.2, 0.6),
+    (Occasion.math_club, 40, 0.7, 0.1),
+    (Occasion.holiday, 52, 0.2, 0.2),
+    (Occasion.drizzle, 28, 0.5, 0.3),
+  )
+
+  var rng = random.new(1), line = List<Visitor>()
+  for _ in 0..500 { line.append(gather(Booth(), occasion, edit rng)) }
+  expect line.size == 500 * size
+  expect is_about(line.count(one => one.kind == :reader), line.size, readers)
+  expect is_about(line.count(one => one.kind == :chaser), line.size, chasers)
+  for keenness in 1..=100 {
+    expect is_about(line.count(one => one.keenness == keenness), line.size, 0.01)
+  }
+}
+
 fn digit(ticket: Int, place: Int) -> Int { (ticket >> (2 * place)) % 4 }
 
 test "on every board, each row's luck is even, whoever plays and whatever another row did" {

@@ -1,5 +1,5 @@
 import test_tabs { css, open_tab }
-import ./helpers { booth_with, open_with, posted, till }
+import ./helpers { booth_of, booth_with, open_with, posted, till }
 
 with test_tabs
 
@@ -16,6 +16,15 @@ test "a deflector is paid for, changes the odds, and can be returned" {
   expect tab.texts(css(".cost")) == ["$8", "fitted", "$4 back", "$0", "$8"]
   tab.click("Plain peg")
   expect till(tab) == "$30.00" and posted(tab) == "1 16 1 4 3 8 1 4 1 16"
+}
+
+test "a lopsided board of ten rows posts each slot's odds under that slot" {
+  var booth = booth_of(10)
+  booth.fit(0, 0, :left_ramp)
+
+  // After the ramp, nine rows of plain pegs give 1, 9, 36, 84 and 126 in 512, and back down.
+  expect posted(open_with(booth))
+    == "1 512 9 512 9 128 21 128 63 256 63 256 21 128 9 128 9 512 1 512 0"
 }
 
 test "the streams are as wide as their share, and a ramp cuts one off" {

@@ -21,6 +21,20 @@ test "a day goes from morning to morning, and leaves a line in the ledger" (seed
   expect assets(season.booth) == assets(Booth()) + season.ledger[0].accounts.profit()
 }
 
+test "the crowd that comes is that of the day's own occasion" {
+  var season = Season { booth: booth_of(min_rows) }, sizes = List<Int>()
+  for _ in 0..6 {
+    season.prepare(:stock_for_a_lucky_day)
+    season.open(1, promise)
+    if season.phase is :open(afternoon) { sizes.push(afternoon.line.size) }
+    season.play_out()
+    season.close()
+    season.next_morning()
+  }
+
+  expect sizes == [40, 40, 40, 52, 28, 40]
+}
+
 test "the booth won't open with a bare shelf" {
   var season = Season()
   season.prepare(:stock(:bear, 0))
@@ -116,10 +130,12 @@ test "Best in Show takes the Grand Pier, the profit, and shelves that held" {
     Day { ..day, venue: :city_carnival },
     Day { ..day, emptied: [:sticker] },
     Day { ..day, accounts: Accounts { ..accounts, packing: 1 } },
+    Day { ..day, accounts: Accounts { ..accounts, prizes: 1 } },
+    Day { ..day, accounts: Accounts { ..accounts, runner: 1 } },
   ]
 
   expect Season { ledger: also_rans }.winning_day() is none
-  expect Season { ledger: also_rans + [day, day] }.winning_day() == 4
+  expect Season { ledger: also_rans + [day, day] }.winning_day() == 6
 }
 
 // A sensible owner's morning: move up when there's money to spare, offer the bear only when a few

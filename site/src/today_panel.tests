@@ -1,6 +1,6 @@
 import test_tabs { css, open_tab, wait }
 import ./booth { Booth }
-import ./helpers { for_crown, for_sticker, keen, open_afternoon, stingy, till }
+import ./helpers { booth_of, for_crown, for_sticker, keen, open_afternoon, stingy, till }
 
 with test_tabs
 
@@ -23,6 +23,22 @@ test "a turn is paid for, falls to its slot, and takes a prize off the shelf" {
   // The slot that lit up last is the middle one, which is 122.4 wide.
   expect tab.attribute(css(".flash"), "x") == "298.8"
   expect tab.is_visible("The booth has closed for the day.")
+}
+
+test "on the largest board, a marble is seen to fall into the slot that it wins" {
+  var booth = booth_of(10)
+  booth.offer(3, :crown)
+  booth.set_price(25)
+
+  // In base four this is 3303303303, which goes right at the third, sixth and ninth rows.
+  tab = open_afternoon(booth, [keen(:reader, 0b11_11_00_11_11_00_11_11_00_11)])
+  wait(2870ms)
+
+  // The fourth of the eleven slots is centered on 245.
+  place = tab.attribute(css(".tally + .marble"), "transform") else panic("there's no marble")
+  expect place.starts_with("translate(24")
+  wait(200ms)
+  expect tab.texts(css(".tally")).join("") == "00010000000" and tab.is_visible("3 crowns")
 }
 
 test "pausing stops the afternoon, and Fast runs it at three times the pace" {
