@@ -28,27 +28,52 @@ which way it goes at that row's peg. These are proved for every board and booth:
 - **The posted odds are exact.** A slot's fraction equals the share of all tickets that the pegs
   send there, and a prize's is the sum of its slots'.
 - **They total one,** both by slot and by prize.
-- **They govern every marble.** Each win is the prize in the slot that its player's ticket leads to,
-  and no marble lands where the odds are zero. Pegs and prizes can't change while a marble is
-  falling, and a visitor's ticket has no say in whether they're tempted. That tickets are drawn
-  evenly is only tested.
-- **Each win removes one prize from stock,** and nothing else leaves a shelf as the marbles fall.
+- **They govern every marble.** Each ticket is a draw of its own from all of the board's, and stays
+  as it was drawn. Whether a visitor plays would be the same with any other ticket. Each win is the
+  prize in the slot that its player's ticket leads to, and no marble lands where the odds are zero.
+  The pegs, the prizes and the price can't change once the booth is open. That the random number
+  generator's draws are even is only tested, on every size of board.
+- **A visitor gets one marble and one prize at most,** and each marble is paid for once.
+- **Each win removes one prize from stock,** and nothing else leaves a shelf while the booth is
+  open. Only the runner adds to one.
 - **Sales pause whenever a possible result couldn't be honored.** The booth accepts a sale exactly
   when, for each prize that can be won, it has one for this marble and one for every marble that's
-  still falling. So there's always a prize for a marble that lands. That a visitor who has to wait
-  then gets their turn is only tested.
+  still falling. So there's always a prize for a marble that lands. A visitor who wants a turn waits
+  at the counter until it can be sold, and an afternoon that's played out always gets to its last
+  visitor or to an empty shelf.
+- **A morning's change loses nothing.** Fitting a peg, offering a prize, stocking a shelf, setting
+  the price or adding a row changes just that and the till. The till, the stock and the pegs are
+  together worth what they were, less the price of a new row. A purchase is refused only if the till
+  can't pay, or for a row past the tenth.
 - **The money adds up.** The till is never overdrawn. Through an afternoon, the cash and the stock
   change in value by just the profit that the accounts show, and the day can't close while anyone is
   owed a prize.
+- **One day leads to the next.** The afternoon begins with the morning's booth. Closing adds one
+  line to the ledger, which has that afternoon's accounts, turns, missed visitors and emptied
+  shelves, and earlier lines never change. The next morning has the till, the stock and the pegs
+  just as they were packed up.
+
+The proofs are about the rules' own files, and stop at the `Season` that the page keeps. They take
+the tables of pegs, prizes and venues as given. Start over replaces the season at any time, and is
+proved only to ask first.
+
+A save is checked whenever it's read, against the claims on `Booth`, `Afternoon` and `Season` that
+are about a single moment. One that breaks any of them gives a new season. That catches a save that
+contradicts itself, but not one that was forged with care, nor a change to the ledger's older lines,
+or to what the day's crowd will pay. Since a saved afternoon is checked against what prizes cost,
+`stet check` stops a change to those tables until the old saves have been provided for.
 
 These are only tested:
 
 - The forecast. It's an estimate from 500 rehearsals of the same code that runs the real afternoon,
   so a chance near 50% can be out by four points or so. Tests compare it with the binomial formula
   and with sums done by hand.
-- What visitors will pay, the suggested stock, what pegs and rows cost, and that a season can be won.
-- All that the page draws, and its saving. Page tests read back the odds, shelves, till, forecast,
-  receipts and ledger, and try reloads, two tabs, damaged saves and a phone's width.
+- Who comes on each day, what they will pay, and which winners they see.
+- The suggested stock, how many prizes the runner brings, the prices in the tables, what counts as
+  Best in Show, and that a season can be won.
+- The clock, all that the page draws, and its saving. Page tests read back the odds, shelves, till,
+  forecast, receipts and ledger, and try reloads, two tabs, damaged saves and a phone's width. Two
+  saves from the first release, in site/src/golden, have to go on being read.
 
 The notes that a marble plays are tested, but nobody has listened to them.
 
