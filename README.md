@@ -29,10 +29,11 @@ which way it goes at that row's peg. These are proved for every board and booth:
   send there, and a prize's is the sum of its slots'.
 - **They total one,** both by slot and by prize.
 - **They govern every marble.** Each ticket is a draw of its own from all of the board's, and stays
-  as it was drawn. Whether a visitor plays would be the same with any other ticket. Each win is the
-  prize in the slot that its player's ticket leads to, and no marble lands where the odds are zero.
-  The pegs, the prizes and the price can't change once the booth is open. That the random number
-  generator's draws are even is only tested, on every size of board.
+  as it was drawn. At each beat, whether a visitor plays would be the same with any other ticket.
+  Each win is the prize in the slot that its player's ticket leads to, and no marble lands where the
+  odds are zero. The pegs, the prizes and the price can't change once the booth is open. That the
+  random draws are even is only tested, on every size of board, and so is that Skip gives the same
+  afternoon as watching every beat.
 - **A visitor gets one marble and one prize at most,** and each marble is paid for once.
 - **Each win removes one prize from stock,** and nothing else leaves a shelf while the booth is
   open. Only the runner adds to one.
@@ -43,8 +44,8 @@ which way it goes at that row's peg. These are proved for every board and booth:
   visitor or to an empty shelf.
 - **A morning's change loses nothing.** Fitting a peg, offering a prize, stocking a shelf, setting
   the price or adding a row changes just that and the till. The till, the stock and the pegs are
-  together worth what they were, less the price of a new row. A purchase is refused only if the till
-  can't pay, or for a row past the tenth.
+  together worth what they were, less the price of a new row. The booth refuses one of these only
+  if the till can't pay, or for a row past the tenth.
 - **The money adds up.** The till is never overdrawn. Through an afternoon, the cash and the stock
   change in value by just the profit that the accounts show, and the day can't close while anyone is
   owed a prize.

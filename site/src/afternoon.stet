@@ -71,6 +71,10 @@ pub type Afternoon {
   }
   // Every cent that comes or goes is in the accounts.
   claim every method { @opening_assets() == (old self).opening_assets() }
+  // A prize leaves its shelf only by being won.
+  claim every method {
+    every prize: Prize { @supply(prize) >= (old self).supply(prize) }
+  }
   // A shelf goes on record only by being bare, and then stays there.
   claim every method {
     every prize: Prize {

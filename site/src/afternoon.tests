@@ -1,7 +1,7 @@
 import random
 import ./board { Peg }
 import ./crowd { Occasion }
-import ./helpers { for_bear, for_crown, for_sticker, keen, stingy }
+import ./helpers { booth_of, for_bear, for_crown, for_sticker, keen, stingy }
 
 fn played_out(line: List<Visitor>) -> Afternoon {
   var afternoon = Afternoon(Booth(), line)
@@ -113,4 +113,15 @@ test "whoever plays would have played with any other ticket" (seed: u32, day: Oc
   }
 
   expect plays.size == 1
+}
+
+test "skipping ahead gives the same afternoon as watching every beat" (seed: u32, day: Occasion) {
+  var booth = booth_of(each(4, 10))
+  booth.set_price(1_00)
+  var rng = random.new(seed)
+  var watched = Afternoon(booth, crowd.gather(booth, day, edit rng))
+  var skipped = copy watched
+  while not watched.is_over() and not watched.is_stalled() { watched.step() }
+  skipped.play_out()
+  expect skipped == watched
 }
