@@ -4,6 +4,7 @@ import test_tabs { BrowserTab, css, open_blank_tab }
 import ./afternoon { Afternoon }
 import ./booth { Booth }
 import ./crowd { Kind, Visitor }
+import ./prizes { Prize }
 
 // Opens the page on a morning with this booth.
 pub fn open_with(booth: Booth) -> BrowserTab { open_saved(`{"booth":` + json.encode(booth) + "}") }
@@ -37,6 +38,19 @@ pub fn open_saved(season: Str) -> BrowserTab {
 pub fn booth_with(cash: Int) -> Booth {
   var booth = Booth()
   booth.pay(booth.cash - cash) catch _ { panic("the till can't be overdrawn") }
+  booth
+}
+
+// The same, with nothing on its shelves.
+pub fn bare_booth_with(cash: Int) -> Booth {
+  var booth = Booth()
+  {
+    for prize in Prize.all { booth.set_stock(prize, 0) }
+    booth.pay(booth.cash - cash)
+  } catch _ {
+    panic("the till can't be overdrawn")
+  }
+
   booth
 }
 

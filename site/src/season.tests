@@ -1,5 +1,5 @@
 import ./board { max_rows, min_rows }
-import ./helpers { booth_of, is_about }
+import ./helpers { bare_booth_with, booth_of, is_about }
 
 const promise = Promise { profit: 10_00, risk: 25 }
 
@@ -40,6 +40,15 @@ test "the booth won't open with a bare shelf" {
   season.prepare(:stock(:bear, 0))
   season.open(1, promise)
   expect season.phase == :morning
+}
+
+test "an owner who sells everything to pay for a row can still open the booth" {
+  var season = Season { booth: bare_booth_with(each(40_00, 40_09, 40_10)) }
+  _ = season.prepare(:add_row) catch _ {}
+  for slot in 0..season.booth.slots.size { season.prepare(:offer(slot, :sticker)) }
+  season.prepare(:stock_for_a_lucky_day)
+  season.open(1, promise)
+  expect season.phase is :open(_)
 }
 
 test "opening again doesn't bring another crowd, and the board is fixed once it's open" {
