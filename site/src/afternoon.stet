@@ -71,6 +71,8 @@ pub type Afternoon {
   }
   // Every cent that comes or goes is in the accounts.
   claim every method { @opening_assets() == (old self).opening_assets() }
+  // However lucky the crowd is, it can't put the booth out of business.
+  claim every method { @booth.can_carry_on() or not (old @booth).can_carry_on() }
   // A prize leaves its shelf only by being won.
   claim every method {
     every prize: Prize { @supply(prize) >= (old self).supply(prize) }

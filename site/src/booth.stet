@@ -62,6 +62,14 @@ pub spec fn Booth.assets(self) -> Int { @cash + Prize.all.sum(prize => @stock(pr
 // What the till would hold if the stock and the pegs all went back.
 pub spec fn Booth.worth(self) -> Int { @assets() + @board.value() }
 
+// Whether the owner could have a prize to offer tomorrow. One is enough to open with, since every
+// slot can hold the same. While marbles are falling, the stock may be owed, so only the till
+// counts.
+pub spec fn Booth.can_carry_on(self) -> Bool {
+  means = if @falling.is_empty() { @worth() } else { @cash }
+  any prize: Prize { prize.cost <= means }
+}
+
 pub fn Booth.stock_value(self) -> Int { Prize.all.sum(prize => @stock(prize) * prize.cost) }
 
 pub fn Booth.can_award(self, prize: Prize) -> Bool {

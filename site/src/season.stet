@@ -106,6 +106,8 @@ pub type Season {
       @ledger == old @ledger
     }
   }
+  // Nothing that the owner or the crowd does leaves a booth that can never open again.
+  claim every method { @can_carry_on() or not (old self).can_carry_on() }
   // An afternoon can't be abandoned, or have its crowd or its forecast changed.
   claim every method {
     if old @phase is :open(earlier) {
@@ -117,7 +119,18 @@ pub type Season {
 
 pub Season is Json
 
-pub fn Season.new() -> Season { Season {} }
+pub fn Season.new() -> Season {
+  claim result.can_carry_on()
+
+  Season {}
+}
+
+spec fn Season.can_carry_on(self) -> Bool {
+  match @phase {
+    :morning => @booth.can_carry_on()
+    :open(afternoon) | :evening(afternoon) => afternoon.booth.can_carry_on()
+  }
+}
 
 pub fn Season.day(self) -> Int {
   if @phase is :evening(_) { @ledger.size } else { @ledger.size + 1 }
