@@ -45,7 +45,10 @@ which way it goes at that row's peg. These are proved for every board and booth:
 - **A morning's change loses nothing.** Fitting a peg, offering a prize, stocking a shelf, setting
   the price or adding a row changes just that and the till. The till, the stock and the pegs are
   together worth what they were, less the price of a new row. The booth refuses one of these only
-  if the till can't pay, or for a row past the tenth.
+  if the till can't pay, for a row past the tenth, or for a row that would leave it worth less than
+  a sticker.
+- **The owner can always afford a prize to open with.** No purchase, fee or lucky afternoon leaves
+  the till, the stock and the pegs worth less than the cheapest prize.
 - **The money adds up.** The till is never overdrawn. Through an afternoon, the cash and the stock
   change in value by just the profit that the accounts show, and the day can't close while anyone is
   owed a prize.
@@ -89,6 +92,7 @@ The notes that a marble plays are tested, but nobody has listened to them.
 - Stock and pegs go back for what they cost, but rows don't. Packing up costs 5% of the stock that's
   left, or all of the till if that's less, so overstocking isn't free.
 - The board, the stock and the price are fixed once the booth opens.
+- The booth can't go bankrupt. A row is refused if it would leave nothing to buy a prize with.
 
 ## The code
 

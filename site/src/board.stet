@@ -56,7 +56,7 @@ pub fn Board.rows(self) -> Int { @pegs.size }
 pub fn Board.tickets(self) -> Int { tickets_for(@pegs.size) }
 
 // What the deflectors and ramps would go back for.
-pub spec fn Board.value(self) -> Int { @pegs.sum(row => row.sum(peg => peg.cost)) }
+pub fn Board.value(self) -> Int { @pegs.sum(row => row.sum(peg => peg.cost)) }
 
 pub fn Board.has_peg(self, row: Int, column: Int) -> Bool { 0 <= column <= row < @pegs.size }
 

@@ -10,7 +10,7 @@ pub const max_price = 10_00
 
 pub type Count = Int where 0 <= it <= shelf_size, "A shelf holds from 0 to 999."
 pub type Price = Int where min_price <= it <= max_price
-pub type Refusal = too_dear | marbles_falling | largest_board
+pub type Refusal = too_dear | marbles_falling | largest_board | nothing_left
 
 // `player` and `sold_at` say whose marble it is, and when it was dropped.
 pub data Marble is Json { ticket: Int, player: Int, sold_at: Int }
@@ -180,7 +180,10 @@ pub fn Booth.fit(edit self, row: Int, column: Int, peg: Peg) {
 // The new slot goes in the middle, with the same prize as its neighbor.
 pub fn Booth.add_row(edit self) {
   spec rows = (old @board).rows()
-  claim succeeds == (rows < max_rows and (old self).can_pay(venue_for(rows + 1).cost))
+  claim succeeds
+    == (rows < max_rows
+      and (old self).can_pay(venue_for(rows + 1).cost)
+      and (old self).worth() - venue_for(rows + 1).cost >= Prize.sticker.cost)
   claim if fails { identical(self, old self) } else { @board.rows() == rows + 1 }
 
   // The owner is poorer by just the row's price, and keeps every peg, prize and shelf.
@@ -194,6 +197,12 @@ pub fn Booth.add_row(edit self) {
   claim identical(self, Booth { ..old self, board: @board, slots: @slots, cash: @cash })
 
   venue = @next_venue() else fail Refusal.largest_board
+
+  // A row can't go back, so it has to leave the price of the cheapest prize, or the booth is done
+  // for.
+  left = @cash + @stock_value() + @board.value() - venue.cost
+  if venue.cost <= @cash and left < Prize.sticker.cost { fail Refusal.nothing_left }
+
   @pay(venue.cost)
   middle = @slots.size / 2
   @board = @board.with_another_row()

@@ -63,4 +63,5 @@ table reason_for(refusal: Refusal) -> Str {
   :too_dear        => "There isn't enough in the till. Stock and pegs can go back for what they cost."
   :marbles_falling => "Wait until the marbles have landed."
   :largest_board   => "This is the largest board there is."
+  :nothing_left    => "That would leave nothing to buy a prize with, so you could never open again."
 }

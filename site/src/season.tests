@@ -51,6 +51,22 @@ test "an owner who sells everything to pay for a row can still open the booth" {
   expect season.phase is :open(_)
 }
 
+test "ten cents is enough to start again from" (seed: u64) {
+  var season = Season { booth: bare_booth_with(40_10) }, rng = random.new(seed)
+  season.prepare(:add_row)
+  season.prepare(:price(25))
+  for slot in 0..season.booth.slots.size { season.prepare(:offer(slot, :sticker)) }
+  for _ in 0..5 {
+    season.prepare(:stock_for_a_lucky_day)
+    season.open(rng.next(), promise)
+    season.play_out()
+    season.close()
+    season.next_morning()
+  }
+
+  expect assets(season.booth) >= 2_00
+}
+
 test "opening again doesn't bring another crowd, and the board is fixed once it's open" {
   var season = Season()
   season.open(1, promise)

@@ -1,5 +1,5 @@
 import test_tabs { css, open_tab, wait }
-import ./helpers { booth_with, keen, open_afternoon, open_with, posted, till }
+import ./helpers { bare_booth_with, booth_with, keen, open_afternoon, open_with, posted, till }
 import ./stocking
 
 with test_tabs
@@ -19,6 +19,13 @@ test "a row is bought only with enough in the till, and a yes" {
   expect tab.is_visible("Day 1 · School Fête") and tab.count(css(".reached")) == 2
   expect tab.is_visible("A sunny afternoon will bring 55 visitors.")
   expect tab.is_visible("Next: Market Square, with 75 visitors.")
+}
+
+test "a row that would leave less than a sticker's price is refused, and the page says why" {
+  tab = open_with(bare_booth_with(40_09))
+  tab.click("Add a row for $40")
+  tab.click("Buy the row")
+  expect tab.has_text(css(".toast"), "nothing to buy a prize with") and till(tab) == "$40.09"
 }
 
 test "two tabs that are asked about the same row buy it once" {
