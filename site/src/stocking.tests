@@ -18,6 +18,14 @@ test "when money is short, the bears go short, but there's still one" {
   expect booth.stock(:bear) == 1 and booth.can_sell() and booth.cash < Prize.duck.cost
 }
 
+test "when money is short, the suggestion doesn't sell a bear that's likely to be needed" {
+  var booth = Booth()
+  booth.pay(20_00)
+  risk = Forecast(booth, :sunny).risk()
+  restock(edit booth, for_a_lucky_day(booth, :sunny))
+  expect Forecast(booth, :sunny).risk() <= risk and booth.stock(:bear) == 2
+}
+
 test "the suggestion can always be paid for" (spent: u16, prize: Prize, occasion: Occasion) {
   var booth = Booth()
   booth.offer(2, prize)
