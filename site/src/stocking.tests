@@ -1,4 +1,6 @@
+import ./board { max_rows, min_rows }
 import ./forecast { Forecast }
+import ./helpers { booth_of }
 
 test "with enough money, the suggested stock seldom runs out" {
   var booth = Booth()
@@ -24,6 +26,33 @@ test "when money is short, the suggestion doesn't sell a bear that's likely to b
   risk = Forecast(booth, :sunny).risk()
   restock(edit booth, for_a_lucky_day(booth, :sunny))
   expect Forecast(booth, :sunny).risk() <= risk and booth.stock(:bear) == 2
+}
+
+// Any board, prizes and price, with each shelf from a third to all of a lucky day's, and little
+// cash.
+fn short_of_money(occasion: Occasion, edit rng: random.Rng) -> Booth {
+  var booth = booth_of(min_rows + rng.below(max_rows - min_rows + 1))
+  booth.pay(-10_000_00)
+  for slot in 0..=booth.board.rows() { booth.offer(slot, Prize.all[rng.below(Prize.all.size)]) }
+  booth.set_price(25 * (1 + rng.below(16)))
+  for shelf, count in for_a_lucky_day(booth, occasion) {
+    booth.set_stock(Prize.all[shelf], (count * (2 + rng.below(5))).ceil_div(6))
+  }
+
+  booth.pay(booth.cash - rng.below(15_00))
+  booth
+}
+
+test "whatever the booth, the suggestion leaves it able to open, and no likelier to run out" {
+  set_time_limit(120s)
+  var rng = random.new(each(0..120))
+  occasion = Occasion.all[rng.below(Occasion.all.size)]
+  var booth = short_of_money(occasion, edit rng)
+  risk = Forecast(booth, occasion).risk()
+  restock(edit booth, for_a_lucky_day(booth, occasion))
+
+  // A forecast can itself be out by four points.
+  expect booth.can_sell() and Forecast(booth, occasion).risk() <= risk + 4
 }
 
 test "the suggestion can always be paid for" (spent: u16, prize: Prize, occasion: Occasion) {
