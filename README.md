@@ -91,6 +91,9 @@ The notes that a marble plays are tested, but nobody has listened to them.
 - "Running out" means that a shelf reached zero, even on the day's last marble.
 - Stock and pegs go back for what they cost, but rows don't. Packing up costs 5% of the stock that's
   left, or all of the till if that's less, so overstocking isn't free.
+- When the till can't pay for a lucky day's stock, the suggestion fills the cheapest shelves first.
+  It sends back prizes that may be needed only if that's no riskier than keeping them, or to open
+  at all. It isn't always the safest stock that the money could buy.
 - The board, the stock and the price are fixed once the booth opens.
 - The booth can't go bankrupt. A row is refused if it would leave nothing to buy a prize with.
 

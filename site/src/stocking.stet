@@ -10,22 +10,40 @@ const trials = 200
 // These aren't the forecast's crowds. Stock that was fitted to those would look safer than it is.
 const trial_seed = 2
 
-// Returns a count for each prize: enough to outlast a very lucky afternoon. If the booth
-// can't afford that, the dearest prizes go short, though each keeps one if it can.
+// Returns a count for each prize: enough to outlast a very lucky afternoon. If the booth can't
+// afford that, the dearest prizes go short, though each keeps one if it can. But dear ones that are
+// already in stock stay there if that's the safer way.
 pub fn for_a_lucky_day(booth: Booth, occasion: Occasion) -> List<Int> {
-  lucky = lucky_wins(booth, occasion)
+  afternoons = trial_wins(booth, occasion)
+  ones = List.filled(Prize.all.size, 1)
+  lucky = Prize.all.map(prize => far_above_average(afternoons.map(wins => wins[Int(prize)])) + 1)
+  kept = Prize.all.map(prize => min(Int(booth.stock(prize)), lucky[Int(prize)]))
+  afresh = buy_in_rounds(booth, [ones, lucky])
+  topped_up = buy_in_rounds(booth, [ones, kept, lucky])
+  if outlasts(topped_up, afternoons) > outlasts(afresh, afternoons) { topped_up } else { afresh }
+}
+
+// Spends the till and the stock's value on bare shelves. Each round brings them as near to its
+// counts as it can, cheapest first.
+fn buy_in_rounds(booth: Booth, rounds: [List<Int>]) -> List<Int> {
   var counts = List.filled(Prize.all.size, 0), budget = booth.cash + booth.stock_value()
-  for is_first_round in [true, false] {
+  for wanted in rounds {
     for shelf, prize in Prize.all {
-      if not booth.can_award(prize) { continue }
-      wanted = if is_first_round { 1 } else { lucky[shelf] + 1 }
-      bought = min(wanted - counts[shelf], budget / prize.cost)
+      if not booth.can_award(prize) or counts[shelf] >= wanted[shelf] { continue }
+      bought = min(wanted[shelf] - counts[shelf], budget / prize.cost)
       counts[shelf] += bought
       budget -= bought * prize.cost
     }
   }
 
   counts
+}
+
+// On how many of these afternoons the wins would have emptied no shelf.
+fn outlasts(counts: [Int], afternoons: [List<Int>]) -> Int {
+  afternoons.count(wins => {
+    Prize.all.all(prize => wins[Int(prize)] == 0 or wins[Int(prize)] < counts[Int(prize)])
+  })
 }
 
 // Brings the shelves to these counts. The returns go first, to pay for the rest.
@@ -45,17 +63,17 @@ pub fn restock(edit booth: Booth, counts: [Int]) {
   for shelf, prize in Prize.all { booth.set_stock(prize, counts[shelf]) }
 }
 
-// How many of each prize are won on a very lucky afternoon.
-fn lucky_wins(booth: Booth, occasion: Occasion) -> List<Int> {
+// For each trial afternoon, how many of each prize are won if nothing runs out.
+fn trial_wins(booth: Booth, occasion: Occasion) -> List<List<Int>> {
   bottomless = with_full_shelves(booth)
-  var rng = random.new(trial_seed), tallies = List.filled(Prize.all.size, List<Int>())
+  var rng = random.new(trial_seed), afternoons = List<List<Int>>()
   for _ in 0..trials {
     var afternoon = Afternoon(bottomless, crowd.gather(booth, occasion, edit rng))
     afternoon.play_out()
-    for shelf, prize in Prize.all { tallies[shelf].push(afternoon.times_won(prize)) }
+    afternoons.push(Prize.all.map(prize => afternoon.times_won(prize)))
   }
 
-  tallies.map(wins => far_above_average(wins))
+  afternoons
 }
 
 // Four standard deviations above the mean. Three is too few, since followers come in rushes.
