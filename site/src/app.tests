@@ -46,6 +46,20 @@ test "a save that's damaged, or breaks a rule, gives a new season" {
   expect till(tab) == "$30.00" and tab.is_visible("Open the booth")
 }
 
+test "the owner is told when a save can't be read, and its text is kept" {
+  warning = "Your saved season couldn't be read, so this is a new one."
+  expect not open_tab("/").is_visible(warning)
+  saved = `{"booth":` + json.encode(booth_with(77_00)) + "}"
+  expect not open_saved(saved).is_visible(warning)
+
+  // The last is what a later version of the page might leave behind.
+  damaged = each(saved[..40], saved.replace("7700", "-1"), saved.replace("crown", "goldfish"))
+  tab = open_saved(damaged)
+  expect tab.is_visible(warning)
+  tab.click("Buy a crown")
+  expect not tab.is_visible(warning) and tab.stored(:local, "season.unread") == damaged
+}
+
 test "a saved afternoon that lists a marble twice doesn't give four prizes to three visitors" {
   booth = Booth()
   var afternoon = Afternoon(booth, List.filled(3, keen(:reader, for_sticker)))
