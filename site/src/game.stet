@@ -11,6 +11,9 @@ live saved = storage.slot("season", Season())
 
 pub live season = @saved.value
 
+// This lasts until the next save, which moves the old text to the key "season.unread".
+pub live is_save_unreadable = @saved.is_unreadable
+
 pub live today: Afternoon? = match @season.phase {
   :morning => none
   :open(afternoon) | :evening(afternoon) => afternoon
