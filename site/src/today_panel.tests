@@ -98,6 +98,17 @@ test "two tabs that both run the afternoon serve each visitor once" {
   }
 }
 
+test "Pause holds, though another tab was used to play yesterday's afternoon" {
+  yesterday = open_afternoon(Booth(), [stingy])
+  yesterday.click("Skip")
+  tab = open_tab("/")
+  tab.click("Next morning")
+  tab.click("Open the booth")
+  tab.click("Pause")
+  wait(2s)
+  expect tab.is_visible("0 of 40 have come by, and 0 played.")
+}
+
 test "each new season has luck of its own" {
   tab = open_tab("/")
   var tallies = Set<List<Text>>()
