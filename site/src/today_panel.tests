@@ -1,6 +1,6 @@
 import test_tabs { css, open_tab, wait }
 import ./booth { Booth }
-import ./helpers { booth_of, for_crown, for_sticker, keen, open_afternoon, stingy, till }
+import ./helpers { booth_of, for_bear, for_crown, for_sticker, keen, open_afternoon, stingy, till }
 
 with test_tabs
 
@@ -107,6 +107,30 @@ test "Pause holds, though another tab was used to play yesterday's afternoon" {
   tab.click("Pause")
   wait(2s)
   expect tab.is_visible("0 of 40 have come by, and 0 played.")
+}
+
+test "a tab plays only an afternoon that it was asked to, however the last one ended" {
+  set_time_limit(120s)
+  (visitor, presses) = each(
+    (stingy, "Skip, Next morning"),
+    (keen(:chaser, for_bear), "Skip, Pack up early, Next morning, Buy a giant bear"),
+    (stingy, "Start over, Start again"),
+  )
+
+  earlier = open_afternoon(Booth(), List.filled(3, visitor))
+  tab = open_tab("/")
+  is_hidden = each(false, true)
+  ender = if is_hidden or each(false, true) { tab } else { earlier }
+  if is_hidden { earlier.hide() }
+  for press in presses.split_text(", ") { ender.click(press) }
+  tab.click("Open the booth")
+  tab.click("Pause")
+  if is_hidden { earlier.show() }
+  wait(1100ms)
+  expect earlier.is_visible("0 of 40 have come by, and 0 played.")
+  earlier.click("Go on")
+  wait(1100ms)
+  expect tab.has_text(css(".news"), "2 of 40 have come by")
 }
 
 test "each new season has luck of its own" {
