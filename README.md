@@ -96,6 +96,8 @@ The notes that a marble plays are tested, but nobody has listened to them.
   It sends back prizes that may be needed only if that's no riskier than keeping them, or to open
   at all. It isn't always the safest stock that the money could buy.
 - The board, the stock and the price are fixed once the booth opens.
+- Each tab has its own clock, and plays only an afternoon that it opened or was told to go on with.
+  If two are told to, each has to be paused.
 - The booth can't go bankrupt. A row is refused if it would leave nothing to buy a prize with.
 
 ## The code

@@ -21,6 +21,13 @@ pub fn set_paused(is_now_paused: Bool) { @is_paused = is_now_paused }
 
 pub fn toggle_speed() { @is_fast = not @is_fast }
 
+// Being told to go on lasts for one afternoon, since another tab may be the one to open the next.
+task pause_overnight {
+  run while game.season.phase is not :open(_)
+
+  @is_paused = true
+}
+
 task tick {
   run while @is_ticking
 

@@ -118,6 +118,9 @@ test "a tab plays only an afternoon that it was asked to, however the last one e
   )
 
   earlier = open_afternoon(Booth(), List.filled(3, visitor))
+
+  // With no sound to play, this runs in the simulated browser, which is far quicker.
+  earlier.click("Sound")
   tab = open_tab("/")
   is_hidden = each(false, true)
   ender = if is_hidden or each(false, true) { tab } else { earlier }
@@ -129,8 +132,8 @@ test "a tab plays only an afternoon that it was asked to, however the last one e
   wait(1100ms)
   expect earlier.is_visible("0 of 40 have come by, and 0 played.")
   earlier.click("Go on")
-  wait(1100ms)
-  expect tab.has_text(css(".news"), "2 of 40 have come by")
+  wait(600ms)
+  expect tab.texts(css(".news"))[0].starts_with("1 of 40 have come by")
 }
 
 test "each new season has luck of its own" {
