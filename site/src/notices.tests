@@ -54,6 +54,14 @@ test "a booth that can't pay the runner has to pack up" {
   expect tab.is_visible("You can't open until you have giant bears in stock.")
 }
 
+test "a key that was meant for Pause doesn't throw the receipt away" {
+  tab = open_afternoon(Booth(), [stingy])
+  expect tab.is_focused("Pause")
+  wait(1s)
+  tab.press("space")
+  expect tab.is_visible("The shelves held")
+}
+
 test "the receipt repeats the morning's forecast" {
   tab = test_tabs.open_tab("/")
   tab.click("Buy a giant bear")
