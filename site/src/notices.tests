@@ -62,6 +62,26 @@ test "a key that was meant for Pause doesn't throw the receipt away" {
   expect tab.is_visible("The shelves held")
 }
 
+test "whichever card comes up, a key meant for a control does nothing, and Tab reaches its button" {
+  (line, button) = each(
+    (List.filled(2, stingy), "Next morning"),
+    (List.filled(5, keen(:reader, for_crown)), "Send the runner for $4.00"),
+    (List.filled(3, keen(:chaser, for_bear)), "Pack up early"),
+  )
+
+  tab = open_afternoon(Booth(), line)
+  tab.click("Sound")
+  tab.set_frame_rate(4)
+  control = each("Pause", "Skip")
+  tab.focus(control)
+  if control == "Skip" { tab.press("enter") } else { wait(10s) }
+  saved = tab.stored(:local, "season")
+  for key in ["space", "enter"] { tab.press(key) }
+  expect tab.stored(:local, "season") == saved
+  tab.press("tab")
+  expect tab.is_focused(button)
+}
+
 test "the receipt repeats the morning's forecast" {
   tab = test_tabs.open_tab("/")
   tab.click("Buy a giant bear")
