@@ -7,6 +7,7 @@ import ./prize_art { PrizeArt, PrizeIcon }
 import ./prizes { Prize, names_of }
 import ./season { Day }
 
+// A card takes the focus and not its buttons, so that a key meant for Pause chooses nothing.
 pub view Notice() {
   match game.season.phase {
     :open(today) if today.is_stalled() => {
@@ -20,7 +21,6 @@ pub view Notice() {
   }
 }
 
-// The card takes the focus and not its buttons, so that a key meant for Pause spends nothing.
 view SoldOut(today: Afternoon, prize: Prize) {
   live load = today.runner_load(prize)
 
@@ -46,7 +46,7 @@ view Receipt(day: Day) {
   live accounts = day.accounts
   live is_crowned = game.season.winning_day() == game.season.day()
 
-  <section class="panel notice" aria-label="The day's takings">
+  <section class="panel notice" aria-label="The day's takings" tabindex="-1" autofocus>
     if @is_crowned { <Rosette/> }
     <h2>
       if @is_crowned {
@@ -70,7 +70,7 @@ view Receipt(day: Day) {
       }
       "The forecast was {dollars(day.promise.profit)}, with a risk of {risk_text(day.promise.risk)}."
     </p>
-    <button class="primary" autofocus on.click={next_morning()}>"Next morning"</button>
+    <button class="primary" on.click={next_morning()}>"Next morning"</button>
   </section>
 }
 
