@@ -34,9 +34,10 @@ which way it goes at that row's peg. These are proved for every board and booth:
   odds are zero. The pegs, the prizes and the price can't change once the booth is open. That the
   random draws are even is only tested, on every size of board, and so is that Skip gives the same
   afternoon as watching every beat.
-- **A visitor gets one marble and one prize at most,** and each marble is paid for once.
+- **A visitor gets one marble and one prize at most,** and each marble is paid for once. An
+  afternoon is never wound back.
 - **Each win removes one prize from stock,** and nothing else leaves a shelf while the booth is
-  open. Only the runner adds to one.
+  open. Only the runner adds to one, and neither a beat nor Skip sends for the runner.
 - **Sales pause whenever a possible result couldn't be honored.** The booth accepts a sale exactly
   when, for each prize that can be won, it has one for this marble and one for every marble that's
   still falling. So there's always a prize for a marble that lands. A visitor who wants a turn waits
@@ -48,7 +49,8 @@ which way it goes at that row's peg. These are proved for every board and booth:
   if the till can't pay, for a row past the tenth, or for a row that would leave it worth less than
   a sticker.
 - **The owner can always afford a prize to open with.** No purchase, fee or lucky afternoon leaves
-  the till, the stock and the pegs worth less than the cheapest prize.
+  the till, the stock and the pegs worth less than the cheapest prize, unless the save that was
+  loaded already was. That a booth can open and grow from there is only tested.
 - **The money adds up.** The till is never overdrawn. Through an afternoon, the cash and the stock
   change in value by just the profit that the accounts show, and the day can't close while anyone is
   owed a prize.
@@ -74,8 +76,10 @@ These are only tested:
   so a chance near 50% can be out by four points or so. Tests compare it with the binomial formula
   and with sums done by hand.
 - Who comes on each day, what they will pay, and which winners they see.
-- The suggested stock, how many prizes the runner brings, the prices in the tables, what counts as
-  Best in Show, and that a season can be won.
+- The suggested stock: that the till can pay for it, and that it doesn't raise the chance of running
+  out by more than the forecast's own error.
+- How many prizes the runner brings, the prices in the tables, what counts as Best in Show, and that
+  a season can be won.
 - The clock, all that the page draws, and its saving. Page tests read back the odds, shelves, till,
   forecast, receipts and ledger, and try reloads, two tabs, damaged saves and a phone's width. Two
   saves from the first release, in site/src/golden, have to go on being read.
@@ -93,8 +97,8 @@ The notes that a marble plays are tested, but nobody has listened to them.
 - Stock and pegs go back for what they cost, but rows don't. Packing up costs 5% of the stock that's
   left, or all of the till if that's less, so overstocking isn't free.
 - When the till can't pay for a lucky day's stock, the suggestion fills the cheapest shelves first.
-  It sends back prizes that may be needed only if that's no riskier than keeping them, or to open
-  at all. It isn't always the safest stock that the money could buy.
+  It sends back prizes that may be needed only if its trials find that no riskier than keeping them,
+  or so that the booth can open at all. It isn't always the safest stock that the money could buy.
 - The board, the stock and the price are fixed once the booth opens.
 - Each tab has its own clock, and plays only an afternoon that it opened or was told to go on with.
   If two are told to, each has to be paused.

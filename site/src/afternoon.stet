@@ -69,6 +69,8 @@ pub type Afternoon {
   claim every method {
     @has_terms_of(old @booth) and @line == old @line and @appeal == old @appeal
   }
+  // Nobody gets to step up again, and no win is taken back.
+  claim every method { @continues(old self) }
   // Every cent that comes or goes is in the accounts.
   claim every method { @opening_assets() == (old self).opening_assets() }
   // However lucky the crowd is, it can't put the booth out of business.
@@ -110,6 +112,20 @@ pub spec fn Afternoon.began_with(self, booth: Booth) -> Bool {
     and @opening_assets() == booth.assets()
     and Prize.all.all(prize => @supply(prize) >= booth.stock(prize))
     and @booth.cash == booth.cash + @accounts.takings - 2 * @accounts.runner - @accounts.packing
+}
+
+// Whether all who had been served in `earlier` still have been, and its wins still stand.
+pub spec fn Afternoon.continues(self, earlier: Afternoon) -> Bool {
+  @served >= earlier.served
+    and @wins.size >= earlier.wins.size
+    and @wins[..earlier.wins.size] == earlier.wins
+}
+
+// Whether turns and wins are all that has touched the till and the shelves since `earlier`.
+pub spec fn Afternoon.has_only_traded_since(self, earlier: Afternoon) -> Bool {
+  (every prize: Prize { @supply(prize) == earlier.supply(prize) })
+    and @accounts.runner == earlier.accounts.runner
+    and @accounts.packing == earlier.accounts.packing
 }
 
 pub fn Afternoon.to_come(self) -> Int { @line.size - @served }
@@ -223,7 +239,7 @@ fn Afternoon.serve(edit self) {
 // Plays on until everyone has gone home, or a shelf is bare.
 pub fn Afternoon.play_out(edit self) {
   claim @is_over() or @is_stalled()
-  claim every prize: Prize { @supply(prize) == (old self).supply(prize) }
+  claim @has_only_traded_since(old self)
 
   // No marble falls for ever, and nobody waits for ever at the counter.
   claim terminates

@@ -82,6 +82,19 @@ spec fn Change.leads(self, from: Booth, to: Booth) -> Bool {
   has_pegs and has_slots and has_stock and has_price
 }
 
+// Whether the till can pay for it. A row also has to leave enough for a prize.
+spec fn Change.is_affordable(self, booth: Booth) -> Bool {
+  match self {
+    :fit(row, column, peg) => booth.board.has_peg(row, column)
+      and peg.cost - booth.board.pegs[row][column].cost <= booth.cash
+    :stock(prize, count) => (count - booth.stock(prize)) * prize.cost <= booth.cash
+    :add_row => booth.next_venue() is some(next)
+      and next.cost <= booth.cash
+      and any prize: Prize { prize.cost <= booth.worth() - next.cost }
+    else => true
+  }
+}
+
 // `booth` is as it was in the morning. Later in the day, the afternoon has the one that's in use.
 pub type Season {
   pub readonly booth: Booth = Booth(),
@@ -108,11 +121,12 @@ pub type Season {
   }
   // Nothing that the owner or the crowd does leaves a booth that can never open again.
   claim every method { @can_carry_on() or not (old self).can_carry_on() }
-  // An afternoon can't be abandoned, or have its crowd or its forecast changed.
+  // An afternoon can't be abandoned or wound back, or have its crowd or its forecast changed.
   claim every method {
     if old @phase is :open(earlier) {
       @phase is :open(later) | :evening(later)
         and later.line == earlier.line
+        and later.continues(earlier)
         and identical(self, Season { ..old self, phase: @phase, ledger: @ledger })
     }
   }
@@ -150,6 +164,11 @@ pub fn Season.prepare(edit self, change: Change) {
 
   // A change that's accepted is made, and no other is.
   claim if old @phase == :morning and succeeds { change.leads(from: old @booth, to: @booth) }
+
+  // It's refused only for the booth's own reasons.
+  claim if old @phase == :morning and change != :stock_for_a_lucky_day {
+    succeeds == change.is_affordable(old @booth)
+  }
 
   // Only a row costs money that can't be had back.
   spec has_new_row = old @phase == :morning and change == :add_row and succeeds
@@ -194,15 +213,47 @@ pub fn Season.open(edit self, seed: u64, promise: Promise) {
 
 // Plays one beat of the afternoon, or closes if it's over.
 pub fn Season.step(edit self) {
+  // The clock never stops an afternoon that could go on, and never spends the owner's money on one.
+  claim match old @phase {
+    :open(earlier) if earlier.is_over() =>
+      @phase is :evening(later) and later.is_packed_from(earlier)
+    :open(earlier) if not earlier.is_stalled() => @phase is :open(later)
+      and later.beat == earlier.beat + 1
+      and later.has_only_traded_since(earlier)
+    else => identical(self, old self)
+  }
+
   if @phase is :open(afternoon) and afternoon.is_over() { return @close() }
   if edit @phase is :open(afternoon) and not afternoon.is_stalled() { afternoon.step() }
 }
 
 pub fn Season.play_out(edit self) {
+  claim if old @phase is :open(earlier) {
+    @phase is :open(later)
+      and (later.is_over() or later.is_stalled())
+      and later.has_only_traded_since(earlier)
+  } else {
+    identical(self, old self)
+  }
+
   if edit @phase is :open(afternoon) { afternoon.play_out() }
 }
 
 pub fn Season.send_runner(edit self, prize: Prize) {
+  claim succeeds
+
+  // The runner fills no other shelf, and does fill this one if it's bare and the till can pay.
+  claim if old @phase is :open(earlier) {
+    spec is_needed = earlier.is_stalled() and earlier.booth.sold_out().has(prize)
+    @phase is :open(later)
+      and (every other: Prize {
+        other == prize or later.booth.stock(other) == earlier.booth.stock(other)
+      })
+      and (later.booth.stock(prize) > 0 or not is_needed or earlier.booth.cash < 2 * prize.cost)
+  } else {
+    identical(self, old self)
+  }
+
   if edit @phase is :open(afternoon) { afternoon.send_runner(prize) }
 }
 
