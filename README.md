@@ -65,10 +65,10 @@ proved only to ask first.
 
 A save is checked whenever it's read, against the claims on `Booth`, `Afternoon` and `Season` that
 are about a single moment. One that breaks any of them gives a new season. The page says so, and the
-old text is kept in the browser's storage as `season.unread`. This catches a save that contradicts
-itself, but not one that was forged with care, nor a change to the ledger's older lines, or to what
-the day's crowd will pay. Since a saved afternoon is checked against what prizes cost, `stet check`
-stops a change to those tables until the old saves have been provided for.
+old text is kept in the browser's storage as `season.unread`. The check catches a save that
+contradicts itself, but not one that was forged with care, nor a change to the ledger's older lines,
+or to what the day's crowd will pay. Since a saved afternoon is checked against what prizes cost,
+`stet check` stops a change to those tables until the old saves have been provided for.
 
 These are only tested:
 
