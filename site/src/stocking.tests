@@ -1,6 +1,14 @@
 import ./board { max_rows, min_rows }
 import ./forecast { Forecast }
-import ./helpers { booth_of }
+import ./helpers { bare_booth_with, booth_of }
+
+// The booth after a press of the button.
+fn stocked(take booth: Booth, occasion: Occasion) -> Booth {
+  restock(edit booth, for_a_lucky_day(booth, occasion))
+  booth
+}
+
+fn counts_of(booth: Booth) -> List<Int> { Prize.all.map(prize => Int(booth.stock(prize))) }
 
 test "with enough money, the suggested stock seldom runs out" {
   var booth = Booth()
@@ -62,4 +70,14 @@ test "the suggestion can always be paid for" (spent: u16, prize: Prize, occasion
   counts = for_a_lucky_day(booth, occasion)
   restock(edit booth, counts)
   expect Prize.all.map(each_prize => Int(booth.stock(each_prize))) == counts
+}
+
+test "nothing is spent on a booth that still couldn't open" {
+  booth = bare_booth_with(each(10_00, 23_14))
+  expect stocked(booth, :sunny) == booth
+}
+
+test "the price of one of each prize is enough to open with" {
+  booth = stocked(bare_booth_with(23_15), :sunny)
+  expect counts_of(booth) == [1, 1, 1, 1, 0, 1] and booth.cash == 0 and booth.can_sell()
 }
