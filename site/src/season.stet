@@ -52,7 +52,7 @@ pub type Change =
   | add_row
   | stock_for_a_lucky_day
 
-// Whether `to` is `from` with just this change. Stocking for a lucky day may set any counts.
+// Whether `to` is `from` with just this change. It leaves a lucky day's counts open.
 spec fn Change.leads(self, from: Booth, to: Booth) -> Bool {
   pegs = from.board.pegs
   has_pegs = match self {
@@ -166,8 +166,11 @@ pub fn Season.prepare(edit self, change: Change) {
   claim if old @phase == :morning and succeeds { change.leads(from: old @booth, to: @booth) }
 
   // It's refused only for the booth's own reasons.
-  claim if old @phase == :morning and change != :stock_for_a_lucky_day {
-    succeeds == change.is_affordable(old @booth)
+  claim if old @phase == :morning { succeeds == change.is_affordable(old @booth) }
+
+  // Stocking for a lucky day leaves a booth that can open, or else one that it hasn't touched.
+  claim if old @phase == :morning and change == :stock_for_a_lucky_day {
+    if (old @booth).can_afford_to_open() { @booth.can_sell() } else { @booth == old @booth }
   }
 
   // Only a row costs money that can't be had back.
