@@ -99,6 +99,7 @@ The notes that a marble plays are tested, but nobody has listened to them.
 - When the till can't pay for a lucky day's stock, the suggestion fills the cheapest shelves first.
   It sends back prizes that may be needed only if its trials find that no riskier than keeping them,
   or so that the booth can open at all. It isn't always the safest stock that the money could buy.
+- If the money can't buy one of each prize that can be won, the button changes nothing.
 - The board, the stock and the price are fixed once the booth opens.
 - Each tab has its own clock, and plays only an afternoon that it opened or was told to go on with.
   If two are told to, each has to be paused.

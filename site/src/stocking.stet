@@ -12,8 +12,13 @@ const trial_seed = 2
 
 // Returns a count for each prize: enough to outlast a very lucky afternoon. If the booth can't
 // afford that, the dearest prizes go short, though each keeps one if it can. But dear ones that are
-// already in stock stay there if that's the safer way.
+// already in stock stay there if that's the safer way. If it can't even pay to open, it's the
+// stock that there is.
 pub fn for_a_lucky_day(booth: Booth, occasion: Occasion) -> List<Int> {
+  one_of_each = Prize.all.sum(prize => if booth.can_award(prize) { prize.cost } else { 0 })
+  money = booth.cash + booth.stock_value() - one_of_each
+  if money < 0 { return Prize.all.map(prize => Int(booth.stock(prize))) }
+
   afternoons = trial_wins(booth, occasion)
   ones = List.filled(Prize.all.size, 1)
   lucky = Prize.all.map(prize => far_above_average(afternoons.map(wins => wins[Int(prize)])) + 1)
