@@ -1,6 +1,6 @@
 import ./board { max_rows, min_rows }
 import ./forecast { Forecast }
-import ./helpers { bare_booth_with, booth_of }
+import ./helpers { bare_booth_with, booth_of, booth_with }
 
 // The booth after a press of the button.
 fn stocked(take booth: Booth, occasion: Occasion) -> Booth {
@@ -80,4 +80,18 @@ test "nothing is spent on a booth that still couldn't open" {
 test "the price of one of each prize is enough to open with" {
   booth = stocked(bare_booth_with(23_15), :sunny)
   expect counts_of(booth) == [1, 1, 1, 1, 0, 1] and booth.cash == 0 and booth.can_sell()
+}
+
+test "on the first morning, cheap spares are given up for another bear" {
+  (cash, bears, risk) = each((30_00, 3, 27), (20_00, 3, 34), (45_00, 4, 14))
+  booth = stocked(booth_with(cash), :sunny)
+  expect booth.stock(:bear) == bears and Forecast(booth, :sunny).risk() <= risk
+  expect booth.cash + booth.stock_value() == cash + 64_50
+  expect stocked(booth, :sunny) == booth
+}
+
+test "a lucky day's stock for the first booth costs $216.25" {
+  (cash, left) = each((200_00, 48_25), (151_75, 0))
+  booth = stocked(booth_with(cash), :sunny)
+  expect counts_of(booth) == [21, 18, 17, 8, 0, 9] and booth.cash == left
 }
