@@ -1,4 +1,4 @@
-import ./board { max_rows, min_rows }
+import ./board { Peg, max_rows, min_rows }
 import ./forecast { Forecast }
 import ./helpers { bare_booth_with, booth_of, booth_with }
 
@@ -94,4 +94,71 @@ test "a lucky day's stock for the first booth costs $216.25" {
   (cash, left) = each((200_00, 48_25), (151_75, 0))
   booth = stocked(booth_with(cash), :sunny)
   expect counts_of(booth) == [21, 18, 17, 8, 0, 9] and booth.cash == left
+}
+
+// Any board, pegs, prizes and price, with bare shelves, and anything from the money to open to most
+// of a lucky day's.
+fn bare_and_short(occasion: Occasion, edit rng: random.Rng) -> Booth {
+  var booth = short_of_money(occasion, edit rng)
+  booth.pay(-10_000_00)
+  for _ in 0..rng.below(6) {
+    row = rng.below(booth.board.rows())
+    booth.fit(row, rng.below(row + 1), Peg.all[rng.below(Peg.all.size)])
+  }
+
+  lucky = stocked(booth, occasion).stock_value()
+  opening = Prize.all.filter(prize => booth.can_award(prize)).sum(prize => prize.cost)
+  restock(edit booth, [0; 6])
+  booth.pay(booth.cash - opening - (lucky - opening) * rng.below(85) / 100)
+  booth
+}
+
+// Another stock for the same money, if there is one. It has one more or one fewer of some prize,
+// and the other shelves make up the difference at random.
+fn rival_of(take booth: Booth, edit rng: random.Rng) -> Booth? {
+  on_offer = Prize.all.filter(prize => booth.can_award(prize))
+  changed = on_offer[rng.below(on_offer.size)]
+  count = max(booth.stock(changed) + 2 * rng.below(2) - 1, 1)
+  for _ in 0..1000 {
+    if (count - booth.stock(changed)) * changed.cost <= booth.cash { break }
+    prize = on_offer[rng.below(on_offer.size)]
+    if prize != changed and booth.stock(prize) > 1 {
+      booth.set_stock(prize, booth.stock(prize) - 1)
+    }
+  }
+
+  booth.set_stock(changed, count) catch _ { return none }
+  for _ in 0..100 {
+    prize = on_offer[rng.below(on_offer.size)]
+    if prize != changed and prize.cost <= booth.cash {
+      booth.set_stock(prize, booth.stock(prize) + 1)
+    }
+  }
+
+  booth
+}
+
+// The rivals are judged by the forecast, which shares neither its crowds nor its sums with the
+// suggestion. Each is drawn from the best so far.
+test "whatever the booth, no rival stock is five points safer, or sells more when all run out" {
+  set_time_limit(120s)
+  var rng = random.new(each(0..24))
+  occasion = Occasion.all[rng.below(Occasion.all.size)]
+  suggested = stocked(bare_and_short(occasion, edit rng), occasion)
+  expect stocked(suggested, occasion) == suggested
+
+  ours = Forecast(suggested, occasion)
+  var leader = copy suggested, best = copy ours
+  for _ in 0..25 {
+    rival = rival_of(leader, edit rng) else continue
+    theirs = Forecast(rival, occasion)
+    if (theirs.risk(), -theirs.average_turns()) < (best.risk(), -best.average_turns()) {
+      (leader, best) = (rival, theirs)
+    }
+  }
+
+  expect ours.risk() <= best.risk() + 5
+
+  // The forecast rounds its turns.
+  if best.risk() == 100 { expect ours.average_turns() >= best.average_turns() - 1 }
 }
