@@ -76,8 +76,9 @@ These are only tested:
   so a chance near 50% can be out by four points or so. Tests compare it with the binomial formula
   and with sums done by hand.
 - Who comes on each day, what they will pay, and which winners they see.
-- The suggested stock: that the till can pay for it, and that it doesn't raise the chance of running
-  out by more than the forecast's own error.
+- How safe the suggested stock is. On drawn booths, it doesn't raise the chance of running out by
+  more than the forecast's own error, and no rival stock that's tried is over five points safer. On
+  small cases, its search is compared with trying every stock.
 - How many prizes the runner brings, the prices in the tables, what counts as Best in Show, and that
   a season can be won.
 - The clock, all that the page draws, and its saving. Page tests read back the odds, shelves, till,
@@ -96,9 +97,13 @@ The notes that a marble plays are tested, but nobody has listened to them.
 - "Running out" means that a shelf reached zero, even on the day's last marble.
 - Stock and pegs go back for what they cost, but rows don't. Packing up costs 5% of the stock that's
   left, or all of the till if that's less, so overstocking isn't free.
-- When the till can't pay for a lucky day's stock, the suggestion fills the cheapest shelves first.
-  It sends back prizes that may be needed only if its trials find that no riskier than keeping them,
-  or so that the booth can open at all. It isn't always the safest stock that the money could buy.
+- A lucky day's stock has one of each prize that can be won, and spares for four standard deviations
+  more wins than the average of 200 trial afternoons. Their crowds aren't the forecast's.
+- When the till and the stock can't pay for that, the button buys the stock that outlasts the most
+  of 600 such trials, giving up cheap spares for a dear prize where that's safer. If none outlasts
+  more than 2% of them, it buys the one that sells the most turns before a shelf is emptied. No
+  shelf gets more than a lucky day's. Since it goes by trials, it's only about the safest, and aims
+  to be within five points. It doesn't weigh profit.
 - If the money can't buy one of each prize that can be won, the button changes nothing.
 - The board, the stock and the price are fixed once the booth opens.
 - Each tab has its own clock, and plays only an afternoon that it opened or was told to go on with.

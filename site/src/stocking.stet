@@ -2,53 +2,39 @@
 import random
 import ./afternoon { Afternoon }
 import ./booth { Booth, shelf_size }
-import ./crowd { Occasion }
+import ./crowd { Occasion, Visitor }
 import ./prizes { Prize }
+import ./spares { Spares, Trial, cost_of }
 
-const trials = 200
+// How many trial afternoons it takes to size up a lucky day, and to tell safer stock from riskier.
+const sizing_trials = 200
+const safety_trials = 600
 
 // These aren't the forecast's crowds. Stock that was fitted to those would look safer than it is.
 const trial_seed = 2
 
-// Returns a count for each prize: enough to outlast a very lucky afternoon. If the booth can't
-// afford that, the dearest prizes go short, though each keeps one if it can. But dear ones that are
-// already in stock stay there if that's the safer way. If it can't even pay to open, it's the
-// stock that there is.
+// Returns a count for each prize: enough to outlast a very lucky afternoon. If the till and the
+// stock can't pay for that, it's about the safest that they can pay for. If they can't even pay to
+// open, it's the stock that there is.
 pub fn for_a_lucky_day(booth: Booth, occasion: Occasion) -> List<Int> {
   one_of_each = Prize.all.sum(prize => if booth.can_award(prize) { prize.cost } else { 0 })
   money = booth.cash + booth.stock_value() - one_of_each
   if money < 0 { return Prize.all.map(prize => Int(booth.stock(prize))) }
 
-  afternoons = trial_wins(booth, occasion)
-  ones = List.filled(Prize.all.size, 1)
-  lucky = Prize.all.map(prize => far_above_average(afternoons.map(wins => wins[Int(prize)])) + 1)
-  kept = Prize.all.map(prize => min(Int(booth.stock(prize)), lucky[Int(prize)]))
-  afresh = buy_in_rounds(booth, [ones, lucky])
-  topped_up = buy_in_rounds(booth, [ones, kept, lucky])
-  if outlasts(topped_up, afternoons) > outlasts(afresh, afternoons) { topped_up } else { afresh }
+  bottomless = with_shelves(booth, List.filled(Prize.all.size, shelf_size))
+  var rng = random.new(trial_seed)
+  var crowds = List.filled_by(sizing_trials, _ => crowd.gather(booth, occasion, edit rng))
+  var trials = play(bottomless, crowds)
+  lucky = lucky_spares(trials)
+  if cost_of(lucky) <= money { return counts_for(booth, lucky) }
+
+  while crowds.size < safety_trials { crowds.push(crowd.gather(booth, occasion, edit rng)) }
+  trials.append(play(bottomless, crowds[sizing_trials..]))
+  counts_for(booth, spares.safest(money, lucky, trials))
 }
 
-// Spends the till and the stock's value on bare shelves. Each round brings them as near to its
-// counts as it can, cheapest first.
-fn buy_in_rounds(booth: Booth, rounds: [List<Int>]) -> List<Int> {
-  var counts = List.filled(Prize.all.size, 0), budget = booth.cash + booth.stock_value()
-  for wanted in rounds {
-    for shelf, prize in Prize.all {
-      if not booth.can_award(prize) or counts[shelf] >= wanted[shelf] { continue }
-      bought = min(wanted[shelf] - counts[shelf], budget / prize.cost)
-      counts[shelf] += bought
-      budget -= bought * prize.cost
-    }
-  }
-
-  counts
-}
-
-// On how many of these afternoons the wins would have emptied no shelf.
-fn outlasts(counts: [Int], afternoons: [List<Int>]) -> Int {
-  afternoons.count(wins => {
-    Prize.all.all(prize => wins[Int(prize)] == 0 or wins[Int(prize)] < counts[Int(prize)])
-  })
+fn counts_for(booth: Booth, bought: Spares) -> List<Int> {
+  Prize.all.map(prize => if booth.can_award(prize) { 1 + bought[Int(prize)] } else { 0 })
 }
 
 // Brings the shelves to these counts. The returns go first, to pay for the rest.
@@ -68,17 +54,21 @@ pub fn restock(edit booth: Booth, counts: [Int]) {
   for shelf, prize in Prize.all { booth.set_stock(prize, counts[shelf]) }
 }
 
-// For each trial afternoon, how many of each prize are won if nothing runs out.
-fn trial_wins(booth: Booth, occasion: Occasion) -> List<List<Int>> {
-  bottomless = with_full_shelves(booth)
-  var rng = random.new(trial_seed), afternoons = List<List<Int>>()
-  for _ in 0..trials {
-    var afternoon = Afternoon(bottomless, crowd.gather(booth, occasion, edit rng))
+fn play(booth: Booth, crowds: [List<Visitor>]) -> List<Trial> {
+  crowds.map(line => {
+    var afternoon = Afternoon(booth, line)
     afternoon.play_out()
-    afternoons.push(Prize.all.map(prize => afternoon.times_won(prize)))
+    Trial(afternoon.wins.map(win => win.prize))
+  })
+}
+
+fn lucky_spares(trials: [Trial]) -> Spares {
+  var lucky: Spares = [0; 6]
+  for shelf in 0..lucky.size {
+    lucky[shelf] = far_above_average(trials.map(trial => Int(trial.won_on[shelf].size)))
   }
 
-  afternoons
+  lucky
 }
 
 // Four standard deviations above the mean. Three is too few, since followers come in rushes.
@@ -88,11 +78,11 @@ fn far_above_average(counts: [Int]) -> Int {
   (mean + 4.0 * max(variance, 0.0).sqrt()).ceil().to_int_clamped(0, shelf_size - 1)
 }
 
-// An imaginary copy of the booth, which has been given the money to fill every shelf.
-fn with_full_shelves(take booth: Booth) -> Booth {
+// An imaginary copy of the booth, which has been given the money for these counts.
+fn with_shelves(take booth: Booth, counts: [Int]) -> Booth {
   {
     booth.pay(-shelf_size * Prize.all.sum(prize => prize.cost))
-    restock(edit booth, List.filled(Prize.all.size, shelf_size))
+    restock(edit booth, counts)
   } catch _ {
     panic("a marble is falling in the morning")
   }
