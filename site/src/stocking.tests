@@ -96,6 +96,23 @@ test "a lucky day's stock for the first booth costs $216.25" {
   expect counts_of(booth) == [21, 18, 17, 8, 0, 9] and booth.cash == left
 }
 
+// On this board, how many marbles fall at once makes a great difference to how many followers play.
+test "the suggestion allows for a thin shelf slowing the sales" {
+  names =
+    "duck duck lollipop crown duck crown lollipop crown crown lollipop sticker".split(' ').list()
+  var booth = booth_of(max_rows)
+  for slot, name in names {
+    booth.offer(slot, Prize.from_name(name) else panic("there's no {name}"))
+  }
+
+  booth.set_price(4_00)
+  restock(edit booth, [1, 29, 20, 33, 0, 0])
+  booth.pay(booth.cash)
+  risk = Forecast(booth, :holiday).risk()
+  restock(edit booth, [0; 6])
+  expect Forecast(stocked(booth, :holiday), :holiday).risk() <= risk + 5
+}
+
 // Any board, pegs, prizes and price, with bare shelves, and anything from the money to open to most
 // of a lucky day's.
 fn bare_and_short(occasion: Occasion, edit rng: random.Rng) -> Booth {
