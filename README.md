@@ -100,10 +100,14 @@ The notes that a marble plays are tested, but nobody has listened to them.
 - A lucky day's stock has one of each prize that can be won, and spares for four standard deviations
   more wins than the average of 200 trial afternoons. Their crowds aren't the forecast's.
 - When the till and the stock can't pay for that, the button buys the stock that outlasts the most
-  of 600 such trials, giving up cheap spares for a dear prize where that's safer. If none outlasts
+  of 400 such trials, giving up cheap spares for a dear prize where that's safer. If none outlasts
   more than 2% of them, it buys the one that sells the most turns before a shelf is emptied. No
-  shelf gets more than a lucky day's. Since it goes by trials, it's only about the safest, and aims
-  to be within five points. It doesn't weigh profit.
+  shelf gets more than a lucky day's, and profit has no say. The stock that's there stays if it
+  outlasts more of the trials.
+- That's only about the safest stock, and the aim is within five points. The trials are a sample.
+  And a thin shelf slows the sales, which changes how many followers play, but the search allows for
+  that only on the rarest prize's shelf. In one run of 2,400 drawn booths, most on a holiday, a far
+  slower search beat it by over four points on just one, and there by nine.
 - If the money can't buy one of each prize that can be won, the button changes nothing.
 - The board, the stock and the price are fixed once the booth opens.
 - Each tab has its own clock, and plays only an afternoon that it opened or was told to go on with.

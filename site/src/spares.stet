@@ -48,13 +48,13 @@ data Choices { fewest: Spares, most: Spares, hope: Merit }
 
 fn is_more_hopeful(one: Choices, other: Choices) -> Bool { one.hope > other.hope }
 
-// Returns the spares with the most merit that the money can buy, with no more of any than is
+// Returns the spares with the most merit that the money can buy, from `fewest` up to what's
 // `wanted`. It keeps halving the most hopeful choices, until it can pay for the best among them.
-pub fn safest(money: Int, wanted: Spares, trials: [Trial]) -> Spares {
-  require money >= 0
+pub fn safest(money: Int, fewest: Spares, wanted: Spares, trials: [Trial]) -> Spares {
+  require cost_of(fewest) <= money
   claim cost_of(result) <= money
 
-  var queue = Heap<Choices>(), choices = choices_between([0; 6], wanted, money, trials)
+  var queue = Heap<Choices>(), choices = choices_between(fewest, wanted, money, trials)
   while cost_of(choices.most) > money {
     shelf = choices.costliest_doubt()
     middle = (choices.fewest[shelf] + choices.most[shelf]) / 2

@@ -25,7 +25,7 @@ test "the search does as well as trying every stock" (
   var wanted: Spares = [0; 6]
   for shelf, limit in limits { wanted[shelf] = limit }
   money = Int(cents) % (cost_of(wanted) + 1)
-  found = safest(money, wanted, afternoons.map(wins => Trial(wins)))
+  found = safest(money, [0; 6], wanted, afternoons.map(wins => Trial(wins)))
   expect cost_of(found) <= money and Prize.all.all(it => found[Int(it)] <= wanted[Int(it)])
 
   // No money is left that could buy a spare that's wanted.
@@ -44,5 +44,5 @@ test "turns come first only if no stock outlasts more than 2% of the trials" {
   (quiet_days, crowns) = each((0, 1), (2, 1), (3, 0))
   quiet = List.filled(quiet_days, Trial([:duck]))
   busy = List.filled(100 - quiet_days, Trial([:crown, :crown, :crown]))
-  expect safest(2_00, [0, 0, 1, 3, 0, 0], quiet + busy) == [0, 0, 1 - crowns, crowns, 0, 0]
+  expect safest(2_00, [0; 6], [0, 0, 1, 3, 0, 0], quiet + busy) == [0, 0, 1 - crowns, crowns, 0, 0]
 }

@@ -1,17 +1,24 @@
 // Suggests how much of each prize to buy.
 import random
-import ./afternoon { Afternoon }
+import ./afternoon { Afternoon, beats_to_fall }
 import ./booth { Booth, shelf_size }
 import ./crowd { Occasion, Visitor }
+import ./odds
 import ./prizes { Prize }
-import ./spares { Spares, Trial, cost_of }
+import ./spares { Merit, Spares, Trial, cost_of, merit_of }
 
 // How many trial afternoons it takes to size up a lucky day, and to tell safer stock from riskier.
 const sizing_trials = 200
-const safety_trials = 600
+const safety_trials = 400
 
 // These aren't the forecast's crowds. Stock that was fitted to those would look safer than it is.
 const trial_seed = 2
+
+const no_spares: Spares = [0; 6]
+const plenty: Spares = [shelf_size - 1; 6]
+
+// With this many on every shelf, a marble can be sold at every beat.
+const spares_for_full_pace = beats_to_fall - 1
 
 // Returns a count for each prize: enough to outlast a very lucky afternoon. If the till and the
 // stock can't pay for that, it's about the safest that they can pay for. If they can't even pay to
@@ -19,18 +26,50 @@ const trial_seed = 2
 pub fn for_a_lucky_day(booth: Booth, occasion: Occasion) -> List<Int> {
   one_of_each = Prize.all.sum(prize => if booth.can_award(prize) { prize.cost } else { 0 })
   money = booth.cash + booth.stock_value() - one_of_each
-  if money < 0 { return Prize.all.map(prize => Int(booth.stock(prize))) }
+  held = Prize.all.map(prize => Int(booth.stock(prize)))
+  if money < 0 { return held }
 
-  bottomless = with_shelves(booth, List.filled(Prize.all.size, shelf_size))
   var rng = random.new(trial_seed)
   var crowds = List.filled_by(sizing_trials, _ => crowd.gather(booth, occasion, edit rng))
-  var trials = play(bottomless, crowds)
-  lucky = lucky_spares(trials)
+  lucky = lucky_spares(trials_with(plenty, booth, crowds))
   if cost_of(lucky) <= money { return counts_for(booth, lucky) }
 
   while crowds.size < safety_trials { crowds.push(crowd.gather(booth, occasion, edit rng)) }
-  trials.append(play(bottomless, crowds[sizing_trials..]))
-  counts_for(booth, spares.safest(money, lucky, trials))
+  (safest, merit) = safest_at_any_pace(booth, money, lucky, crowds)
+
+  // The search allows for the pace of only one shelf, so the owner may have done better.
+  if booth.can_sell() and outlasts(booth, crowds) > merit.outlasted { return held }
+  counts_for(booth, safest)
+}
+
+// The thinnest shelf limits how many marbles fall at once, and that changes how many followers see
+// a winner. So each count of the rarest prize that would slow the sales gets trials of its own.
+fn safest_at_any_pace(
+  booth: Booth,
+  money: Int,
+  lucky: Spares,
+  crowds: [List<Visitor>],
+) -> (Spares, Merit) {
+  on_offer = Prize.all.reversed().filter(prize => booth.can_award(prize))
+  rarest = Int(on_offer.min_by(prize => odds.ways_to_win(booth, prize)) else panic("nobody wins"))
+  var best = no_spares, to_beat = Merit { outlasted: 0, turns: 0 }
+  for count in reverse 0..=min(lucky[rarest], spares_for_full_pace) {
+    var fewest = no_spares, wanted = copy lucky, on_trial = plenty
+    fewest[rarest] = count
+    if cost_of(fewest) > money { continue }
+    if count < spares_for_full_pace { (wanted[rarest], on_trial[rarest]) = (count, count) }
+
+    trials = trials_with(on_trial, copy booth, crowds)
+    found = spares.safest(money, fewest, wanted, trials)
+    merit = merit_of(found, trials)
+    if merit > to_beat { (best, to_beat) = (found, merit) }
+
+    // A thinner shelf isn't worth trying if it would lose even with plenty of everything else.
+    if count > 0 { on_trial[rarest] = count - 1 }
+    if merit_of(on_trial, trials) <= to_beat { break }
+  }
+
+  (best, to_beat)
 }
 
 fn counts_for(booth: Booth, bought: Spares) -> List<Int> {
@@ -54,12 +93,28 @@ pub fn restock(edit booth: Booth, counts: [Int]) {
   for shelf, prize in Prize.all { booth.set_stock(prize, counts[shelf]) }
 }
 
-fn play(booth: Booth, crowds: [List<Visitor>]) -> List<Trial> {
-  crowds.map(line => {
-    var afternoon = Afternoon(booth, line)
-    afternoon.play_out()
-    Trial(afternoon.wins.map(win => win.prize))
-  })
+// Plays each crowd at an imaginary copy of the booth, which has been given these spares.
+fn trials_with(on_trial: Spares, take booth: Booth, crowds: [List<Visitor>]) -> List<Trial> {
+  counts = counts_for(booth, on_trial)
+  {
+    booth.pay(-shelf_size * Prize.all.sum(prize => prize.cost))
+    restock(edit booth, counts)
+  } catch _ {
+    panic("a marble is falling in the morning")
+  }
+
+  crowds.map(line => Trial(played_out(booth, line).wins.map(win => win.prize)))
+}
+
+// How many of these crowds empty none of the booth's shelves.
+fn outlasts(booth: Booth, crowds: [List<Visitor>]) -> Int {
+  crowds.count(line => played_out(booth, line).emptied.is_empty())
+}
+
+fn played_out(booth: Booth, line: List<Visitor>) -> Afternoon {
+  var afternoon = Afternoon(booth, line)
+  afternoon.play_out()
+  afternoon
 }
 
 fn lucky_spares(trials: [Trial]) -> Spares {
@@ -76,16 +131,4 @@ fn far_above_average(counts: [Int]) -> Int {
   mean = F64(counts.sum()) / F64(counts.size)
   variance = F64(counts.sum(count => count * count)) / F64(counts.size) - mean * mean
   (mean + 4.0 * max(variance, 0.0).sqrt()).ceil().to_int_clamped(0, shelf_size - 1)
-}
-
-// An imaginary copy of the booth, which has been given the money for these counts.
-fn with_shelves(take booth: Booth, counts: [Int]) -> Booth {
-  {
-    booth.pay(-shelf_size * Prize.all.sum(prize => prize.cost))
-    restock(edit booth, counts)
-  } catch _ {
-    panic("a marble is falling in the morning")
-  }
-
-  booth
 }

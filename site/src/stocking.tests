@@ -96,21 +96,40 @@ test "a lucky day's stock for the first booth costs $216.25" {
   expect counts_of(booth) == [21, 18, 17, 8, 0, 9] and booth.cash == left
 }
 
+// A booth with a slot for each of these prizes.
+fn offering(prizes: [Prize], price: Int) -> Booth {
+  var booth = booth_of(prizes.size - 1)
+  for slot, prize in prizes { booth.offer(slot, prize) }
+  booth.set_price(price)
+  booth
+}
+
 // On this board, how many marbles fall at once makes a great difference to how many followers play.
 test "the suggestion allows for a thin shelf slowing the sales" {
-  names =
-    "duck duck lollipop crown duck crown lollipop crown crown lollipop sticker".split(' ').list()
-  var booth = booth_of(max_rows)
-  for slot, name in names {
-    booth.offer(slot, Prize.from_name(name) else panic("there's no {name}"))
-  }
-
-  booth.set_price(4_00)
+  var booth = offering(
+    [
+      :duck, :duck, :lollipop, :crown, :duck, :crown, :lollipop, :crown, :crown, :lollipop,
+      :sticker,
+    ],
+    4_00,
+  )
   restock(edit booth, [1, 29, 20, 33, 0, 0])
   booth.pay(booth.cash)
   risk = Forecast(booth, :holiday).risk()
   restock(edit booth, [0; 6])
   expect Forecast(stocked(booth, :holiday), :holiday).risk() <= risk + 5
+}
+
+// Here the one robot sets the pace, though stickers are rarer, and the search does nine points
+// worse.
+test "the owner's own stock stays if it's safer than what the search finds" {
+  var booth = offering([:duck, :robot, :lollipop, :crown, :duck, :crown, :crown, :sticker], 3_50)
+  booth.fit(0, 0, :right_deflector)
+  booth.fit(1, 0, :right_ramp)
+  booth.fit(6, 4, :left_ramp)
+  restock(edit booth, [5, 11, 24, 18, 1, 0])
+  booth.pay(booth.cash - 9)
+  expect stocked(booth, :holiday) == booth
 }
 
 // Any board, pegs, prizes and price, with bare shelves, and anything from the money to open to most
