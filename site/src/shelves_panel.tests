@@ -1,7 +1,7 @@
 import test_tabs { css, open_tab }
 import ./booth { Booth }
 import ./forecast { Forecast }
-import ./helpers { booth_with, open_with, till }
+import ./helpers { bare_booth_with, booth_with, open_with, till }
 
 with test_tabs
 
@@ -54,4 +54,31 @@ test "stocking for a lucky day brings the risk down" {
   stocked = till(tab)
   tab.click("Stock for a lucky day")
   expect till(tab) == stocked and stocked != "$500.00"
+}
+
+test "the page says how far the money fell short of a lucky day's stock, if it did" {
+  (cash, short) = each((30_00, "$121.75"), (151_74, "$0.01"), (151_75, ""), (200_00, ""))
+  tab = open_with(booth_with(cash))
+  tab.click("Stock for a lucky day")
+  if short.is_empty() {
+    expect tab.count(css(".toast")) == 0 and tab.value("Stock of giant bears") == "9"
+  } else {
+    expect tab.has_text(css(".toast"), "The money fell {short} short of a lucky day's stock")
+  }
+}
+
+test "the page says how much more it would take to open, and what to try" {
+  tab = open_with(bare_booth_with(10_00))
+  tab.click("Stock for a lucky day")
+  expect till(tab) == "$10.00" and tab.value("Stock of stickers") == "0"
+  expect tab.has_text(css(".toast"), "Opening would take $13.15 more, so nothing was bought.")
+  expect tab.has_text(css(".toast"), "Try offering cheaper prizes.")
+}
+
+test "an owner whose money is in the pegs is reminded that they can go back" {
+  var booth = bare_booth_with(4_00)
+  booth.fit(0, 0, :left_deflector)
+  tab = open_with(booth)
+  tab.click("Stock for a lucky day")
+  expect tab.has_text(css(".toast"), "cheaper prizes, or sending back a deflector or a ramp.")
 }
