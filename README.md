@@ -108,7 +108,8 @@ The notes that a marble plays are tested, but nobody has listened to them.
   And a thin shelf slows the sales, which changes how many followers play, but the search allows for
   that only on the rarest prize's shelf. In one run of 2,400 drawn booths, most on a holiday, a far
   slower search beat it by over four points on just one, and there by nine.
-- If the money can't buy one of each prize that can be won, the button changes nothing.
+- If the money can't buy one of each prize that can be won, the button changes nothing. Whenever
+  the money falls short, of opening or of a lucky day, the page says by how much.
 - The board, the stock and the price are fixed once the booth opens.
 - Each tab has its own clock, and plays only an afternoon that it opened or was told to go on with.
   If two are told to, each has to be paused.

@@ -4,8 +4,10 @@ import widgets/toasts
 import ./afternoon { Afternoon }
 import ./booth { Refusal }
 import ./forecast { Forecast }
+import ./money { dollars }
 import ./prizes { Prize }
 import ./season { Change, Promise, Season }
+import ./stocking { Shortfall }
 
 live saved = storage.slot("season", Season())
 
@@ -31,7 +33,8 @@ live morning_booth = @season.booth
 pub live outlook = Forecast(@morning_booth, @occasion)
 
 pub fn prepare(change: Change) {
-  @saved.change(it => it.prepare(change)) catch refusal { explain(refusal) }
+  shortfall = @saved.change(it => it.prepare(change)) catch refusal { return explain(refusal) }
+  if shortfall is some(short) { toasts.show(news_of(short), kind: :warning, duration: 10s) }
 }
 
 pub fn open() {
@@ -67,4 +70,17 @@ table reason_for(refusal: Refusal) -> Str {
   :marbles_falling => "Wait until the marbles have landed."
   :largest_board   => "This is the largest board there is."
   :nothing_left    => "That would leave nothing to buy a prize with, so you could never open again."
+}
+
+fn news_of(shortfall: Shortfall) -> Text {
+  match shortfall {
+    :for_a_lucky_day(cents) => "The money fell {dollars(cents)} short of a lucky day's stock."
+    :to_open(cents) =>
+      "Opening would take {dollars(cents)} more, so nothing was bought. {way_to_open()}"
+  }
+}
+
+fn way_to_open() -> Text {
+  if @booth.board.value() == 0 { return "Try offering cheaper prizes." }
+  "Try offering cheaper prizes, or sending back a deflector or a ramp."
 }

@@ -7,7 +7,7 @@ import ./board { Peg }
 import ./booth { Booth, Count, Price }
 import ./crowd { Occasion }
 import ./prizes { Prize }
-import ./stocking
+import ./stocking { Shortfall }
 import ./venues { Venue }
 
 // An afternoon at the Grand Pier that makes this much, and empties no shelf, is Best in Show.
@@ -157,8 +157,9 @@ pub fn Season.winning_day(self) -> Int? {
   @ledger.find_where(day => day.is_best_in_show()).map(index => index + 1)
 }
 
-// Once the odds are posted for the afternoon, changes are ignored.
-pub fn Season.prepare(edit self, change: Change) {
+// Once the odds are posted for the afternoon, changes are ignored. Stocking for a lucky day makes
+// do with the money that there is, and returns how far that fell short.
+pub fn Season.prepare(edit self, change: Change) -> ignorable Shortfall? {
   claim if old @phase != :morning { identical(self, old self) }
   claim identical(self, Season { ..old self, booth: @booth })
 
@@ -177,7 +178,7 @@ pub fn Season.prepare(edit self, change: Change) {
   spec has_new_row = old @phase == :morning and change == :add_row and succeeds
   claim @booth.worth() == (old @booth).worth() - (if has_new_row { @booth.venue().cost } else { 0 })
 
-  if @phase != :morning { return }
+  if @phase != :morning { return none }
   match change {
     :fit(row, column, peg) => @booth.fit(row, column, peg)
     :offer(slot, prize) => @booth.offer(slot, prize)
@@ -185,10 +186,13 @@ pub fn Season.prepare(edit self, change: Change) {
     :price(price) => @booth.set_price(price)
     :add_row => @booth.add_row()
     :stock_for_a_lucky_day => {
-      counts = stocking.for_a_lucky_day(@booth, @occasion())
-      stocking.restock(edit @booth, counts)
+      advice = stocking.for_a_lucky_day(@booth, @occasion())
+      stocking.restock(edit @booth, advice.counts)
+      return advice.shortfall
     }
   }
+
+  none
 }
 
 pub fn Season.open(edit self, seed: u64, promise: Promise) {

@@ -20,26 +20,37 @@ const plenty: Spares = [shelf_size - 1; 6]
 // With this many on every shelf, a marble can be sold at every beat.
 const spares_for_full_pace = beats_to_fall - 1
 
-// Returns a count for each prize: enough to outlast a very lucky afternoon. If the till and the
-// stock can't pay for that, it's about the safest that they can pay for. If they can't even pay to
-// open, it's the stock that there is.
-pub fn for_a_lucky_day(booth: Booth, occasion: Occasion) -> List<Int> {
+// How many more cents the till and the stock would have to be worth, and for what.
+pub type Shortfall = to_open(Int) | for_a_lucky_day(Int)
+
+// `counts` has one for each prize.
+pub data Advice { counts: List<Int>, shortfall: Shortfall? }
+
+// Advises enough stock to outlast a very lucky afternoon. If the till and the stock can't pay for
+// that, it's about the safest that they can pay for. If they can't even pay to open, it's the stock
+// that there is.
+pub fn for_a_lucky_day(booth: Booth, occasion: Occasion) -> Advice {
   one_of_each = Prize.all.sum(prize => if booth.can_award(prize) { prize.cost } else { 0 })
   money = booth.cash + booth.stock_value() - one_of_each
   held = Prize.all.map(prize => Int(booth.stock(prize)))
-  if money < 0 { return held }
+  if money < 0 { return Advice { counts: held, shortfall: :to_open(-money) } }
 
   var rng = random.new(trial_seed)
   var crowds = List.filled_by(sizing_trials, _ => crowd.gather(booth, occasion, edit rng))
   lucky = lucky_spares(trials_with(plenty, booth, crowds))
-  if cost_of(lucky) <= money { return counts_for(booth, lucky) }
+  if cost_of(lucky) <= money {
+    return Advice { counts: counts_for(booth, lucky), shortfall: none }
+  }
 
   while crowds.size < safety_trials { crowds.push(crowd.gather(booth, occasion, edit rng)) }
   (safest, merit) = safest_at_any_pace(booth, money, lucky, crowds)
 
   // The search allows for the pace of only one shelf, so the owner may have done better.
-  if booth.can_sell() and outlasts(booth, crowds) > merit.outlasted { return held }
-  counts_for(booth, safest)
+  is_held_safer = booth.can_sell() and outlasts(booth, crowds) > merit.outlasted
+  Advice {
+    counts: if is_held_safer { held } else { counts_for(booth, safest) },
+    shortfall: :for_a_lucky_day(cost_of(lucky) - money),
+  }
 }
 
 // The thinnest shelf limits how many marbles fall at once, and that changes how many followers see

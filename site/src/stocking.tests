@@ -4,7 +4,7 @@ import ./helpers { bare_booth_with, booth_of, booth_with }
 
 // The booth after a press of the button.
 fn stocked(take booth: Booth, occasion: Occasion) -> Booth {
-  restock(edit booth, for_a_lucky_day(booth, occasion))
+  restock(edit booth, for_a_lucky_day(booth, occasion).counts)
   booth
 }
 
@@ -13,7 +13,7 @@ fn counts_of(booth: Booth) -> List<Int> { Prize.all.map(prize => Int(booth.stock
 test "with enough money, the suggested stock seldom runs out" {
   var booth = Booth()
   booth.pay(-500_00)
-  restock(edit booth, for_a_lucky_day(booth, :holiday))
+  restock(edit booth, for_a_lucky_day(booth, :holiday).counts)
   expect Forecast(booth, :holiday).runs_out() <= 10
   expect booth.stock(:robot) == 0 and booth.stock(:bear) <= 10
 }
@@ -24,7 +24,7 @@ test "when money is short, the bears go short, but there's still one" {
   booth.pay(65_00)
 
   // That leaves $29.50, of which one of each prize takes $23.15.
-  restock(edit booth, for_a_lucky_day(booth, :sunny))
+  restock(edit booth, for_a_lucky_day(booth, :sunny).counts)
   expect booth.stock(:bear) == 1 and booth.can_sell() and booth.cash < Prize.duck.cost
 }
 
@@ -32,7 +32,7 @@ test "when money is short, the suggestion doesn't sell a bear that's likely to b
   var booth = Booth()
   booth.pay(20_00)
   risk = Forecast(booth, :sunny).risk()
-  restock(edit booth, for_a_lucky_day(booth, :sunny))
+  restock(edit booth, for_a_lucky_day(booth, :sunny).counts)
   expect Forecast(booth, :sunny).risk() <= risk and booth.stock(:bear) == 2
 }
 
@@ -43,7 +43,7 @@ fn short_of_money(occasion: Occasion, edit rng: random.Rng) -> Booth {
   booth.pay(-10_000_00)
   for slot in 0..=booth.board.rows() { booth.offer(slot, Prize.all[rng.below(Prize.all.size)]) }
   booth.set_price(25 * (1 + rng.below(16)))
-  for shelf, count in for_a_lucky_day(booth, occasion) {
+  for shelf, count in for_a_lucky_day(booth, occasion).counts {
     booth.set_stock(Prize.all[shelf], (count * (2 + rng.below(5))).ceil_div(6))
   }
 
@@ -57,7 +57,7 @@ test "whatever the booth, the suggestion leaves it able to open, and no likelier
   occasion = Occasion.all[rng.below(Occasion.all.size)]
   var booth = short_of_money(occasion, edit rng)
   risk = Forecast(booth, occasion).risk()
-  restock(edit booth, for_a_lucky_day(booth, occasion))
+  restock(edit booth, for_a_lucky_day(booth, occasion).counts)
 
   // A forecast can itself be out by four points.
   expect booth.can_sell() and Forecast(booth, occasion).risk() <= risk + 4
@@ -67,7 +67,7 @@ test "the suggestion can always be paid for" (spent: u16, prize: Prize, occasion
   var booth = Booth()
   booth.offer(2, prize)
   booth.pay(Int(spent) % 30_01)
-  counts = for_a_lucky_day(booth, occasion)
+  counts = for_a_lucky_day(booth, occasion).counts
   restock(edit booth, counts)
   expect Prize.all.map(each_prize => Int(booth.stock(each_prize))) == counts
 }
