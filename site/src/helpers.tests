@@ -54,6 +54,19 @@ pub fn bare_booth_with(cash: Int) -> Booth {
   booth
 }
 
+// Five rows of plain pegs and bare shelves, as buying a row could once leave a season.
+pub fn overbuilt_booth_with(cash: Int) -> Booth {
+  var booth = bare_booth_with(100_00)
+  {
+    booth.add_row()
+    booth.pay(booth.cash - cash)
+  } catch _ {
+    panic("the till can't be overdrawn")
+  }
+
+  booth
+}
+
 pub fn till(tab: BrowserTab) -> Text { tab.texts(css(".till strong")).join("") }
 
 // The numbers of the fractions under the slots, from left to right.

@@ -1,6 +1,9 @@
 import test_tabs { css, open_tab, wait }
 import ./booth { Booth }
-import ./helpers { booth_of, for_bear, for_crown, for_sticker, keen, open_afternoon, stingy, till }
+import ./helpers {
+  booth_of, for_bear, for_crown, for_sticker, keen, open_afternoon, open_with, overbuilt_booth_with,
+  stingy, till,
+}
 
 with test_tabs
 
@@ -72,6 +75,18 @@ test "the booth won't open without a prize that could be won" {
   expect tab.is_disabled("Open the booth")
   tab.click("Buy a tin robot")
   expect not tab.is_disabled("Open the booth")
+}
+
+test "a season that can't go on says so, and is kept until the player starts over" {
+  tab = open_with(overbuilt_booth_with(each(0, 9)))
+  save = tab.stored(:local, "season")
+  tab.reload()
+  expect tab.has_text(css(".news"), "This season can't go on")
+  expect tab.has_text(css(".news"), "Start over") and tab.stored(:local, "season") == save
+
+  tab.click("Start over")
+  tab.click("Start again")
+  expect tab.texts(css(".news")) == ["A sunny afternoon will bring 40 visitors."]
 }
 
 test "once the booth is open, nothing about it can be changed" {
