@@ -113,7 +113,9 @@ The notes that a marble plays are tested, but nobody has listened to them.
 - The board, the stock and the price are fixed once the booth opens.
 - Each tab has its own clock, and plays only an afternoon that it opened or was told to go on with.
   If two are told to, each has to be paused.
-- The booth can't go bankrupt. A row is refused if it would leave nothing to buy a prize with.
+- The booth can't go bankrupt. A row is refused if it would leave nothing to buy a prize with. If an
+  older save is already worth less than a sticker, the page says that the season can't go on, and
+  keeps it until the player starts over.
 
 ## The code
 

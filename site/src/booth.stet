@@ -77,6 +77,13 @@ pub spec fn Booth.can_afford_to_open(self) -> Bool {
 
 pub fn Booth.stock_value(self) -> Int { Prize.all.sum(prize => @stock(prize) * prize.cost) }
 
+// Whether sending everything back wouldn't buy the cheapest prize. Only an old save can be so.
+pub fn Booth.is_stuck(self) -> Bool {
+  claim if @falling.is_empty() { result == not @can_carry_on() }
+
+  @cash + @stock_value() + @board.value() < Prize.sticker.cost
+}
+
 pub fn Booth.can_award(self, prize: Prize) -> Bool {
   claim result == any slot, held in @slots { held == prize and @board.ways[slot] > 0 }
 

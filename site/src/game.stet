@@ -9,6 +9,8 @@ import ./prizes { Prize }
 import ./season { Change, Promise, Season }
 import ./stocking { Shortfall }
 
+pub const stuck_news = "This season can't go on, as there isn't enough left for a sticker. Press Start over for a new one."
+
 live saved = storage.slot("season", Season())
 
 pub live season = @saved.value
@@ -81,6 +83,7 @@ fn news_of(shortfall: Shortfall) -> Text {
 }
 
 fn way_to_open() -> Text {
+  if @booth.is_stuck() { return stuck_news }
   if @booth.board.value() == 0 { return "Try offering cheaper prizes." }
   "Try offering cheaper prizes, or sending back a deflector or a ramp."
 }

@@ -37,6 +37,8 @@ view Prospects() {
 
   if @missing.is_empty() {
     "{game.occasion.label} will bring {game.occasion.visitors(game.booth)} visitors."
+  } else if game.booth.is_stuck() {
+    <strong class="danger">{game.stuck_news}</strong>
   } else {
     <strong class="danger">"You can't open until you have {names_of(@missing)} in stock."</strong>
   }
