@@ -37,6 +37,14 @@ test "an order that's too dear, or isn't a count, buys nothing" {
   expect till(tab) == "$30.00" and tab.is_visible("18 stickers")
 }
 
+test "a bad count is answered with the range that a shelf holds" {
+  tab = open_tab("/")
+  tab.type("Stock of stickers", each("1000", "-1", "2.5", "lots"))
+  tab.press(each("enter", "tab"))
+  expect tab.has_text(css("body"), "A shelf holds a whole number from 0 to 999.")
+  expect till(tab) == "$30.00" and tab.is_visible("18 stickers")
+}
+
 test "each shelf shows its own risk, and an empty one says so" {
   tab = open_tab("/")
   expected = Forecast(Booth(), :sunny)
