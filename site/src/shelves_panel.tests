@@ -45,6 +45,23 @@ test "a bad count is answered with the range that a shelf holds" {
   expect till(tab) == "$30.00" and tab.is_visible("18 stickers")
 }
 
+test "whatever is typed as a count is either stocked or explained" {
+  set_time_limit(120s)
+  tab = open_with(booth_with(100_00))
+  good = [("0", "0"), ("999", "999"), (" 20 ", "20"), ("+020", "20"), ("２０", "20"), ("٢٠", "20")]
+  for (typed, count) in good {
+    tab.type("Stock of stickers", typed)
+    tab.press("enter")
+    expect tab.is_visible("{count} stickers") and tab.count(css(".toast")) == 0
+    if count != "0" { tab.click("Return a sticker") }
+  }
+
+  tab.type("Stock of crowns", each("", " ", "1,000", "1e2", "2 0", "99999999999999999999"))
+  tab.press("enter")
+  expect tab.has_text(css("body"), "A shelf holds a whole number from 0 to 999.")
+  expect tab.value("Stock of crowns") == "4"
+}
+
 test "each shelf shows its own risk, and an empty one says so" {
   tab = open_tab("/")
   expected = Forecast(Booth(), :sunny)
