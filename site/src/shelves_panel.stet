@@ -1,7 +1,9 @@
 // The table of prizes: their odds, their stock, and how likely each is to run out.
 import fields
 import icons { Icon }
+import unicode
 import extra/data_table
+import widgets/toasts
 import ./afternoon
 import ./booth { Count, shelf_size }
 import ./forecast { risk_text }
@@ -74,6 +76,12 @@ view Stepper(prize: Prize) {
 
   fn set(count: Count) { game.prepare(:stock(prize, count)) }
 
+  // The field holds text, since one that's tied to a number says only "This isn't valid".
+  fn enter(typed: Str) {
+    if read_count(typed) is some(count) { return set(count) }
+    toasts.show("A shelf holds a whole number from 0 to {shelf_size}.", kind: :warning)
+  }
+
   <fieldset class="stepper" disabled={not game.is_morning}>
     <button
       class="icon small"
@@ -86,8 +94,8 @@ view Stepper(prize: Prize) {
     <input
       inputmode="numeric"
       aria-label="Stock of {prize.plural}"
-      value={@stock}
-      on.change={set(value)}
+      value="{@stock}"
+      on.change={enter(value)}
     />
     <button
       class="icon small"
@@ -98,6 +106,20 @@ view Stepper(prize: Prize) {
       <Icon name={icons.plus}/>
     </button>
   </fieldset>
+}
+
+// The digits may be those of any keyboard.
+fn read_count(typed: Str) -> Count? {
+  var plain = ""
+  for char in unicode.trim(typed).chars {
+    if unicode.digit_value(char) is some(digit) {
+      plain.add("{digit}")
+    } else {
+      plain.push_char(char)
+    }
+  }
+
+  Count.of(try plain.to_int())
 }
 
 view Risk(prize: Prize) {
