@@ -53,3 +53,14 @@ test "in the evening, the chart marks the day's own profit" {
   // The chart runs from −$4 to $1 in 320 units, and the day lost $3.22.
   expect tab.attribute(css(".forecast .today"), "transform") == "translate(49.92 0)"
 }
+
+test "the forecast's loss keeps its sign on the same line, at any width" {
+  set_time_limit(120s)
+  tab = open_tab("/")
+  for width in 320..=1400 by 20 {
+    tab.resize(width, 800)
+
+    // A line is about 20 pixels high.
+    expect tab.bounding_box(css(".summary *", text: "−$22.83")).height < 25.0
+  }
+}
