@@ -1,7 +1,8 @@
 // Shows the forecast's two figures, and a chart of all its rehearsals.
+import ./amount { Amount }
 import ./forecast { Bar, Forecast, risk_text }
 import ./game
-import ./money { dollars, short_dollars }
+import ./money { short_dollars }
 
 pub view ForecastPanel() {
   live outlook = game.outlook
@@ -13,7 +14,7 @@ pub view ForecastPanel() {
       <div>
         <dt>"Average profit"</dt>
         <dd class="figure profit" class.bad={@outlook.average_profit() < 0}>
-          {dollars(@outlook.average_profit())}
+          <Amount cents={@outlook.average_profit()}/>
         </dd>
       </div>
       <div>
@@ -27,7 +28,7 @@ pub view ForecastPanel() {
     <p class="summary">
       "Forecast from {forecast.rehearsals} rehearsals: about "
       "{@outlook.average_turns().with_noun("turn", "turns")}, and nine in ten made "
-      "{dollars(@usual.0)} to {dollars(@usual.1)}. "
+      <Amount cents={@usual.0}/> " to " <Amount cents={@usual.1}/> ". "
       <span class="key">"Red ones ran out"</span>
       " and packed up."
     </p>

@@ -1,6 +1,7 @@
 import test_tabs { css, open_tab }
 import ./booth { Booth }
 import ./helpers { booth_with, open_afternoon, open_with, stingy }
+import ./money { dollars }
 import ./prizes { Prize }
 
 with test_tabs

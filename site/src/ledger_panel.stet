@@ -1,9 +1,9 @@
 // Every day so far, beside what was forecast for it.
 import fields
 import extra/data_table
+import ./amount { Amount }
 import ./forecast { risk_text }
 import ./game
-import ./money { dollars }
 import ./season { Day }
 
 data Entry { day: Int, turns: Int, forecast: Int, profit: Int, risk: Int, shelves: Text }
@@ -50,8 +50,8 @@ pub view LedgerPanel() {
   >
     view cell(entry, field) {
       match field {
-        "forecast" => "{dollars(entry.forecast)}"
-        "profit" => <b class.danger={entry.profit < 0}>{dollars(entry.profit)}</b>
+        "forecast" => <Amount cents={entry.forecast}/>
+        "profit" => <b class.danger={entry.profit < 0}><Amount cents={entry.profit}/></b>
         "risk" => "{risk_text(entry.risk)}"
         else => "{@table.cell_text(entry, field)}"
       }
@@ -60,8 +60,10 @@ pub view LedgerPanel() {
   if not @entries.is_empty() {
     <p class="totals" style.margin="0.5rem 0 0">
       "In {@entries.size.with_noun("day", "days")} you've made "
-      <b>{dollars(@entries.sum(entry => entry.profit))}</b>
-      ", against forecasts of {dollars(@entries.sum(entry => entry.forecast))}."
+      <b><Amount cents={@entries.sum(entry => entry.profit)}/></b>
+      ", against forecasts of "
+      <Amount cents={@entries.sum(entry => entry.forecast)}/>
+      "."
     </p>
   }
 }

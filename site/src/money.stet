@@ -1,4 +1,4 @@
-// Writes cents as "$1,250.50", or "−$3.00".
+// Writes cents as "$1,250.50", or "−$3.00". A view draws a sum that may be a loss with `Amount`.
 pub fn dollars(cents: Int) -> Text {
   sign = if cents < 0 { "−" } else { "" }
   "{sign}${(cents.abs() / 100).with_commas()}.{(cents.abs() % 100).zero_pad(2)}"

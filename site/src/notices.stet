@@ -1,5 +1,6 @@
 // The cards that are pinned over the board: when sales pause, and when the day is done.
 import ./afternoon { Afternoon, runner_cost }
+import ./amount { Amount }
 import ./forecast { risk_text }
 import ./game
 import ./money { dollars }
@@ -68,7 +69,9 @@ view Receipt(day: Day) {
       if day.missed > 0 {
         "{day.missed.with_noun("visitor", "visitors")} found the booth shut. "
       }
-      "The forecast was {dollars(day.promise.profit)}, with a risk of {risk_text(day.promise.risk)}."
+      "The forecast was "
+      <Amount cents={day.promise.profit}/>
+      ", with a risk of {risk_text(day.promise.risk)}."
     </p>
     <button class="primary" on.click={next_morning()}>"Next morning"</button>
   </section>
@@ -86,7 +89,7 @@ fn next_morning() {
 }
 
 view Line(label: Str, cents: Int) {
-  <div class="entry"><dt>{label}</dt><dd>{dollars(cents)}</dd></div>
+  <div class="entry"><dt>{label}</dt><dd><Amount cents={cents}/></dd></div>
 }
 
 view Rosette() {
