@@ -48,7 +48,10 @@ which way it goes at that row's peg. These are proved for every board and booth:
   together worth what they were, less the price of a new row. The booth refuses one of these only
   if the till can't pay, for a row past the tenth, or for a row that would leave it worth less than
   a sticker.
-- **The owner can always afford a prize to open with.** No purchase, fee or lucky afternoon leaves
+- **"Stock for a lucky day" leaves a booth that can open,** if the till and the stock would pay for
+  one of each prize that can be won, and otherwise changes nothing. It's never refused, changes only
+  the stock and the till, and leaves the two together worth what they were.
+ a prize to open with.** No purchase, fee or lucky afternoon leaves
   the till, the stock and the pegs worth less than the cheapest prize, unless the save that was
   loaded already was. That a booth can open and grow from there is only tested.
 - **The money adds up.** The till is never overdrawn. Through an afternoon, the cash and the stock
@@ -79,6 +82,7 @@ These are only tested:
 - How safe the suggested stock is. On drawn booths, it doesn't raise the chance of running out by
   more than the forecast's own error, and no rival stock that's tried is over five points safer. On
   small cases, its search is compared with trying every stock.
+- The shortfalls that the button reports, and that a second press changes nothing.
 - How many prizes the runner brings, the prices in the tables, what counts as Best in Show, and that
   a season can be won.
 - The clock, all that the page draws, and its saving. Page tests read back the odds, shelves, till,
@@ -120,9 +124,9 @@ The notes that a marble plays are tested, but nobody has listened to them.
 ## The code
 
 It's all in site/src. The rules have no vars or views: `board`, `booth`, `odds`, `crowd`,
-`afternoon`, `season`, `forecast` and `stocking`, with the tables in `prizes` and `venues`. `game`
-holds the saved season, and `clock` plays it in time. `scene` puts the picture together, and the
-`_panel` files are what's beside it.
+`afternoon`, `season`, `forecast`, `stocking` and `spares`, with the tables in `prizes` and
+`venues`. `game` holds the saved season, and `clock` plays it in time. `scene` puts the picture
+together, and the `_panel` files are what's beside it.
 
 The page uses Stet's look, icons, menus, tabs, dialogs, toasts and data table. The receipt and the
 sold-out card aren't dialogs, since those are modal, and these should leave the shelves, the

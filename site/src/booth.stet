@@ -70,10 +70,12 @@ pub spec fn Booth.can_carry_on(self) -> Bool {
   any prize: Prize { prize.cost <= means }
 }
 
-// Whether the till and the stock would pay for one of each prize that can be won.
-pub spec fn Booth.can_afford_to_open(self) -> Bool {
-  Prize.all.sum(prize => Int(@can_award(prize)) * prize.cost) <= @assets()
+// The cost of one of each prize that can be won.
+pub spec fn Booth.opening_cost(self) -> Int {
+  Prize.all.sum(prize => if @can_award(prize) { prize.cost } else { 0 })
 }
+
+pub spec fn Booth.can_afford_to_open(self) -> Bool { @opening_cost() <= @assets() }
 
 pub fn Booth.stock_value(self) -> Int { Prize.all.sum(prize => @stock(prize) * prize.cost) }
 

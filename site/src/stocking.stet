@@ -30,8 +30,16 @@ pub data Advice { counts: List<Int>, shortfall: Shortfall? }
 // that, it's about the safest that they can pay for. If they can't even pay to open, it's the stock
 // that there is.
 pub fn for_a_lucky_day(booth: Booth, occasion: Occasion) -> Advice {
-  one_of_each = Prize.all.sum(prize => if booth.can_award(prize) { prize.cost } else { 0 })
-  money = booth.cash + booth.stock_value() - one_of_each
+  claim can_buy(booth, result.counts)
+  claim every shelf, prize in Prize.all {
+    if booth.can_afford_to_open() {
+      result.counts[shelf] > 0 or not booth.can_award(prize)
+    } else {
+      result.counts[shelf] == booth.stock(prize)
+    }
+  }
+
+  money = money_for_spares(booth)
   held = Prize.all.map(prize => Int(booth.stock(prize)))
   if money < 0 { return Advice { counts: held, shortfall: :to_open(-money) } }
 
@@ -53,6 +61,17 @@ pub fn for_a_lucky_day(booth: Booth, occasion: Occasion) -> Advice {
   }
 }
 
+fn money_for_spares(booth: Booth) -> Int {
+  claim result == booth.assets() - booth.opening_cost()
+
+  var money = booth.cash + booth.stock_value()
+  for prize in Prize.all {
+    if booth.can_award(prize) { money -= prize.cost }
+  }
+
+  money
+}
+
 // The thinnest shelf limits how many marbles fall at once, and that changes how many followers see
 // a winner. So each count of the rarest prize that would slow the sales gets trials of its own.
 fn safest_at_any_pace(
@@ -61,6 +80,9 @@ fn safest_at_any_pace(
   lucky: Spares,
   crowds: [List<Visitor>],
 ) -> (Spares, Merit) {
+  require money >= 0
+  claim cost_of(result.0) <= money
+
   on_offer = Prize.all.reversed().filter(prize => booth.can_award(prize))
   rarest = Int(on_offer.min_by(prize => odds.ways_to_win(booth, prize)) else panic("nobody wins"))
   var best = no_spares, to_beat = Merit { outlasted: 0, turns: 0 }
@@ -84,12 +106,22 @@ fn safest_at_any_pace(
 }
 
 fn counts_for(booth: Booth, bought: Spares) -> List<Int> {
+  claim if booth.opening_cost() + cost_of(bought) <= booth.assets() { can_buy(booth, result) }
+
   Prize.all.map(prize => if booth.can_award(prize) { 1 + bought[Int(prize)] } else { 0 })
+}
+
+// Whether these counts fit the shelves, and the till and the stock would pay for them.
+spec fn can_buy(booth: Booth, counts: [Int]) -> Bool {
+  counts.size == Prize.all.size
+    and (every count in counts { 0 <= count <= shelf_size })
+    and Prize.all.sum(prize => counts[Int(prize)] * prize.cost) <= booth.assets()
 }
 
 // Brings the shelves to these counts. The returns go first, to pay for the rest.
 pub fn restock(edit booth: Booth, counts: [Int]) {
   require counts.size == Prize.all.size
+  claim if (old booth.falling).is_empty() and can_buy(old booth, counts) { succeeds }
   claim booth.assets() == (old booth).assets()
   claim booth.board == old booth.board and booth.slots == old booth.slots
   claim booth.price == old booth.price
