@@ -51,7 +51,7 @@ which way it goes at that row's peg. These are proved for every board and booth:
 - **"Stock for a lucky day" leaves a booth that can open,** if the till and the stock would pay for
   one of each prize that can be won, and otherwise changes nothing. It's never refused, changes only
   the stock and the till, and leaves the two together worth what they were.
- a prize to open with.** No purchase, fee or lucky afternoon leaves
+- **The owner can always afford a prize to open with.** No purchase, fee or lucky afternoon leaves
   the till, the stock and the pegs worth less than the cheapest prize, unless the save that was
   loaded already was. That a booth can open and grow from there is only tested.
 - **The money adds up.** The till is never overdrawn. Through an afternoon, the cash and the stock
