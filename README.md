@@ -20,6 +20,39 @@ Takings buy more rows, and each row earns a pitch at a bigger fair. Make $400 in
 the Grand Pier, without emptying a shelf, to win Best in Show. The game is saved in the browser as
 you go.
 
+## The judge's challenges
+
+The judge pays for exact odds that plain pegs can't make.
+
+| Challenge | Opens at | Posted odds, exactly | Turns | Purse |
+|-|-|-|-|-|
+| Bear Hunt | Village Green | bear 3/64 | 15 | $20 |
+| Fair Shares | Village Green | sticker, lollipop, duck and crown 1/4 each | 20 | $25 |
+| Coronation | School Fête | crown 45/64 | 25 | $40 |
+| Staircase | Market Square | duck 1/2, crown 1/4, robot 1/8 | 35 | $60 |
+| Twins | Harbor Regatta | robot and bear 3/128 each | 45 | $90 |
+| Duck Pond | County Fair | duck 13/16, bear 3/128 | 60 | $130 |
+| Three-Way Tie | City Carnival | lollipop, duck and crown 21/64 each | 75 | $180 |
+| One in a Million | Grand Pier | bear 1/1048576 | 90 | $250 |
+| Full House | Grand Pier | sticker 1/16, lollipop 1/8, duck 1/4, crown 1/2, robot and bear 1/32 each | 100 | $300 |
+
+- **Entering.** A challenge is open from its fair on, until it's won. In the morning you may enter
+  one, switch or withdraw, for free. The entry is fixed once the booth opens, and carries over to
+  later days and boards. The booth may open without meeting it.
+- **Working on it.** The page shows each wanted fraction beside the posted one, and each choice in a
+  peg's or a slot's menu shows what they would become. Prizes that aren't named can have any odds.
+  The forecast gives the chance of winning, and has the purse in just the rehearsals that win it.
+- **Judging.** At closing, the entry is won if the posted odds are exactly those wanted, at least
+  that many turns were sold, and no shelf was emptied, even one that a runner refilled. Only the
+  entry is judged, and the receipt gives each reason why it wasn't won.
+- **The purse** goes into the till after packing up is paid for. It's part of the day's profit, but
+  doesn't count towards Best in Show's $400.
+- **Rosettes.** Each win hangs one on the booth until you start over. With all nine and Best in Show,
+  in any order, you're Grand Champion.
+
+An entry changes nothing about who plays, where marbles land, or what "Stock for a lucky day" buys.
+A season that was saved before there were challenges plays on, with no entry and no rosettes.
+
 ## The rules, and what's proved
 
 A marble is a numbered ticket, with one base-four digit for each row of pegs. The digit decides
