@@ -1,11 +1,14 @@
-// What a browser may hold. The golden files are one season's second day, as the first release saved
-// it: after a runner has been, and then after packing up early.
+// What a browser may hold. Two golden files are one season's second day, as the first release saved
+// it: after a runner has been, and then after packing up early. The other two are mornings from
+// the last release that had no challenges.
 import json
 import ./prizes { Prize }
 import ./season { Season }
 
 const afternoon_save: Str = embed "golden/afternoon.json"
 const evening_save: Str = embed "golden/evening.json"
+const morning_save: Str = embed "golden/morning.json"
+const pier_save: Str = embed "golden/pier.json"
 
 fn is_refused(save: Str, was: Str, now: Str) -> Bool {
   if not save.contains(was) { panic("the save doesn't have {was}") }
@@ -77,4 +80,19 @@ test "the next morning has the evening's till, stock and pegs" {
   expect season.day() == 3 and season.booth.cash == 68_40
   expect Prize.all.map(prize => season.booth.stock(prize)) == [17, 15, 1, 6, 0, 0]
   expect season.booth.board.pegs[1] == [:right_deflector, :pin]
+}
+
+test "a save from before the challenges has the same till, stock and ledger" {
+  (save, cash, stock, days, earned, winning_day) = each<(Str, Int, List<Int>, Int, Int, Int?)>(
+    (morning_save, 81_49, [0, 0, 9, 11, 0, 0], 2, 55_74, none),
+    (afternoon_save, 36_34, [22, 16, 6, 6, 0, 3], 1, 35_19, none),
+    (evening_save, 68_40, [17, 15, 1, 6, 0, 0], 2, -3_15, none),
+    (pier_save, 1785_65, [0, 0, 32, 40, 0, 12], 19, 3395_15, 19),
+  )
+
+  season = json.decode<Season>(save)
+  booth = if season.phase is :open(today) | :evening(today) { today.booth } else { season.booth }
+  expect booth.cash == cash and Prize.all.map(prize => booth.stock(prize)) == stock
+  expect season.ledger.size == days and season.ledger.sum(day => day.accounts.profit()) == earned
+  expect season.winning_day() == winning_day
 }
