@@ -2,7 +2,9 @@
 import json
 import test_tabs { BrowserTab, css, open_blank_tab }
 import ./afternoon { Afternoon }
+import ./board { Peg, min_rows }
 import ./booth { Booth }
+import ./challenges { Challenge }
 import ./crowd { Kind, Visitor }
 import ./prizes { Prize }
 
@@ -89,4 +91,66 @@ pub fn booth_of(rows: Int) -> Booth {
 // for thousands of fair counts to pass together, and a share of none or all has to be exact.
 pub fn is_about(count: Int, tries: Int, share: F64) -> Bool {
   (F64(count) - F64(tries) * share).abs() <= 5.0 * (F64(tries) * share * (1.0 - share)).sqrt()
+}
+
+// The first booth, with the two deflectors that make the bear's odds 3/64. Its till has $22.
+pub fn hunting_booth() -> Booth {
+  var booth = Booth()
+  {
+    booth.fit(0, 0, :right_deflector)
+    booth.fit(3, 3, :left_deflector)
+  } catch _ {
+    panic("the till can pay for two deflectors")
+  }
+
+  booth
+}
+
+// A booth that posts this challenge's odds at the fair where it opens, with 200 of each prize.
+pub fn booth_meeting(challenge: Challenge) -> Booth {
+  (pegs, slots) = answer_to(challenge)
+  var booth = booth_of(min_rows + Int(challenge.venue))
+  {
+    booth.pay(-6000_00)
+    for (row, column, peg) in pegs { booth.fit(row, column, peg) }
+    for slot, prize in slots { booth.offer(slot, prize) }
+    for prize in Prize.all { booth.set_stock(prize, 200) }
+  } catch _ {
+    panic("the till can pay for all that")
+  }
+
+  booth
+}
+
+fn answer_to(challenge: Challenge) -> (List<(Int, Int, Peg)>, List<Prize>) {
+  match challenge {
+    :bear_hunt => (
+      [(0, 0, :right_deflector), (3, 3, :left_deflector)],
+      [:crown, :lollipop, :sticker, :duck, :bear],
+    )
+    :fair_shares =>
+      ([(1, 0, :left_ramp), (1, 1, :right_ramp)], [:crown, :sticker, :lollipop, :duck, :crown])
+    :coronation => ([(3, 0, :left_deflector)], [:crown, :crown, :lollipop, :crown, :crown, :crown])
+    :staircase => ([(2, 2, :right_ramp)], [:crown, :bear, :duck, :duck, :crown, :robot, :bear])
+    :twins => (
+      [(4, 3, :left_ramp), (5, 0, :left_ramp)],
+      [:bear, :duck, :duck, :duck, :duck, :duck, :robot, :bear],
+    )
+    :duck_pond => (
+      [(4, 1, :right_ramp), (4, 2, :right_ramp)],
+      [:bear, :bear, :duck, :duck, :duck, :duck, :crown, :crown, :bear],
+    )
+    :three_way_tie => (
+      [(2, 2, :left_ramp), (8, 7, :right_ramp)],
+      [:lollipop, :lollipop, :duck, :crown, :lollipop, :duck, :crown, :lollipop, :bear, :lollipop],
+    )
+    :one_in_a_million => (
+      List.filled_by(10, row => (row, row, Peg.left_deflector)),
+      List.filled(10, Prize.crown) + [:bear],
+    )
+    :full_house => (
+      [(0, 0, :left_ramp), (5, 0, :left_ramp), (5, 2, :right_ramp), (6, 0, :left_ramp), (6, 3, :right_ramp), (7, 5, :right_ramp)],
+      [:crown, :robot, :sticker, :crown, :crown, :crown, :duck, :lollipop, :bear, :bear, :sticker],
+    )
+  }
 }
