@@ -16,16 +16,23 @@ pub data Win is Json { player: Int, slot: Int, prize: Prize }
 // A winner who is showing off a prize, and how many more visitors will see it.
 pub data Parade is Json { player: Int, prize: Prize, audience: Int }
 
-// All in cents. `runner` is what rushed prizes cost beyond their usual price.
-pub data Accounts is Json { takings: Int = 0, prizes: Int = 0, runner: Int = 0, packing: Int = 0 }
+// All in cents. `runner` is what rushed prizes cost beyond their usual price, and `purse` is what
+// the judge paid.
+pub data Accounts is Json {
+  takings: Int = 0,
+  prizes: Int = 0,
+  runner: Int = 0,
+  packing: Int = 0,
+  purse: Int = 0,
+}
 
 pub fn Accounts.profit(self) -> Int {
   claim result == @balance()
 
-  @takings - @prizes - @runner - @packing
+  @takings - @prizes - @runner - @packing + @purse
 }
 
-pub spec fn Accounts.balance(self) -> Int { @takings - (@prizes + @runner + @packing) }
+pub spec fn Accounts.balance(self) -> Int { @takings + @purse - (@prizes + @runner + @packing) }
 
 // `line` has all of the day's visitors, of whom the first `served` have played or walked on.
 pub type Afternoon {
@@ -111,7 +118,8 @@ pub spec fn Afternoon.began_with(self, booth: Booth) -> Bool {
   @has_terms_of(booth)
     and @opening_assets() == booth.assets()
     and Prize.all.all(prize => @supply(prize) >= booth.stock(prize))
-    and @booth.cash == booth.cash + @accounts.takings - 2 * @accounts.runner - @accounts.packing
+    and @booth.cash
+      == booth.cash + @accounts.takings - 2 * @accounts.runner - @accounts.packing + @accounts.purse
 }
 
 // Whether all who had been served in `earlier` still have been, and its wins still stand.
@@ -126,6 +134,7 @@ pub spec fn Afternoon.has_only_traded_since(self, earlier: Afternoon) -> Bool {
   (every prize: Prize { @supply(prize) == earlier.supply(prize) })
     and @accounts.runner == earlier.accounts.runner
     and @accounts.packing == earlier.accounts.packing
+    and @accounts.purse == earlier.accounts.purse
 }
 
 pub fn Afternoon.to_come(self) -> Int { @line.size - @served }
@@ -297,25 +306,35 @@ pub fn Afternoon.send_runner(edit self, prize: Prize) {
   @accounts.runner += surcharge
 }
 
-// Whether this is `earlier`, with nothing changed but that packing up has been paid for.
-pub spec fn Afternoon.is_packed_from(self, earlier: Afternoon) -> Bool {
+// Whether this is `earlier`, with nothing changed but that packing up has been paid for, from the
+// till as it was, and then this purse put in.
+pub spec fn Afternoon.is_packed_from(self, earlier: Afternoon, purse: Int) -> Bool {
   fee = @accounts.packing - earlier.accounts.packing
   stock = earlier.booth.assets() - earlier.booth.cash
   fee == min(stock * packing_percent / 100, earlier.booth.cash)
-    and @booth.cash == earlier.booth.cash - fee
+    and @booth.cash == earlier.booth.cash - fee + purse
     and (every prize: Prize { @booth.stock(prize) == earlier.booth.stock(prize) })
     and identical(self, Afternoon { ..earlier, booth: @booth, accounts: @accounts })
-    and @accounts == Accounts { ..earlier.accounts, packing: @accounts.packing }
+    and @accounts.purse == earlier.accounts.purse + purse
+    and @accounts
+      == Accounts { ..earlier.accounts, packing: @accounts.packing, purse: @accounts.purse }
 }
 
 // Pays for packing up, as far as the till can. It's refused while anyone is owed a prize.
 pub fn Afternoon.pack_up(edit self) {
   claim succeeds == (old @booth).falling.is_empty()
-  claim if succeeds { @is_packed_from(old self) } else { identical(self, old self) }
+  claim if succeeds { @is_packed_from(old self, 0) } else { identical(self, old self) }
 
   fee = min(@booth.stock_value() * packing_percent / 100, @booth.cash)
   @booth.pay(fee)
   @accounts.packing += fee
+}
+
+pub fn Afternoon.take_purse(edit self, cents: Int) {
+  require cents >= 0 and @booth.falling.is_empty()
+
+  @booth.pay(-cents) catch _ { panic("the till refused a purse") }
+  @accounts.purse += cents
 }
 
 // The posted odds govern the marbles that are sold only if a ticket has no say in whether its

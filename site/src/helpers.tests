@@ -154,3 +154,20 @@ fn answer_to(challenge: Challenge) -> (List<(Int, Int, Peg)>, List<Prize>) {
     )
   }
 }
+
+// This many keen odds readers, whose marbles all win this prize.
+pub fn players(booth: Booth, prize: Prize, count: Int) -> List<Visitor> {
+  for ticket in reverse 0..booth.board.tickets() {
+    if booth.slots[booth.board.slot_of(ticket)] == prize {
+      return List.filled(count, keen(:reader, ticket))
+    }
+  }
+
+  panic("no marble wins a {prize.name}")
+}
+
+// At the hunting booth, these win their stickers, then 3 lollipops, 5 ducks and a bear.
+pub fn hunters(stickers: Int) -> List<Visitor> {
+  wins = [(Prize.sticker, stickers), (:lollipop, 3), (:duck, 5), (:bear, 1)]
+  wins.flat_map(((prize, count)) => players(hunting_booth(), prize, count))
+}

@@ -223,7 +223,7 @@ pub fn Season.step(edit self) {
   // The clock never stops an afternoon that could go on, and never spends the owner's money on one.
   claim match old @phase {
     :open(earlier) if earlier.is_over() =>
-      @phase is :evening(later) and later.is_packed_from(earlier)
+      @phase is :evening(later) and later.is_packed_from(earlier, 0)
     :open(earlier) if not earlier.is_stalled() => @phase is :open(later)
       and later.beat == earlier.beat + 1
       and later.has_only_traded_since(earlier)
@@ -268,7 +268,7 @@ pub fn Season.send_runner(edit self, prize: Prize) {
 pub fn Season.close(edit self) {
   // The evening has the afternoon as it ended.
   claim if old @phase is :open(running) and (running.is_over() or running.is_stalled()) {
-    @phase is :evening(packed) and packed.is_packed_from(running)
+    @phase is :evening(packed) and packed.is_packed_from(running, 0)
   } else {
     identical(self, old self)
   }
