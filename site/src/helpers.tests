@@ -149,7 +149,10 @@ fn answer_to(challenge: Challenge) -> (List<(Int, Int, Peg)>, List<Prize>) {
       List.filled(10, Prize.crown) + [:bear],
     )
     :full_house => (
-      [(0, 0, :left_ramp), (5, 0, :left_ramp), (5, 2, :right_ramp), (6, 0, :left_ramp), (6, 3, :right_ramp), (7, 5, :right_ramp)],
+      [
+        (0, 0, :left_ramp), (5, 0, :left_ramp), (5, 2, :right_ramp), (6, 0, :left_ramp),
+        (6, 3, :right_ramp), (7, 5, :right_ramp),
+      ],
       [:crown, :robot, :sticker, :crown, :crown, :crown, :duck, :lollipop, :bear, :bear, :sticker],
     )
   }

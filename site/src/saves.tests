@@ -2,6 +2,7 @@
 // it: after a runner has been, and then after packing up early. The other two are mornings from
 // the last release that had no challenges.
 import json
+import ./challenges { Challenge }
 import ./prizes { Prize }
 import ./season { Season }
 
@@ -95,4 +96,22 @@ test "a save from before the challenges has the same till, stock and ledger" {
   expect booth.cash == cash and Prize.all.map(prize => booth.stock(prize)) == stock
   expect season.ledger.size == days and season.ledger.sum(day => day.accounts.profit()) == earned
   expect season.winning_day() == winning_day
+  expect season.entry is none and not Challenge.all.any(it => season.has_won(it))
+}
+
+test "an old save at the Grand Pier has all nine challenges open" {
+  season = json.decode<Season>(pier_save)
+  expect Challenge.all.all(it => season.is_open(it))
+}
+
+test "a save can't have an entry that isn't open, a purse without a win, or a win twice" {
+  expect not is_refused(morning_save, `"phase"`, `"entry":"coronation","phase"`)
+  expect is_refused(morning_save, `"phase"`, `"entry":"staircase","phase"`)
+  expect is_refused(morning_save, `"packing":183}`, `"packing":183,"purse":2000}`)
+  expect is_refused(morning_save, `"packing":183}`, `"packing":183},"won":"bear_hunt"`)
+
+  won = morning_save.replace(`"packing":183}`, `"packing":183,"purse":2000},"won":"bear_hunt"`)
+  expect json.decode<Season>(won).has_won(:bear_hunt)
+  expect is_refused(won, `"phase"`, `"entry":"bear_hunt","phase"`)
+  expect is_refused(won, `"packing":143}`, `"packing":143,"purse":2000},"won":"bear_hunt"`)
 }

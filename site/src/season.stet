@@ -5,12 +5,15 @@ import random
 import ./afternoon { Accounts, Afternoon }
 import ./board { Peg }
 import ./booth { Booth, Count, Price }
+import ./challenges { Challenge }
 import ./crowd { Occasion }
+import ./judge { purse_for, verdict }
 import ./prizes { Prize }
 import ./stocking { Shortfall }
 import ./venues { Venue }
 
-// An afternoon at the Grand Pier that makes this much, and empties no shelf, is Best in Show.
+// An afternoon at the Grand Pier that makes this much before any purse, and empties no shelf, is
+// Best in Show.
 pub const winning_profit = 400_00
 
 // What the forecast said when the booth opened. `risk` is the percent chance of running out.
@@ -24,10 +27,17 @@ pub data Day is Json {
   turns: Int,
   missed: Int,
   emptied: List<Prize>,
+  won: Challenge? = none,
 }
 
 pub fn Day.is_best_in_show(self) -> Bool {
-  @venue == :grand_pier and @emptied.is_empty() and @accounts.profit() >= winning_profit
+  // A purse has no say in it.
+  spec earned = @accounts.takings - @accounts.prizes - @accounts.runner - @accounts.packing
+  claim result == (@venue == :grand_pier and @emptied.is_empty() and earned >= 400_00)
+
+  @venue == :grand_pier
+    and @emptied.is_empty()
+    and @accounts.profit() - @accounts.purse >= winning_profit
 }
 
 // Whether this is the line for that afternoon.
@@ -96,11 +106,13 @@ spec fn Change.is_affordable(self, booth: Booth) -> Bool {
 }
 
 // `booth` is as it was in the morning. Later in the day, the afternoon has the one that's in use.
+// Likewise `entry` is the morning's all day, even once it has been won.
 pub type Season {
   pub readonly booth: Booth = Booth(),
   pub readonly phase: Phase = :morning,
   pub readonly promise: Promise = Promise { profit: 0, risk: 0 },
   pub readonly ledger: List<Day> = [],
+  pub readonly entry: Challenge? = none,
 }
   // Nobody is left waiting overnight for a prize.
   claim @booth.falling.is_empty()
@@ -110,6 +122,20 @@ pub type Season {
   // In the evening, the ledger's last line is that afternoon's.
   claim if @phase is :evening(afternoon) {
     @ledger.last() is some(day) and day.records(afternoon, @promise)
+  }
+  // That line has a win exactly when the afternoon won its entry.
+  claim if @phase is :evening(afternoon) {
+    @ledger.last() is some(day) and day.won == verdict(afternoon, @entry)
+  }
+  // A purse is paid exactly when its challenge is won, and not before closing.
+  claim every day in @ledger { day.accounts.purse == purse_for(day.won) }
+  claim if @phase is :open(afternoon) { afternoon.accounts.purse == 0 }
+  // No challenge is won twice, so no purse is paid twice.
+  claim every challenge in Challenge.all { @ledger.count(day => day.won == challenge) <= 1 }
+  // The entry is a challenge that has opened, and that no earlier day has won.
+  claim if @entry is some(challenge) {
+    challenge.has_opened_at(@booth.venue())
+      and (@phase is :evening(_) or @ledger.count(day => day.won == challenge) == 0)
   }
   // What's written in the ledger stays there, and it gains a line only when an afternoon closes.
   claim every method {
@@ -121,7 +147,7 @@ pub type Season {
   }
   // Nothing that the owner or the crowd does leaves a booth that can never open again.
   claim every method { @can_carry_on() or not (old self).can_carry_on() }
-  // An afternoon can't be abandoned or wound back, or have its crowd or its forecast changed.
+  // An afternoon can't be abandoned or wound back, or have its crowd, forecast or entry changed.
   claim every method {
     if old @phase is :open(earlier) {
       @phase is :open(later) | :evening(later)
@@ -155,6 +181,34 @@ pub fn Season.occasion(self) -> Occasion { crowd.occasion_on(@day()) }
 // The first day that was Best in Show.
 pub fn Season.winning_day(self) -> Int? {
   @ledger.find_where(day => day.is_best_in_show()).map(index => index + 1)
+}
+
+pub fn Season.has_won(self, challenge: Challenge) -> Bool {
+  @ledger.any(day => day.won == challenge)
+}
+
+pub fn Season.is_open(self, challenge: Challenge) -> Bool {
+  challenge.has_opened_at(@booth.venue()) and not @has_won(challenge)
+}
+
+// Enters a challenge in place of any other, or withdraws if it's none. It's ignored once the booth
+// has opened, and for a challenge that isn't open.
+pub fn Season.enter(edit self, entry: Challenge?) {
+  // It's free, and changes nothing else.
+  claim identical(self, Season { ..old self, entry: @entry })
+
+  spec is_open = if entry is some(challenge) {
+    Int(challenge.venue) <= Int((old @booth).venue())
+      and every day in old @ledger { day.won != challenge }
+  } else {
+    true
+  }
+
+  claim @entry == if @phase == :morning and is_open { entry } else { old @entry }
+
+  if @phase != :morning { return }
+  if entry is some(challenge) and not @is_open(challenge) { return }
+  @entry = entry
 }
 
 // Once the odds are posted for the afternoon, changes are ignored. Stocking for a lucky day makes
@@ -222,8 +276,8 @@ pub fn Season.open(edit self, seed: u64, promise: Promise) {
 pub fn Season.step(edit self) {
   // The clock never stops an afternoon that could go on, and never spends the owner's money on one.
   claim match old @phase {
-    :open(earlier) if earlier.is_over() =>
-      @phase is :evening(later) and later.is_packed_from(earlier, 0)
+    :open(earlier) if earlier.is_over() => @phase is :evening(later)
+      and later.is_packed_from(earlier, purse_for(verdict(earlier, @entry)))
     :open(earlier) if not earlier.is_stalled() => @phase is :open(later)
       and later.beat == earlier.beat + 1
       and later.has_only_traded_since(earlier)
@@ -266,9 +320,10 @@ pub fn Season.send_runner(edit self, prize: Prize) {
 
 // Closes for the day, if everyone has gone or the booth has sold out.
 pub fn Season.close(edit self) {
-  // The evening has the afternoon as it ended.
+  // The evening has the afternoon as it ended, with the purse if it won the entry.
   claim if old @phase is :open(running) and (running.is_over() or running.is_stalled()) {
-    @phase is :evening(packed) and packed.is_packed_from(running, 0)
+    @phase is :evening(packed)
+      and packed.is_packed_from(running, purse_for(verdict(running, @entry)))
   } else {
     identical(self, old self)
   }
@@ -278,7 +333,7 @@ pub fn Season.close(edit self) {
   :open(running) = @phase else return
   if not running.is_over() and not running.is_stalled() { return }
   var afternoon = copy running
-  afternoon.pack_up() catch _ { panic("a marble was left falling") }
+  won = judge.settle(edit afternoon, @entry)
   @ledger.push(Day {
     venue: @booth.venue(),
     promise: @promise,
@@ -286,15 +341,18 @@ pub fn Season.close(edit self) {
     turns: afternoon.turns_sold(),
     missed: afternoon.to_come(),
     emptied: afternoon.emptied,
+    won,
   })
 
   @phase = :evening(afternoon)
 }
 
 pub fn Season.next_morning(edit self) {
-  // The booth is just as it was packed up, with its till, its stock and its pegs.
+  // The booth is just as it was packed up, with its till, its stock and its pegs. The entry carries
+  // over unless it was won.
   claim if old @phase is :evening(afternoon) {
-    identical(self, Season { ..old self, booth: afternoon.booth, phase: :morning })
+    spec entry = if verdict(afternoon, old @entry) is none { old @entry } else { none }
+    identical(self, Season { ..old self, booth: afternoon.booth, phase: :morning, entry })
   } else {
     identical(self, old self)
   }
@@ -305,6 +363,7 @@ pub fn Season.next_morning(edit self) {
   }
 
   :evening(afternoon) = @phase else return
+  if @ledger.last()?.won is not none { @entry = none }
   @booth = afternoon.booth
   @phase = :morning
 }

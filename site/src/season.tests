@@ -1,5 +1,6 @@
 import ./board { max_rows, min_rows }
-import ./helpers { bare_booth_with, booth_of, is_about }
+import ./crowd { Visitor }
+import ./helpers { bare_booth_with, booth_meeting, booth_of, hunters, hunting_booth, is_about }
 
 const promise = Promise { profit: 10_00, risk: 25 }
 
@@ -85,7 +86,15 @@ test "a season reads back as it was saved, at any beat" (seed: u64, beats: u8) {
   expect json.try_decode<Season>(json.encode(season)) == season
 }
 
-type Move = change(Change) | open(u8) | beats(u8) | skip | runner(Prize) | close | next_morning
+type Move =
+  | change(Change)
+  | enter(Challenge?)
+  | open(u8)
+  | beats(u8)
+  | skip
+  | runner(Prize)
+  | close
+  | next_morning
 
 // A save that breaks a claim is thrown away, so no real game may ever come to one.
 test "whatever the owner does, the season can be saved, and no cent is lost" (moves: List<Move>) {
@@ -105,6 +114,7 @@ test "whatever the owner does, the season can be saved, and no cent is lost" (mo
 fn make(edit season: Season, move: Move) {
   match move {
     :change(change) => season.prepare(on_board(change, season.booth.board.rows()))
+    :enter(entry) => season.enter(entry)
     :open(seed) => season.open(seed, promise)
     :beats(count) => for _ in 0..count { season.step() }
     :skip => season.play_out()
@@ -157,10 +167,11 @@ test "Best in Show takes the Grand Pier, the profit, and shelves that held" {
     Day { ..day, accounts: Accounts { ..accounts, packing: 1 } },
     Day { ..day, accounts: Accounts { ..accounts, prizes: 1 } },
     Day { ..day, accounts: Accounts { ..accounts, runner: 1 } },
+    Day { ..day, accounts: Accounts { ..accounts, packing: 1, purse: 20_00 }, won: :bear_hunt },
   ]
 
   expect Season { ledger: also_rans }.winning_day() is none
-  expect Season { ledger: also_rans + [day, day] }.winning_day() == 6
+  expect Season { ledger: also_rans + [day, day] }.winning_day() == 7
 }
 
 // A sensible owner's morning: move up when there's money to spare, offer the bear only when a few
@@ -195,4 +206,91 @@ test "a sensible owner wins Best in Show within a month, and the ledger accounts
   expect season.winning_day() is not none
   earned = season.ledger.sum(day => day.accounts.profit())
   expect assets(season.booth) == assets(Booth()) + earned - Venue.all.sum(venue => venue.cost)
+}
+
+test "only an open challenge can be entered, and entering is free" {
+  var season = Season()
+  expect Challenge.all.filter(it => season.is_open(it)) == [:bear_hunt, :fair_shares]
+  season.enter(:bear_hunt)
+  season.enter(:coronation)
+  expect season.entry == :bear_hunt
+  season.enter(:fair_shares)
+  expect season.entry == :fair_shares
+  season.enter(none)
+  expect season == Season()
+}
+
+test "the entry is fixed once the booth opens, and carries over to other days and boards" {
+  var season = Season { booth: booth_of(min_rows) }
+  season.enter(:bear_hunt)
+  season.open(1, promise)
+  season.enter(each<Challenge?>(:fair_shares, none))
+  season.play_out()
+  season.close()
+  season.enter(none)
+  season.next_morning()
+  season.prepare(:add_row)
+  expect season.entry == :bear_hunt and season.is_open(:bear_hunt) and season.is_open(:coronation)
+}
+
+// Plays a morning's season through to the next one, with these visitors.
+fn after_a_day(season: Season, line: List<Visitor>) -> Season {
+  var later = Season { ..season, phase: :open(Afternoon(season.booth, line)) }
+  later.play_out()
+  later.close()
+  later.next_morning()
+  later
+}
+
+test "a challenge that has been won can't be entered again, and pays no second purse" {
+  var season = Season { booth: hunting_booth(), entry: :bear_hunt }
+  season = after_a_day(season, hunters(stickers: 6))
+  expect season.booth.cash == 85_04 and season.ledger[0].won == :bear_hunt and season.entry is none
+
+  season.enter(:bear_hunt)
+  season.prepare(:stock(:bear, 2))
+  season = after_a_day(season, hunters(stickers: 6))
+  expect season.ledger.map(day => (day.turns, day.accounts.purse)) == [(15, 20_00), (15, 0)]
+  expect season.entry is none and season.ledger[1].emptied.is_empty()
+}
+
+test "an entry changes nothing about the stock that's bought, or the afternoon" (seed: u64) {
+  var plain = Season { booth: hunting_booth() }
+  var entered = Season { ..plain, entry: :bear_hunt }
+  for move in [Move.change(:stock_for_a_lucky_day), :open(u8.wrap(seed)), :skip] {
+    make(edit plain, move)
+    make(edit entered, move)
+    expect entered == Season { ..plain, entry: :bear_hunt }
+  }
+}
+
+test "however the owner goes on from a winning booth, the purse comes once" (moves: List<Move>) {
+  var season = Season { booth: booth_meeting(:bear_hunt), entry: :bear_hunt }
+  season.prepare(:price(25))
+  started_with = assets(season.booth) + season.booth.board.value()
+  for move in [Move.open(1), :skip, :close] + moves {
+    _ = make(edit season, move) catch _ {}
+    expect json.try_decode<Season>(json.encode(season)) == season
+    expect season.ledger.sum(day => day.accounts.purse)
+      == if season.ledger.is_empty() { 0 } else { 20_00 }
+    earned = season.ledger[..season.day() - 1].sum(day => day.accounts.profit())
+    rows = Venue.all[..season.booth.board.rows() - min_rows + 1].sum(venue => venue.cost)
+    expect assets(season.booth) + season.booth.board.value() == started_with + earned - rows
+  }
+}
+
+test "each challenge can be won at the fair where it opens" {
+  challenge = Challenge.all[each(0..Challenge.all.size)]
+  var season = Season { booth: booth_meeting(challenge), entry: challenge }, rng = random.new(1)
+  season.prepare(:price(1_00))
+  while season.entry is not none and season.day() <= 5 {
+    season.prepare(:stock_for_a_lucky_day)
+    season.open(rng.next(), promise)
+    season.play_out()
+    season.close()
+    season.next_morning()
+  }
+
+  expect season.has_won(challenge)
+  expect season.ledger.sum(day => day.accounts.purse) == challenge.purse
 }
