@@ -3,7 +3,9 @@
 import random
 import ./afternoon { Afternoon }
 import ./booth { Booth }
+import ./challenges { Challenge }
 import ./crowd { Occasion, Visitor }
+import ./judge
 import ./odds { rounded }
 import ./prizes { Prize }
 
@@ -13,28 +15,29 @@ pub const rehearsals = 500
 const forecast_seed = 1
 
 // How one rehearsal went. If a shelf was emptied, the booth packed up there and then.
-pub data Outcome { profit: Int, turns: Int, emptied: List<Prize> }
+pub data Outcome { profit: Int, turns: Int, emptied: List<Prize>, wins_entry: Bool = false }
 
 pub type Forecast { outcomes: List<Outcome> } where not outcomes.is_empty()
 
-pub fn Forecast.new(booth: Booth, occasion: Occasion) -> Forecast {
+pub fn Forecast.new(booth: Booth, occasion: Occasion, entry: Challenge? = none) -> Forecast {
   var rng = random.new(forecast_seed), outcomes = List<Outcome>()
   for _ in 0..rehearsals {
-    outcomes.push(rehearse(booth, crowd.gather(booth, occasion, edit rng)))
+    outcomes.push(rehearse(booth, crowd.gather(booth, occasion, edit rng), entry))
   }
 
   outcomes.sort_by(outcome => outcome.profit)
   Forecast { outcomes }
 }
 
-fn rehearse(booth: Booth, take line: List<Visitor>) -> Outcome {
+fn rehearse(booth: Booth, take line: List<Visitor>, entry: Challenge?) -> Outcome {
   var afternoon = Afternoon(booth, line)
   afternoon.play_out()
-  afternoon.pack_up() catch _ { panic("a marble was left falling") }
+  won = judge.settle(edit afternoon, entry)
   Outcome {
     profit: afternoon.accounts.profit(),
     turns: afternoon.turns_sold(),
     emptied: afternoon.booth.sold_out(),
+    wins_entry: won is not none,
   }
 }
 
@@ -65,6 +68,11 @@ pub fn Forecast.risk(self) -> Int { rounded(100 * @runs_out(), @outcomes.size) }
 
 pub fn Forecast.risk_of(self, prize: Prize) -> Int {
   rounded(100 * @runs_out_of(prize), @outcomes.size)
+}
+
+// The percent chance that the entry is won.
+pub fn Forecast.chance_of_winning(self) -> Int {
+  rounded(100 * @outcomes.count(outcome => outcome.wins_entry), @outcomes.size)
 }
 
 // Rehearsals can't show that something is impossible, or certain.

@@ -1,3 +1,5 @@
+import ./helpers { hunting_booth }
+
 // At 25 cents every odds reader and bear chaser plays, and with no showy prize no follower does.
 // So the number of turns, and of wins in any slot, follows a binomial distribution.
 fn lollipop_booth() -> Booth {
@@ -73,4 +75,29 @@ test "each rehearsal is in one bar of the chart" {
 test "the risk is the share of rehearsals that ran out" {
   forecast = forecast_of([-2, -1, 5])
   expect forecast.risk() == 67 and forecast.risk_of(:bear) == 67 and forecast.risk_of(:duck) == 0
+}
+
+test "the hunting booth wins about 62% of the time, and its profit has that share of the purse" {
+  entered = Forecast(hunting_booth(), :sunny, entry: :bear_hunt)
+  plain = Forecast(hunting_booth(), :sunny)
+  chance = entered.chance_of_winning()
+  expect 56 <= chance <= 68 and plain.chance_of_winning() == 0
+  expect (entered.average_profit() - plain.average_profit() - chance * 20).abs() <= 11
+  expect entered.runs_out() == plain.runs_out()
+}
+
+test "the purse is in just those rehearsals that sell enough turns and empty no shelf" {
+  plain = Forecast(hunting_booth(), :sunny).outcomes
+  expected = plain.map(outcome => {
+    wins_entry = outcome.turns >= 15 and outcome.emptied.is_empty()
+    Outcome { ..outcome, profit: outcome.profit + (if wins_entry { 20_00 } else { 0 }), wins_entry }
+  })
+
+  entered = Forecast(hunting_booth(), :sunny, entry: :bear_hunt).outcomes
+  expect entered.map(outcome => outcome.profit) == expected.map(outcome => outcome.profit).sorted()
+  expect entered.all(outcome => expected.has(outcome))
+}
+
+test "an entry whose odds aren't met makes no difference to the forecast" {
+  expect Forecast(Booth(), :sunny, entry: :bear_hunt) == Forecast(Booth(), :sunny)
 }
