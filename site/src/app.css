@@ -44,4 +44,6 @@ main {
   h1 { flex-basis: 100%; font-size: min(1.65rem, 6.2vw); text-align: center }
   nav span { position: absolute; width: 1px; overflow: hidden; opacity: 0; white-space: nowrap }
   .books { padding-inline: 0.65rem }
+  .books :global([role="tablist"]) { justify-content: space-between; gap: 0.3rem }
+  .books :global([role="tab"]) { padding-inline: 0; font-size: min(0.85rem, 3.4vw) }
 }

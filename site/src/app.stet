@@ -2,6 +2,7 @@ import icons { Icon }
 import widgets/dialog
 import widgets/tabs
 import widgets/toasts
+import ./challenges_panel { ChallengesPanel }
 import ./crowd_panel { CrowdPanel }
 import ./forecast_panel { ForecastPanel }
 import ./game
@@ -73,10 +74,11 @@ fn start_over() {
   }
 }
 
-table Book | label: Str {
-  shelves  | "Odds and stock"
-  crowd    | "Price and crowd"
-  ledger   | "Ledger"
+table Book   | label: Str {
+  shelves    | "Odds and stock"
+  crowd      | "Price and crowd"
+  ledger     | "Ledger"
+  challenges | "Challenges"
 }
 
 view Books() {
@@ -97,6 +99,7 @@ view Books() {
         :shelves => <ShelvesPanel/>
         :crowd => <CrowdPanel/>
         :ledger => <LedgerPanel/>
+        :challenges => <ChallengesPanel/>
       }
     </tabs.Panel>
   </section>

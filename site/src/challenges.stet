@@ -44,14 +44,14 @@ table odds_wanted(challenge: Challenge, prize: Prize) -> (Int, Int)? {
 
 pub fn Challenge.has_opened_at(self, venue: Venue) -> Bool { Int(@venue) <= Int(venue) }
 
-// The prizes whose odds it asks for.
-pub fn Challenge.prizes(self) -> List<Prize> {
-  Prize.all.filter(prize => odds_wanted(self, prize) is not none)
-}
+pub data Want { key prize: Prize, chance: Fraction }
 
-pub fn Challenge.wanted(self, prize: Prize) -> Fraction? {
-  (top, bottom) = try odds_wanted(self, prize)
-  Fraction(top, bottom)
+// The prizes that it names, from the cheapest.
+pub fn Challenge.wants(self) -> List<Want> {
+  Prize.all.filter_map(prize => {
+    (top, bottom) = try odds_wanted(self, prize)
+    Want { prize, chance: Fraction(top, bottom) }
+  })
 }
 
 pub table Standing | label: Str {

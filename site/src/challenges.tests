@@ -3,8 +3,7 @@ import ./helpers { booth_meeting, booth_of, hunting_booth }
 import ./money { short_dollars }
 
 fn terms_of(challenge: Challenge) -> Text {
-  wants =
-    Prize.all.filter_map(prize => challenge.wanted(prize).map(it => "{prize.name} {it.text()}"))
+  wants = challenge.wants().map(want => "{want.prize.name} {want.chance.text()}")
   purse = short_dollars(challenge.purse)
   "{challenge.label}, {challenge.venue.label}, {wants.join(" ")}, {challenge.turns}, {purse}"
 }
@@ -32,7 +31,7 @@ test "each challenge can be met at the fair where it opens, and then posts the w
   for challenge in Challenge.all {
     booth = booth_meeting(challenge)
     expect booth.venue() == challenge.venue and challenge.is_met_by(booth)
-    expect challenge.prizes().all(prize => challenge.wanted(prize) == odds.of_prize(booth, prize))
+    expect challenge.wants().all(want => want.chance == odds.of_prize(booth, want.prize))
     expect not challenge.is_met_by(booth_of(min_rows + Int(challenge.venue)))
   }
 }

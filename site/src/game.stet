@@ -3,6 +3,7 @@ import storage
 import widgets/toasts
 import ./afternoon { Afternoon }
 import ./booth { Refusal }
+import ./challenges { Challenge }
 import ./forecast { Forecast }
 import ./money { dollars }
 import ./prizes { Prize }
@@ -29,15 +30,19 @@ pub live is_morning = @season.phase is :morning
 
 pub live occasion = @season.occasion()
 
+pub live entry = @season.entry
+
 // This is a value of its own, so that the forecast isn't run again at each beat of the afternoon.
 live morning_booth = @season.booth
 
-pub live outlook = Forecast(@morning_booth, @occasion)
+pub live outlook = Forecast(@morning_booth, @occasion, @entry)
 
 pub fn prepare(change: Change) {
   shortfall = @saved.change(it => it.prepare(change)) catch refusal { return explain(refusal) }
   if shortfall is some(short) { toasts.show(news_of(short), kind: :warning, duration: 10s) }
 }
+
+pub fn enter(challenge: Challenge?) { @saved.change(it => it.enter(challenge)) }
 
 pub fn open() {
   seed = Random.bytes(8).load_le64(0)

@@ -174,3 +174,20 @@ pub fn hunters(stickers: Int) -> List<Visitor> {
   wins = [(Prize.sticker, stickers), (:lollipop, 3), (:duck, 5), (:bear, 1)]
   wins.flat_map(((prize, count)) => players(hunting_booth(), prize, count))
 }
+
+// Opens the page on a morning with this booth, and enters this challenge.
+pub fn open_entered(booth: Booth, entry: Challenge) -> BrowserTab {
+  open_saved(`{"booth":` + json.encode(booth) + `,"entry":` + json.encode(entry) + "}")
+}
+
+// The same, but at the start of an afternoon with these visitors, which is paused.
+pub fn open_contest(booth: Booth, entry: Challenge, line: List<Visitor>) -> BrowserTab {
+  phase = `,"phase":{"open":` + json.encode(Afternoon(booth, line)) + "}"
+  open_saved(`{"booth":` + json.encode(booth) + phase + `,"entry":` + json.encode(entry) + "}")
+}
+
+// What the list says of each challenge.
+pub fn states(tab: BrowserTab) -> List<Text> {
+  tab.click("Challenges")
+  tab.texts(css(".state"))
+}

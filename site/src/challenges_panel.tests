@@ -1,0 +1,74 @@
+import test_tabs { css, open_tab, wait }
+import ./helpers {
+  booth_of, hunters, hunting_booth, open_contest, open_entered, open_with, states, till,
+}
+
+with test_tabs
+
+test "a new season lists all nine, and only the first two can be entered" {
+  tab = open_tab("/")
+  expect states(tab) == [
+    "Open", "Open", "Opens at School Fête", "Opens at Market Square", "Opens at Harbor Regatta",
+    "Opens at County Fair", "Opens at City Carnival", "Opens at Grand Pier", "Opens at Grand Pier",
+  ]
+
+  expect tab.texts(css("td button")) == ["Enter", "Enter"]
+  expect tab.texts(css(".terms b"))[5] == "Duck Pond"
+  expect tab.texts(css(".terms small"))[5] == "duck 13/16, bear 3/128"
+  expect tab.texts(css("td"))[21..23] == ["60", "$130"]
+  expect tab.has_text(css(".rules"), "Purses don't count towards Best in Show's $400.")
+}
+
+test "entering, switching and withdrawing are free, and work by keyboard" {
+  tab = open_tab("/")
+  tab.click("Challenges")
+  tab.press_in("Enter Bear Hunt", "enter")
+  expect tab.is_focused("Withdraw Bear Hunt")
+    and tab.texts(css(".state"))[..2] == ["Entered", "Open"]
+  tab.press("tab")
+  tab.press("space")
+  tab.reload()
+  expect states(tab)[..2] == ["Open", "Entered"]
+  tab.click("Withdraw Fair Shares")
+  expect states(tab)[..2] == ["Open", "Open"] and till(tab) == "$30.00"
+}
+
+test "the booth opens without meeting its entry, which is then fixed in every tab" {
+  tab = open_entered(booth_of(4), :bear_hunt)
+  other = open_tab("/")
+  other.click("Challenges")
+  expect not other.is_disabled("Enter Fair Shares")
+  tab.click("Open the booth")
+  wait(100ms)
+  expect other.is_disabled("Enter Fair Shares") and other.is_disabled("Withdraw Bear Hunt")
+}
+
+test "a new row keeps the entry, and opens Coronation" {
+  var booth = hunting_booth()
+  booth.pay(-18_00)
+  tab = open_entered(booth, :bear_hunt)
+  tab.click("Add a row for $40")
+  tab.click("Buy the row")
+  expect states(tab)[..4] == ["Entered", "Open", "Open", "Opens at Market Square"]
+}
+
+test "at the Grand Pier all nine are open" {
+  expect states(open_with(booth_of(10))) == List.filled(9, "Open")
+}
+
+test "a challenge that has been won is listed so, and can't be entered" {
+  tab = open_contest(hunting_booth(), :bear_hunt, hunters(stickers: 6))
+  tab.click("Skip")
+  expect states(tab)[..2] == ["Won", "Open"]
+  tab.click("Next morning")
+  expect states(tab)[..2] == ["Won", "Open"] and tab.texts(css("td button")) == ["Enter"]
+}
+
+test "the list and its tab fit on a phone" {
+  tab = open_entered(booth_of(each(4, 10)), :bear_hunt)
+  tab.resize(390, 800)
+  tab.click("Challenges")
+  for part in ["html", "[role=tablist]", ".plain-table"] {
+    expect not tab.overflows_horizontally(css(part))
+  }
+}
