@@ -4,6 +4,7 @@ import widgets/tabs
 import widgets/toasts
 import ./challenges_panel { ChallengesPanel }
 import ./crowd_panel { CrowdPanel }
+import ./entry_panel { EntryPanel }
 import ./forecast_panel { ForecastPanel }
 import ./game
 import ./help { Help }
@@ -30,6 +31,7 @@ view Page() {
       <Scene/>
       <div class="panels">
         <TodayPanel/>
+        if game.entry is some(entry) { <EntryPanel entry={entry}/> }
         <ForecastPanel/>
         <Books/>
         <TrailPanel/>

@@ -18,6 +18,10 @@ svg text { fill: var(--muted-foreground); font-size: 12px; text-anchor: middle }
 .ran-out { fill: var(--red) }
 .axis { stroke: var(--muted-foreground) }
 
+.chance { grid-column: 1 / -1; margin: 0; font-size: 0.9rem }
+.chance b { margin-right: 0.3rem; color: var(--good); font: 700 1.2rem var(--font-heading) }
+.chance small { display: inline-block; color: var(--muted-foreground); font-size: 0.8rem }
+
 .summary { grid-column: 1 / -1; margin: 0; color: var(--muted-foreground); font-size: 0.8rem }
 .key { color: var(--red); font-weight: 600 }
 

@@ -1,5 +1,6 @@
 // Shows the forecast's two figures, and a chart of all its rehearsals.
 import ./amount { Amount }
+import ./challenges { Challenge }
 import ./forecast { Bar, Forecast, risk_text }
 import ./game
 import ./money { short_dollars }
@@ -25,6 +26,7 @@ pub view ForecastPanel() {
       </div>
     </dl>
     <Chart bars={@outlook.bars()}/>
+    if game.entry is some(entry) { <Chance entry={entry}/> }
     <p class="summary">
       "Forecast from {forecast.rehearsals} rehearsals: about "
       "{@outlook.average_turns().with_noun("turn", "turns")}, and nine in ten made "
@@ -33,6 +35,18 @@ pub view ForecastPanel() {
       " and packed up."
     </p>
   </section>
+}
+
+view Chance(entry: Challenge) {
+  <p class="chance">
+    if entry.is_met_by(game.booth) {
+      "Chance of winning {entry.label}: "
+      <b>{risk_text(game.outlook.chance_of_winning())}</b>
+      <small>" Each win's profit has the {short_dollars(entry.purse)} purse."</small>
+    } else {
+      <strong class="uneasy">"These odds can't win {entry.label}."</strong>
+    }
+  </p>
 }
 
 const chart_width = 320.0

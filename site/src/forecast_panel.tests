@@ -1,6 +1,8 @@
 import test_tabs { css, open_tab }
 import ./booth { Booth }
-import ./helpers { booth_with, open_afternoon, open_with, stingy }
+import ./helpers {
+  booth_with, hunters, hunting_booth, open_afternoon, open_contest, open_entered, open_with, stingy,
+}
 import ./money { dollars }
 import ./prizes { Prize }
 
@@ -64,4 +66,36 @@ test "the forecast's loss keeps its sign on the same line, at any width" {
     // A line is about 20 pixels high.
     expect tab.bounding_box(css(".summary *", text: "−$22.83")).height < 25.0
   }
+}
+
+test "the panel gives the chance of winning, and has the purse only while there's an entry" {
+  entered = Forecast(hunting_booth(), :sunny, entry: :bear_hunt)
+  plain = Forecast(hunting_booth(), :sunny)
+  tab = open_entered(hunting_booth(), :bear_hunt)
+  expect tab.texts(css(".chance b")) == ["{entered.chance_of_winning()}%"]
+  expect tab.texts(css(".figure")) == [dollars(entered.average_profit()), "{plain.risk()}%"]
+  expect tab.count(css(".stocked")) == entered.bars().size
+    and entered.bars().size != plain.bars().size
+
+  tab.click("Challenges")
+  tab.click("Withdraw Bear Hunt")
+  expect tab.texts(css(".figure")) == [dollars(plain.average_profit()), "{plain.risk()}%"]
+  expect tab.count(css(".chance")) == 0
+}
+
+test "the panel tells odds that can't win from a price that hardly can" {
+  plain = open_entered(Booth(), :bear_hunt)
+  expect plain.texts(css(".chance")) == ["These odds can't win Bear Hunt."]
+
+  var booth = hunting_booth()
+  booth.set_price(10_00)
+  tab = open_entered(booth, :bear_hunt)
+  expect tab.texts(css(".chance b")) == ["<1%"] and tab.texts(css(".profit")) == ["−$3.22"]
+}
+
+test "on the evening of a win, the forecast is still the morning's" {
+  tab = open_contest(hunting_booth(), :bear_hunt, hunters(stickers: 6))
+  figures = tab.texts(css(".figure, .chance b"))
+  tab.click("Skip")
+  expect figures.size == 3 and tab.texts(css(".figure, .chance b")) == figures
 }

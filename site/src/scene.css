@@ -1,6 +1,11 @@
 .scene { position: relative }
 .scene > svg { display: block; width: 100%; user-select: none }
 
+/* An entry can make the panels taller than the window, and the board should stay in view. */
+@media (width > 62rem) {
+  .scene { position: sticky; top: 0.5rem }
+}
+
 .frame, .post { fill: var(--dark-wood) }
 .felt { fill: var(--teal) }
 .paper, .cream { fill: var(--cream) }
