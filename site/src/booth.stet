@@ -184,11 +184,29 @@ pub fn Booth.fit(edit self, row: Int, column: Int, peg: Peg) {
     @board.pegs == pegs.with_item_at(row, pegs[row].with_item_at(column, peg))
   }
 
+  // The board is the one that the peg's menu showed the odds of.
+  claim if succeeds { @board == (old self).if_fitted(row, column, peg).board }
+
   claim identical(self, Booth { ..old self, board: @board, cash: @cash })
   claim @worth() == (old self).worth()
 
   @pay(@cost_to_fit(row, column, peg))
   @board = @board.with_peg(row, column, peg)
+}
+
+// The booth as it would be with this peg, whether or not the till could pay for it.
+pub fn Booth.if_fitted(self, row: Int, column: Int, peg: Peg) -> Booth {
+  require @board.has_peg(row, column) and @falling.is_empty()
+
+  Booth { ..self, board: @board.with_peg(row, column, peg) }
+}
+
+pub fn Booth.if_offered(self, slot: Int, prize: Prize) -> Booth {
+  require 0 <= slot < @slots.size and @falling.is_empty()
+
+  var slots = copy @slots
+  slots[slot] = prize
+  Booth { ..self, slots }
 }
 
 // The new slot goes in the middle, with the same prize as its neighbor.
@@ -228,6 +246,7 @@ pub fn Booth.offer(edit self, slot: Int, prize: Prize) {
   claim fails == not (old @falling).is_empty()
   claim @slots == if fails { old @slots } else { (old @slots).with_item_at(slot, prize) }
   claim identical(self, Booth { ..old self, slots: @slots })
+  claim if succeeds { self == (old self).if_offered(slot, prize) }
 
   if not @falling.is_empty() { fail Refusal.marbles_falling }
   @slots[slot] = prize

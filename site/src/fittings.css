@@ -26,6 +26,23 @@
 .choice small { color: var(--muted-foreground) }
 .cost { margin-left: 1rem; font-weight: 600; white-space: nowrap }
 
+.fractions { display: flex; flex-wrap: wrap; gap: 0 0.6rem; font-size: 0.75rem; line-height: 1.3 }
+.fractions span { white-space: nowrap }
+.wanted { max-width: 21rem; margin: 0; padding: 0.3rem 0.6rem }
+
+/* A preview goes under its choice's name, and wraps rather than widen the menu. */
+.preview { contain: inline-size; flex-basis: 100%; order: 1; padding-left: 2.25rem }
+.peg-icon ~ .preview { padding-left: 3.1rem }
+.met { color: var(--good); font-weight: 700 }
+
+:global([role="menuitemradio"]):has(.preview) {
+  flex-wrap: wrap;
+  row-gap: 0.1rem;
+  padding-block: 0.3rem;
+  border-top: 1px solid var(--border);
+  border-radius: 0;
+}
+
 /* This shows only for someone who reaches it with the Tab key. */
 .skip { position: absolute; top: 0.5rem; left: 0.5rem }
 .skip:not(:focus) { opacity: 0; pointer-events: none }

@@ -4,6 +4,7 @@ import widgets/menus
 import ./board { Peg }
 import ./board_art { PegArt }
 import ./booth { Booth }
+import ./challenges { Challenge }
 import ./game
 import ./layout { slots_bottom, slots_top }
 import ./money { dollars, short_dollars }
@@ -41,6 +42,7 @@ view PegButton(booth: Booth, row: Int, column: Int) {
     style.height="{percent(@width)}%"
   >
     view label() {}
+    <Wanted/>
     for peg in Peg.all {
       <PegChoice booth={booth} row={row} column={column} peg={peg}/>
     }
@@ -54,6 +56,7 @@ view PegChoice(booth: Booth, row: Int, column: Int, peg: Peg) {
   <menus.RadioItem
     checked={@is_fitted}
     aria-label={peg.label}
+    aria-describedby={if game.entry is none { none } else { "preview-{peg.name}" }}
     disabled={@cost > booth.cash}
     on.click={game.prepare(:fit(row, column, peg))}
   >
@@ -70,6 +73,9 @@ view PegChoice(booth: Booth, row: Int, column: Int, peg: Peg) {
         {short_dollars(@cost)}
       }
     </span>
+    if game.entry is some(entry) {
+      <Preview id="preview-{peg.name}" entry={entry} booth={booth.if_fitted(row, column, peg)}/>
+    }
   </menus.RadioItem>
 }
 
@@ -97,10 +103,12 @@ view SlotButton(booth: Booth, slot: Int) {
   >
     view label() {}
     <p class="menu-title" aria-hidden="true">"Odds {@chance.text()}, or {@chance.in_words()}"</p>
+    <Wanted/>
     for prize in Prize.all {
       <menus.RadioItem
         checked={booth.slots[slot] == prize}
         aria-label={prize.label}
+        aria-describedby={if game.entry is none { none } else { "preview-{prize.name}" }}
         on.click={game.prepare(:offer(slot, prize))}
       >
         <PrizeIcon prize={prize}/>
@@ -108,7 +116,33 @@ view SlotButton(booth: Booth, slot: Int) {
           {prize.label} <small>"Looks worth {dollars(prize.worth)}"</small>
         </span>
         <span class="cost">"{dollars(prize.cost)} each"</span>
+        if game.entry is some(entry) {
+          <Preview id="preview-{prize.name}" entry={entry} booth={booth.if_offered(slot, prize)}/>
+        }
       </menus.RadioItem>
     }
   </menus.Menu>
+}
+
+// A menu may cover the entry's panel, so it repeats what's wanted.
+view Wanted() {
+  if game.entry is some(entry) {
+    <p class="fractions wanted" aria-hidden="true">
+      <b>"{entry.label} wants"</b>
+      for want in entry.wants() { <span>"{want.prize.name} {want.chance.text()}"</span> }
+    </p>
+  }
+}
+
+// The odds that a choice would give the prizes that the entry names.
+view Preview(entry: Challenge, booth: Booth, ...span) {
+  <span class="fractions preview" ...>
+    for want in entry.wants() {
+      is_met = entry.standing(booth, want.prize) == :met
+      <span class.met={is_met}>
+        "{want.prize.name} " <b>{odds.of_prize(booth, want.prize).text()}</b>
+        if is_met { " ✓" }
+      </span>
+    }
+  </span>
 }

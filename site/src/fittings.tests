@@ -1,5 +1,5 @@
-import test_tabs { css, open_tab }
-import ./helpers { booth_of, booth_with, open_with, posted, till }
+import test_tabs { css, open_tab, wait }
+import ./helpers { booth_meeting, booth_of, booth_with, open_entered, open_with, posted, till }
 
 with test_tabs
 
@@ -68,4 +68,69 @@ test "a left deflector points left, and its wider stream goes that way" {
   stream = css(".streams path:nth-child(2)")
   expect tab.attribute(stream, "stroke-width") == "30"
   expect tab.attribute(stream, "d") == "M360 136Q296.8 136 296.8 208"
+}
+
+test "with an entry, each choice shows what the named prize's odds would become" {
+  tab = open_tab("/")
+  tab.click("Row 1, peg 1: Plain peg")
+  expect tab.count(css(".preview")) == 0
+  tab.press("escape")
+  tab.click("Challenges")
+  tab.click("Enter Bear Hunt")
+
+  tab.click("Row 1, peg 1: Plain peg")
+  expect tab.texts(css(".preview")) == ["bear 0", "bear 1/32", "bear 1/16", "bear 3/32", "bear 1/8"]
+  expect tab.texts(css(".wanted span")) == ["bear 3/64"]
+  tab.click("Right deflector")
+  tab.click("Row 4, peg 4: Plain peg")
+  expect tab.texts(css(".met")) == ["bear 3/64 ✓"]
+  expect tab.attribute("Left deflector", "aria-describedby")
+    == tab.attribute(css(".preview:has(.met)"), "id")
+}
+
+test "a slot's menu shows the odds of every named prize, with each prize in that slot" {
+  tab = open_entered(booth_of(4), :bear_hunt)
+  tab.click("Slot 1: Crown, odds 1/16")
+  expect tab.texts(css(".preview")) == List.filled(5, Text("bear 1/16")) + ["bear 1/8"]
+
+  other = open_entered(booth_of(4), :fair_shares)
+  other.click("Slot 5: Giant bear, odds 1/16")
+  expect other.texts(css("#preview-crown span"))
+    == ["sticker 3/8", "lollipop 1/4 ✓", "duck 1/4 ✓", "crown 1/8"]
+}
+
+test "a peg that the till can't pay for still shows its odds" {
+  tab = open_entered(booth_with(0), :bear_hunt)
+  tab.click("Row 1, peg 1: Plain peg")
+  expect tab.is_disabled("Right ramp") and tab.texts(css(".preview"))[4] == "bear 1/8"
+}
+
+test "on the largest board, the fullest menus stay in the window, and work by keyboard" {
+  set_time_limit(120s)
+  var booth = booth_meeting(:one_in_a_million)
+  for slot in 0..=10 { booth.offer(slot, Prize.all[slot % 6]) }
+  tab = open_entered(booth, :full_house)
+  width = each(390, 1280)
+  tab.resize(width, 800)
+  for (button, last) in [("Row 10, peg 10:", "Right ramp"), ("Slot 1:", "Giant bear")] {
+    tab.press_in(css(".fitting[aria-label^='{button}']"), "enter")
+    tab.press("end")
+    expect tab.is_focused(last) and not tab.overflows_horizontally(css(".fitting-menu"))
+    box = tab.bounding_box(last)
+    expect box.x >= 0.0 and box.x + box.width <= F64(width) and box.y + box.height <= 800.0
+    tab.press("escape")
+  }
+}
+
+test "a menu's odds go quietly when another tab opens the booth" {
+  tab = open_entered(booth_of(4), :bear_hunt)
+  tab.click(each("Row 1, peg 1: Plain peg", "Slot 1: Crown, odds 1/16"))
+  expect tab.count(css(".preview")) > 0
+  other = open_tab("/")
+  other.click("Sound")
+  tab.hide()
+  other.click("Open the booth")
+  wait(3s)
+  tab.show()
+  expect tab.count(css(".preview")) == 0 and tab.count(css(".marble")) > 0
 }
