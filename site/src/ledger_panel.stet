@@ -2,11 +2,20 @@
 import fields
 import extra/data_table
 import ./amount { Amount }
+import ./challenges { Challenge }
 import ./forecast { risk_text }
 import ./game
 import ./season { Day }
 
-data Entry { day: Int, turns: Int, forecast: Int, profit: Int, risk: Int, shelves: Text }
+data Entry {
+  day: Int,
+  turns: Int,
+  forecast: Int,
+  profit: Int,
+  risk: Int,
+  shelves: Text,
+  won: Challenge?,
+}
 
 Entry is fields.Fields
 
@@ -18,6 +27,7 @@ fn entry_for(number: Int, day: Day) -> Entry {
     profit: day.accounts.profit(),
     risk: day.promise.risk,
     shelves: if day.emptied.is_empty() { "Held" } else { "Ran out" },
+    won: day.won,
   }
 }
 
@@ -45,13 +55,16 @@ pub view LedgerPanel() {
     label="Ledger"
     empty="Your first afternoon will be written here."
     cards={false}
-    class="plain-table"
+    class="plain-table ledger"
     style.max-height="17rem"
   >
     view cell(entry, field) {
       match field {
         "forecast" => <Amount cents={entry.forecast}/>
-        "profit" => <b class.danger={entry.profit < 0}><Amount cents={entry.profit}/></b>
+        "profit" => {
+          <b class.danger={entry.profit < 0}><Amount cents={entry.profit}/></b>
+          if entry.won is some(won) { <small class="prize-won">"Won {won.label}"</small> }
+        }
         "risk" => "{risk_text(entry.risk)}"
         else => "{@table.cell_text(entry, field)}"
       }

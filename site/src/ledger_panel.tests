@@ -1,7 +1,7 @@
 import json
 import test_tabs { css, open_tab }
 import ./afternoon { Accounts }
-import ./helpers { open_saved }
+import ./helpers { hunters, hunting_booth, open_contest, open_saved }
 import ./season { Promise }
 
 with test_tabs
@@ -39,4 +39,31 @@ test "the ledger has the latest day first, adds them up, and sorts by profit" {
   tab.click(css("th button", text: "Profit"))
   tab.click(css("th button", text: "Profit"))
   expect tab.texts(css("td b")) == ["$37.50", "−$50.00"]
+}
+
+test "a day that won a challenge names it, and has the purse in its profit" {
+  tab = open_contest(hunting_booth(), :bear_hunt, hunters(stickers: 6))
+  tab.click("Skip")
+  tab.click("Ledger")
+  expect tab.texts(css(".books td b")) == ["$37.79"]
+  expect tab.texts(css(".books td small")) == ["Won Bear Hunt"]
+  expect tab.has_text(css(".totals"), "you've made $37.79,")
+}
+
+test "the profit and the longest win are in sight without scrolling sideways" {
+  day = Day {
+    venue: :grand_pier,
+    promise: Promise { profit: -1000_00, risk: 100 },
+    accounts: Accounts { takings: 1800_00, prizes: 3000_00 },
+    turns: 180,
+    missed: 0,
+    emptied: [:bear],
+  }
+
+  accounts = Accounts { takings: 1800_00, purse: 250_00 }
+  win = Day { ..day, accounts, emptied: [], won: :one_in_a_million }
+  tab = open_saved(`{"ledger":` + json.encode(List.filled(120, day) + [win]) + "}")
+  tab.resize(each(1280, 390), 1300)
+  tab.click("Ledger")
+  expect tab.is_visible("Won One in a Million") and not tab.overflows_horizontally(css(".ledger"))
 }

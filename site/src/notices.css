@@ -17,6 +17,12 @@ p, dl, dd { margin: 0 }
 dl { display: grid; gap: 0.1rem }
 .aside { color: var(--muted-foreground); font-size: 0.85rem }
 
+.verdict { padding: 0.35rem 0.6rem; border-radius: 8px; background: #f4e6c8; font-size: 0.85rem; line-height: 1.3 }
+.verdict > b { font-size: 0.95rem }
+.verdict ul { margin: 0.1rem 0 0; padding-left: 1rem }
+.verdict li { margin: 0 }
+.verdict.success { background: var(--good); color: var(--cream) }
+
 .entry { display: flex; justify-content: space-between; font-variant-numeric: tabular-nums }
 .entry dt { color: inherit; font: inherit }
 

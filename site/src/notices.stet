@@ -1,12 +1,14 @@
 // The cards that are pinned over the board: when sales pause, and when the day is done.
 import ./afternoon { Afternoon, runner_cost }
 import ./amount { Amount }
+import ./challenges { Challenge, Standing }
 import ./forecast { risk_text }
 import ./game
-import ./money { dollars }
+import ./judge { Fault }
+import ./money { dollars, short_dollars }
 import ./prize_art { PrizeArt, PrizeIcon }
 import ./prizes { Prize, names_of }
-import ./season { Day }
+import ./season { Day, winning_profit }
 
 // A card takes the focus and not its buttons, so that a key meant for Pause chooses nothing.
 pub view Notice() {
@@ -15,8 +17,8 @@ pub view Notice() {
       if today.booth.sold_out().first() is some(prize) { <SoldOut today={today} prize={prize}/> }
     }
     :open(today) if today.is_holding() => <p class="holding">"Sales wait for a marble to land"</p>
-    :evening(_) => {
-      if game.season.ledger.last() is some(day) { <Receipt day={day}/> }
+    :evening(today) => {
+      if game.season.ledger.last() is some(day) { <Receipt day={day} today={today}/> }
     }
     else => {}
   }
@@ -43,7 +45,7 @@ view SoldOut(today: Afternoon, prize: Prize) {
   </section>
 }
 
-view Receipt(day: Day) {
+view Receipt(day: Day, today: Afternoon) {
   live accounts = day.accounts
   live is_crowned = game.season.winning_day() == game.season.day()
 
@@ -58,11 +60,13 @@ view Receipt(day: Day) {
         "You ran out of {names_of(day.emptied)}"
       }
     </h2>
+    if game.entry is some(entry) { <Verdict entry={entry} day={day} today={today}/> }
     <dl>
       <Line label={day.turns.with_noun("turn", "turns")} cents={@accounts.takings}/>
       <Line label="Prizes won" cents={-@accounts.prizes}/>
       if @accounts.runner > 0 { <Line label="Runner's extra" cents={-@accounts.runner}/> }
       <Line label="Packing up" cents={-@accounts.packing}/>
+      if day.won is not none { <Line label="Judge's purse" cents={@accounts.purse}/> }
       <Line label="Profit" cents={@accounts.profit()}/>
     </dl>
     <p class="aside">
@@ -75,6 +79,37 @@ view Receipt(day: Day) {
     </p>
     <button class="primary" on.click={next_morning()}>"Next morning"</button>
   </section>
+}
+
+view Verdict(entry: Challenge, day: Day, today: Afternoon) {
+  <div class="verdict" class.success={day.won is not none}>
+    if day.won is none {
+      <b>"{entry.label} wasn't won."</b>
+      <ul>
+        for fault in judge.faults(today, entry) { <li>{reason_for(fault, entry, today)}</li> }
+      </ul>
+    } else {
+      <b>"You won {entry.label}!"</b>
+      if day.venue == :grand_pier and game.season.winning_day() is none {
+        <p>"The purse doesn't count towards Best in Show's {short_dollars(winning_profit)}."</p>
+      }
+    }
+  </div>
+}
+
+fn reason_for(fault: Fault, entry: Challenge, today: Afternoon) -> Text {
+  match fault {
+    :wrong_odds => {
+      clauses = [Standing.too_high, Standing.too_low].filter_map(standing => {
+        named = Prize.all.filter(prize => entry.standing(today.booth, prize) == standing)
+        if named.is_empty() { none } else { "{standing.label} for {names_of(named)}" }
+      })
+
+      "The odds were {clauses.join(", and ")}."
+    }
+    :too_few_turns => "{entry.turns} turns were wanted, and you sold {today.turns_sold()}."
+    :emptied_shelf => "You ran out of {names_of(today.emptied)}."
+  }
 }
 
 // These take away the button that was pressed, so they give the focus somewhere to go.

@@ -1,6 +1,9 @@
-import test_tabs { css, role, wait }
+import test_tabs { css, open_tab, role, wait }
 import ./booth { Booth }
-import ./helpers { for_bear, for_crown, for_sticker, keen, open_afternoon, stingy, till }
+import ./helpers {
+  booth_meeting, for_bear, for_crown, for_sticker, hunters, hunting_booth, keen, open_afternoon,
+  open_contest, players, states, stingy, till,
+}
 
 with test_tabs
 
@@ -83,7 +86,7 @@ test "whichever card comes up, a key meant for a control does nothing, and Tab r
 }
 
 test "the receipt repeats the morning's forecast" {
-  tab = test_tabs.open_tab("/")
+  tab = open_tab("/")
   tab.click("Buy a giant bear")
   figures = tab.texts(css(".figure"))
   tab.click("Open the booth")
@@ -91,4 +94,77 @@ test "the receipt repeats the morning's forecast" {
   if tab.is_visible("Pack up early") { tab.click("Pack up early") }
   expect tab.has_text(css(".aside"), "The forecast was {figures[0]}, with a risk of {figures[1]}.")
   expect tab.texts(css(".figure")) == figures
+}
+
+test "a win has its own line on the receipt, and is paid once however often it's read" {
+  tab = open_contest(hunting_booth(), :bear_hunt, hunters(stickers: 6))
+  tab.click("Skip")
+  expect tab.texts(css(".verdict")) == ["You won Bear Hunt!"]
+  expect tab.texts(css(".entry dt"))
+    == ["15 turns", "Prizes won", "Packing up", "Judge's purse", "Profit"]
+  expect tab.texts(css(".entry dd")) == ["$45.00", "−$25.25", "−$1.96", "$20.00", "$37.79"]
+  expect till(tab) == "$85.04"
+  tab.reload()
+  expect till(tab) == "$85.04" and till(open_tab("/")) == "$85.04"
+  tab.click("Next morning")
+  expect till(tab) == "$85.04" and tab.count(css(".contest")) == 0
+}
+
+test "two tabs that both run a winning afternoon are paid one purse" {
+  set_time_limit(120s)
+  first = open_contest(hunting_booth(), :bear_hunt, hunters(stickers: 6))
+  first.click("Sound")
+  second = open_tab("/")
+  for tab in [first, second] {
+    tab.set_frame_rate(4)
+    tab.click("Go on")
+  }
+
+  wait(30s)
+  for tab in [first, second] {
+    expect tab.is_visible("You won Bear Hunt!") and till(tab) == "$85.04"
+  }
+}
+
+test "a turn too few gets no purse, and the entry is still there the next morning" {
+  tab = open_contest(hunting_booth(), :bear_hunt, hunters(stickers: 5))
+  tab.click("Skip")
+  expect tab.is_visible("Bear Hunt wasn't won.")
+  expect tab.texts(css(".verdict li")) == ["15 turns were wanted, and you sold 14."]
+  expect tab.texts(css(".entry dd")) == ["$42.00", "−$25.15", "−$1.96", "$14.89"]
+  tab.click("Next morning")
+  expect till(tab) == "$62.04" and states(tab)[0] == "Entered"
+}
+
+test "an emptied shelf is given as the reason, on the last marble or after a runner" {
+  (booth, early) = (hunting_booth(), each(10, 6))
+  line = hunters(stickers: early) + players(booth, :bear, 1) + players(booth, :sticker, 10 - early)
+  tab = open_contest(booth, :bear_hunt, line)
+  tab.click("Skip")
+  if early < 10 {
+    tab.click("Send the runner for $40.00")
+    tab.click("Skip")
+  }
+
+  expect tab.texts(css(".verdict li")) == ["You ran out of giant bears."]
+  expect tab.is_visible("20 turns") and not tab.is_visible("Judge's purse")
+}
+
+test "the receipt gives every reason" {
+  tab = open_contest(Booth(), :fair_shares, List.filled(5, keen(:chaser, for_bear)))
+  tab.click("Skip")
+  tab.click("Pack up early")
+  expect tab.texts(css(".verdict li")) == [
+    "The odds were too high for stickers, and too low for crowns.",
+    "20 turns were wanted, and you sold 2.",
+    "You ran out of giant bears.",
+  ]
+}
+
+test "with no entry there's no verdict, though the odds would have won" {
+  booth = booth_meeting(:fair_shares)
+  tab = open_afternoon(booth, players(booth, :duck, 20))
+  tab.click("Skip")
+  expect tab.is_visible("20 turns") and tab.count(css(".verdict")) == 0
+  expect not tab.is_visible("Judge's purse")
 }
