@@ -23,6 +23,14 @@ dl { display: grid; gap: 0.1rem }
 .verdict li { margin: 0 }
 .verdict.success { background: var(--good); color: var(--cream) }
 
+.champion {
+  padding: 0.35rem;
+  border-radius: 8px;
+  background: var(--gold);
+  font: 700 1rem var(--font-heading);
+  text-align: center;
+}
+
 .entry { display: flex; justify-content: space-between; font-variant-numeric: tabular-nums }
 .entry dt { color: inherit; font: inherit }
 

@@ -6,8 +6,9 @@ import ./forecast { risk_text }
 import ./game
 import ./judge { Fault }
 import ./money { dollars, short_dollars }
-import ./prize_art { PrizeArt, PrizeIcon }
+import ./prize_art { PrizeIcon }
 import ./prizes { Prize, names_of }
+import ./rosettes { RosetteArt }
 import ./season { Day, winning_profit }
 
 // A card takes the focus and not its buttons, so that a key meant for Pause chooses nothing.
@@ -48,9 +49,10 @@ view SoldOut(today: Afternoon, prize: Prize) {
 view Receipt(day: Day, today: Afternoon) {
   live accounts = day.accounts
   live is_crowned = game.season.winning_day() == game.season.day()
+  live is_new_champion = game.season.is_grand_champion() and (@is_crowned or day.won is not none)
 
   <section class="panel notice" aria-label="The day's takings" tabindex="-1" autofocus>
-    if @is_crowned { <Rosette/> }
+    if @is_crowned or @is_new_champion { <Rosette/> }
     <h2>
       if @is_crowned {
         "Best in Show!"
@@ -61,6 +63,7 @@ view Receipt(day: Day, today: Afternoon) {
       }
     </h2>
     if game.entry is some(entry) { <Verdict entry={entry} day={day} today={today}/> }
+    if @is_new_champion { <p class="champion">"★ You're Grand Champion! ★"</p> }
     <dl>
       <Line label={day.turns.with_noun("turn", "turns")} cents={@accounts.takings}/>
       <Line label="Prizes won" cents={-@accounts.prizes}/>
@@ -128,12 +131,5 @@ view Line(label: Str, cents: Int) {
 }
 
 view Rosette() {
-  <svg class="rosette" viewBox="-40 -36 80 96" aria-hidden="true">
-    <path fill="#2c5cb8" d="M-20 14-30 56l14-7 9 10L2 18ZM20 14l10 42-14-7-9 10-9-41Z"/>
-    for angle in 0..360 by 24 {
-      <circle fill="#4f7fd1" cy="-26" r="8" transform="rotate({angle})"/>
-    }
-    <circle fill="#f3c35a" r="23" stroke="#fffbe8" stroke-width="3"/>
-    <PrizeArt prize={:bear} size={30.0}/>
-  </svg>
+  <svg class="rosette" viewBox="-40 -36 80 96" aria-hidden="true"><RosetteArt prize={:bear}/></svg>
 }

@@ -10,10 +10,14 @@ import ./money { dollars }
 import ./notices { Notice }
 import ./prize_art { PrizeArt }
 import ./prizes { Prize }
+import ./rosettes { Rosettes }
 
 pub view Scene() {
+  live won = game.season.rosettes()
+  live honors = if @won.is_empty() { "" } else { ", with {@won.size.with_noun("rosette", "rosettes")}" }
+
   <div class="scene">
-    <svg viewBox="0 0 {layout.size} {layout.size}" role="img" aria-label="The marble booth">
+    <svg viewBox="0 0 {layout.size} {layout.size}" role="img" aria-label="The marble booth{@honors}">
       <Midway/>
       <Cabinet/>
       <board_art.Streams board={game.booth.board}/>
@@ -26,6 +30,7 @@ pub view Scene() {
       }
       <Counter/>
       <Awning/>
+      <Rosettes won={@won}/>
     </svg>
     if game.is_morning { <Fittings booth={game.booth}/> }
     <Notice/>
@@ -60,10 +65,12 @@ view Awning() {
 }
 
 view Counter() {
+  live boast = if game.season.is_grand_champion() { "Grand Champion" } else { "everyone wins something" }
+
   <rect class="counter" x="0" y="676" width="720" height="44" rx="8"/>
   <rect class="counter-top" x="0" y="672" width="720" height="11" rx="5"/>
   <text class="price-sign" x={layout.middle} y="709">
-    "★ {dollars(game.booth.price)} a turn ★ everyone wins something ★"
+    "★ {dollars(game.booth.price)} a turn ★ {@boast} ★"
   </text>
 }
 

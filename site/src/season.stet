@@ -187,6 +187,17 @@ pub fn Season.has_won(self, challenge: Challenge) -> Bool {
   @ledger.any(day => day.won == challenge)
 }
 
+// The challenges that have been won, in the order that they were.
+pub fn Season.rosettes(self) -> List<Challenge> { @ledger.filter_map(day => day.won) }
+
+pub fn Season.is_grand_champion(self) -> Bool {
+  claim result
+    == ((every challenge: Challenge { any day in @ledger { day.won == challenge } })
+      and any day in @ledger { day.is_best_in_show() })
+
+  Challenge.all.all(challenge => @has_won(challenge)) and @winning_day() is not none
+}
+
 pub fn Season.is_open(self, challenge: Challenge) -> Bool {
   challenge.has_opened_at(@booth.venue()) and not @has_won(challenge)
 }

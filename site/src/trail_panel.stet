@@ -1,5 +1,6 @@
 // The way from the village green to the pier, and the button that buys the next row.
 import widgets/dialog
+import ./challenges { Challenge }
 import ./game
 import ./money { dollars, short_dollars }
 import ./season { winning_profit }
@@ -35,15 +36,23 @@ pub view TrailPanel() {
 }
 
 view Goal() {
+  live to_win = Challenge.all.size - game.season.rosettes().size
+
   if game.season.winning_day() is some(day) {
     <b>"Best in Show on day {day}. "</b>
-    "The pier is yours for as long as you like."
+    if game.season.is_grand_champion() {
+      "With all nine rosettes, you're " <b>"Grand Champion. "</b>
+      "The pier is yours for as long as you like."
+    } else {
+      "Win {@to_win.with_noun("more challenge", "more challenges")} to be Grand Champion."
+    }
   } else if game.booth.next_venue() is some(next) {
     <b>"Next: {next.label}, "</b>
     "with {next.visitors} visitors."
   } else {
     <b>"For Best in Show, "</b>
-    "make {short_dollars(winning_profit)} in an afternoon without emptying a shelf."
+    "make {short_dollars(winning_profit)} in an afternoon without emptying a shelf. "
+    "The judge's purses don't count."
   }
 }
 

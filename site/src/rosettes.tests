@@ -1,0 +1,106 @@
+import json
+import test_tabs { BrowserTab, css }
+import ./afternoon { Accounts, Afternoon }
+import ./helpers {
+  booth_meeting, hunters, hunting_booth, open_contest, open_saved, players, states,
+}
+import ./season { Day, Promise }
+
+with test_tabs
+
+fn hung(tab: BrowserTab) -> Int { tab.count(css(".hung")) }
+
+fn is_champion(tab: BrowserTab) -> Bool {
+  on_sign = tab.has_text(css(".price-sign"), "Grand Champion")
+  if on_sign != tab.has_text(css(".goal"), "you're Grand Champion") {
+    panic("the page is in two minds")
+  }
+
+  on_sign
+}
+
+fn day_of(won: Challenge?, takings: Int = 0) -> Day {
+  accounts = Accounts { takings, purse: won?.purse else 0 }
+  promise = Promise { profit: 0, risk: 0 }
+  Day { venue: :grand_pier, promise, accounts, turns: 100, missed: 0, emptied: [], won }
+}
+
+fn all_but(challenge: Challenge?) -> List<Day> {
+  Challenge.all.filter(it => challenge != it).map(it => day_of(it))
+}
+
+// Plays an afternoon that wins One in a Million, and makes $400.00 before the purse, less `short`
+// cents. Its 120 turns take $660 and cost $240 in crowns, so packing up has to cost $20.
+fn after_the_million(ledger: List<Day>, short: Int) -> BrowserTab {
+  var booth = booth_meeting(:one_in_a_million)
+  {
+    for prize in Prize.all { booth.set_stock(prize, 0) }
+    booth.set_stock(:crown, 130)
+    booth.set_stock(:bear, 19)
+    booth.set_stock(:sticker, 2 * short)
+  } catch _ {
+    panic("the till can pay for less stock")
+  }
+
+  booth.set_price(5_50)
+  phase = `{"open":` + json.encode(Afternoon(booth, players(booth, :crown, 120))) + "}"
+  tab = open_saved(
+    `{"entry":"one_in_a_million","booth":`
+      + json.encode(booth)
+      + `,"phase":`
+      + phase
+      + `,"ledger":`
+      + json.encode(ledger)
+      + "}"
+  )
+
+  tab.click("Skip")
+  tab
+}
+
+test "a win hangs a rosette, which stays until the owner starts over" {
+  tab = open_contest(hunting_booth(), :bear_hunt, hunters(stickers: 6))
+  expect hung(tab) == 0
+  tab.click("Skip")
+  tab.click("Next morning")
+  tab.reload()
+  expect hung(tab) == 1 and tab.count(css("[aria-label='The marble booth, with 1 rosette']")) == 1
+
+  expect states(tab)[0] == "Won"
+  tab.click("Enter Fair Shares")
+  tab.click("Start over")
+  tab.click("Start again")
+  expect hung(tab) == 0 and states(tab)[..2] == ["Open", "Open"]
+}
+
+test "a purse doesn't make up the last cent for Best in Show, and the page says so" {
+  tab = after_the_million(all_but(:one_in_a_million), short: 1)
+  expect tab.texts(css(".entry dd"))[3..] == ["$250.00", "$649.99"]
+  expect tab.texts(css(".notice h2")) == ["The shelves held"]
+  expect tab.is_visible("The purse doesn't count towards Best in Show's $400.")
+  expect tab.has_text(css(".goal"), "The judge's purses don't count.")
+  expect hung(tab) == 9 and not is_champion(tab) and tab.count(css(".champion")) == 0
+}
+
+test "one afternoon can bring Best in Show and the ninth rosette, and so Grand Champion" {
+  tab = after_the_million(all_but(:one_in_a_million), short: 0)
+  expect tab.texts(css(".entry dd"))[3..] == ["$250.00", "$650.00"]
+  expect tab.texts(css(".notice h2")) == ["Best in Show!"] and tab.count(css(".champion")) == 1
+  tab.click("Next morning")
+  expect hung(tab) == 9 and is_champion(tab)
+}
+
+test "Best in Show may come before the last rosette, or after it" {
+  best = day_of(none, takings: 400_00)
+  early = after_the_million([best] + all_but(:one_in_a_million), short: 1)
+  expect early.count(css(".champion")) == 1 and is_champion(early)
+  expect is_champion(open_saved(`{"ledger":` + json.encode(all_but(none) + [best]) + "}"))
+}
+
+test "with a rosette missing, Best in Show is only a step on the way" {
+  missing = Challenge.all[each(0, 8)]
+  ledger = all_but(missing) + [day_of(none, takings: 400_00)]
+  tab = open_saved(`{"ledger":` + json.encode(ledger) + "}")
+  expect hung(tab) == 8 and not is_champion(tab)
+  expect tab.has_text(css(".goal"), "Win 1 more challenge to be Grand Champion.")
+}
