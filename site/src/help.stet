@@ -6,7 +6,8 @@ import ./season { winning_profit }
 pub view Help(on.close) {
   <dialog.Dialog aria-label="How to play" class="light" on.close={on.close()}>
     <div class="stack">
-      <h2>"How to play"</h2>
+      // With the focus on the button, a phone would open this scrolled to its end.
+      <h2 tabindex="-1" autofocus style.outline="0">"How to play"</h2>
       <p>
         "Every slot holds a prize, so everyone wins something. Make the odds tempting enough to "
         "draw a crowd, but not so kind that a lucky afternoon empties your shelves."
@@ -31,6 +32,12 @@ pub view Help(on.close) {
           <b>"Grow. "</b>
           "Each new row earns a pitch at a bigger fair. Make {short_dollars(winning_profit)} in "
           "one afternoon at the Grand Pier, without emptying a shelf, to win Best in Show."
+        </li>
+        <li>
+          <b>"Please the judge. "</b>
+          "In the morning, enter one of the Challenges for free. Post exactly its odds, sell its "
+          "turns and empty no shelf, to win its purse and a rosette. Purses don't count towards "
+          "Best in Show, but with that and all nine rosettes you're Grand Champion."
         </li>
       </ol>
       <button class="primary" on.click={on.close()}>"Roll up!"</button>
