@@ -77,7 +77,7 @@ pub fn Challenge.is_met_by(self, booth: Booth) -> Bool {
 pub spec fn Challenge.is_posted_at(self, booth: Booth) -> Bool {
   Prize.all.all(prize => {
     if odds_wanted(self, prize) is some((top, bottom)) {
-      odds.ways_among(booth, prize, booth.slots.size) * bottom == top * booth.board.tickets()
+      odds.ways_to_win(booth, prize) * bottom == top * booth.board.tickets()
     } else {
       true
     }

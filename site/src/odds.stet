@@ -55,8 +55,13 @@ pub fn ways_to_win(booth: Booth, prize: Prize) -> Int {
   // The prizes that have odds posted are just those that the booth has to stock.
   claim (result > 0) == booth.can_award(prize)
 
+  // Reading a saved evening calls this, to check the judge's verdict.
+  claim never panics
+
   var ways = 0
   for slot, held in booth.slots {
+    invariant 0 <= ways <= booth.board.ways[..slot].sum()
+
     if held == prize { ways += booth.board.ways[slot] }
   }
 

@@ -134,8 +134,9 @@ pub type Season {
   claim every challenge in Challenge.all { @ledger.count(day => day.won == challenge) <= 1 }
   // The entry is a challenge that has opened, and that no earlier day has won.
   claim if @entry is some(challenge) {
+    spec earlier_days = if @phase is :evening(_) { @ledger.size - 1 } else { @ledger.size }
     challenge.has_opened_at(@booth.venue())
-      and (@phase is :evening(_) or @ledger.count(day => day.won == challenge) == 0)
+      and @ledger[..earlier_days].count(day => day.won == challenge) == 0
   }
   // What's written in the ledger stays there, and it gains a line only when an afternoon closes.
   claim every method {
