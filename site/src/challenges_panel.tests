@@ -1,9 +1,11 @@
 import test_tabs { css, open_tab, wait }
 import ./helpers {
-  booth_of, hunters, hunting_booth, open_contest, open_entered, open_with, states, till,
+  booth_of, hunters, hunting_booth, open_contest, open_entered, open_saved, open_with, states, till,
 }
 
 with test_tabs
+
+const pier_save: Str = embed "golden/pier.json"
 
 test "a new season lists all nine, and only the first two can be entered" {
   tab = open_tab("/")
@@ -56,6 +58,14 @@ test "at the Grand Pier all nine are open" {
   expect states(open_with(booth_of(10))) == List.filled(9, "Open")
 }
 
+test "a season that was won before there were challenges has them all still to win" {
+  tab = open_saved(pier_save)
+  expect states(tab) == List.filled(9, "Open") and till(tab) == "$1,785.65"
+  expect tab.count(css(".contest, .hung")) == 0
+  expect tab.texts(css(".goal"))
+    == ["Best in Show on day 19. Win 9 more challenges to be Grand Champion."]
+}
+
 test "a challenge that has been won is listed so, and can't be entered" {
   tab = open_contest(hunting_booth(), :bear_hunt, hunters(stickers: 6))
   tab.click("Skip")
@@ -71,4 +81,12 @@ test "the list and its tab fit on a phone" {
   for part in ["html", "[role=tablist]", ".plain-table"] {
     expect not tab.overflows_horizontally(css(part))
   }
+}
+
+test "with an entry, nothing that a person presses makes the page fail" {
+  set_time_limit(120s)
+  tab = open_entered(hunting_booth(), :bear_hunt)
+  tab.click("Challenges")
+  tab.set_frame_rate(4)
+  tab.run_random_steps(60)
 }
