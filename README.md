@@ -17,8 +17,8 @@ the booth. Odds readers pay for a fair deal, bear chasers for a shot at the gian
 followers play while a winner carries a prize past.
 
 Takings buy more rows, and each row earns a pitch at a bigger fair. Make $400 in one afternoon at
-the Grand Pier, without emptying a shelf, to win Best in Show. The game is saved in the browser as
-you go.
+the Grand Pier, without emptying a shelf, to win Best in Show. Along the way, enter the judge's
+challenges for purses and rosettes. The game is saved in the browser as you go.
 
 ## The judge's challenges
 
@@ -47,8 +47,8 @@ The judge pays for exact odds that plain pegs can't make.
   entry is judged, and the receipt gives each reason why it wasn't won.
 - **The purse** goes into the till after packing up is paid for. It's part of the day's profit, but
   doesn't count towards Best in Show's $400.
-- **Rosettes.** Each win hangs one on the booth until you start over. With all nine and Best in Show,
-  in any order, you're Grand Champion.
+- **Rosettes.** Each win hangs one on the booth until you start over. With all nine and Best in
+  Show, in any order, you're Grand Champion.
 
 An entry changes nothing about who plays, where marbles land, or what "Stock for a lucky day" buys.
 A season that was saved before there were challenges plays on, with no entry and no rosettes.
@@ -93,34 +93,50 @@ which way it goes at that row's peg. These are proved for every board and booth:
 - **One day leads to the next.** The afternoon begins with the morning's booth. Closing adds one
   line to the ledger, which has that afternoon's accounts, turns, missed visitors and emptied
   shelves, and earlier lines never change. The next morning has the till, the stock and the pegs
-  just as they were packed up.
+  just as they were packed up, and any purse. So the owner gains just the ledger's profit.
+- **A purse is paid exactly when its challenge is won.** Closing pays the entry's purse if its odds
+  are exactly those wanted, enough turns were sold and no shelf was emptied, and otherwise pays
+  nothing. The whole purse goes in after packing up is paid for, and the ledger's line has both the
+  purse and the win.
+- **No challenge is won twice in a season,** so no purse is paid twice.
+- **Entering is free, and changes only the entry.** It's accepted exactly in the morning, for a
+  challenge whose fair has been reached and that hasn't been won, or to withdraw. Nothing else
+  changes the entry, except that the morning after a win has none.
+- **A purse has no say in Best in Show,** which takes the Grand Pier, $400 without the purse, and no
+  emptied shelf. The owner is Grand Champion exactly when the ledger has such a day and all nine
+  wins.
 
 The proofs are about the rules' own files, and stop at the `Season` that the page keeps. They take
-the tables of pegs, prizes and venues as given. Start over replaces the season at any time, and is
-proved only to ask first.
+the tables of pegs, prizes, venues and challenges as given. Start over replaces the season at any
+time, and is proved only to ask first.
 
 A save is checked whenever it's read, against the claims on `Booth`, `Afternoon` and `Season` that
 are about a single moment. One that breaks any of them gives a new season. The page says so, and the
 old text is kept in the browser's storage as `season.unread`. The check catches a save that
 contradicts itself, but not one that was forged with care, nor a change to the ledger's older lines,
-or to what the day's crowd will pay. Since a saved afternoon is checked against what prizes cost,
-`stet check` stops a change to those tables until the old saves have been provided for.
+or to what the day's crowd will pay. Since a save is checked against what prizes cost and what the
+judge wants and pays, `stet check` stops a change to those tables until the old saves have been
+provided for.
 
 These are only tested:
 
 - The forecast. It's an estimate from 500 rehearsals of the same code that runs the real afternoon,
   so a chance near 50% can be out by four points or so. Tests compare it with the binomial formula
-  and with sums done by hand.
+  and with sums done by hand, and check which rehearsals get the purse.
+- That an entry changes neither the afternoon nor the suggested stock, that each challenge can be
+  won at the fair where it opens, and whether odds that miss are called too high or too low.
 - Who comes on each day, what they will pay, and which winners they see.
 - How safe the suggested stock is. On drawn booths, it doesn't raise the chance of running out by
   more than the forecast's own error, and no rival stock that's tried is over five points safer. On
   small cases, its search is compared with trying every stock.
 - The shortfalls that the button reports, and that a second press changes nothing.
-- How many prizes the runner brings, the prices in the tables, what counts as Best in Show, and that
-  a season can be won.
+- How many prizes the runner brings, the figures in the tables, and that a season can be won.
 - The clock, all that the page draws, and its saving. Page tests read back the odds, shelves, till,
-  forecast, receipts and ledger, and try reloads, two tabs, damaged saves and a phone's width. Two
-  saves from the first release, in site/src/golden, have to go on being read.
+  forecast, receipts, ledger, challenges, menus and rosettes, and try reloads, two tabs, damaged
+  saves and a phone's width.
+- That old saves still load. Four from before the challenges, in site/src/golden, have to go on
+  being read. `stet check` couldn't prove it of every old save, so that was vouched for by hand:
+  with no entry, win or purse, each new claim holds.
 
 The notes that a marble plays are tested, but nobody has listened to them.
 
@@ -148,6 +164,10 @@ The notes that a marble plays are tested, but nobody has listened to them.
 - If the money can't buy one of each prize that can be won, the button changes nothing. Whenever
   the money falls short, of opening or of a lucky day, the page says by how much.
 - The board, the stock and the price are fixed once the booth opens.
+- A rosette goes up at closing. The entry stays on the page for that evening, so that the forecast
+  beside the receipt is still the morning's.
+- The forecast says that the odds can't win only when they aren't those wanted. If they're met but
+  no rehearsal wins, as at too high a price, it says "<1%".
 - Each tab has its own clock, and plays only an afternoon that it opened or was told to go on with.
   If two are told to, each has to be paused.
 - The booth can't go bankrupt. A row is refused if it would leave nothing to buy a prize with. If an
@@ -157,9 +177,9 @@ The notes that a marble plays are tested, but nobody has listened to them.
 ## The code
 
 It's all in site/src. The rules have no vars or views: `board`, `booth`, `odds`, `crowd`,
-`afternoon`, `season`, `forecast`, `stocking` and `spares`, with the tables in `prizes` and
-`venues`. `game` holds the saved season, and `clock` plays it in time. `scene` puts the picture
-together, and the `_panel` files are what's beside it.
+`afternoon`, `judge`, `season`, `forecast`, `stocking` and `spares`, with the tables in `prizes`,
+`venues` and `challenges`. `game` holds the saved season, and `clock` plays it in time. `scene` puts
+the picture together, and the `_panel` files are what's beside it.
 
 The page uses Stet's look, icons, menus, tabs, dialogs, toasts and data table. The receipt and the
 sold-out card aren't dialogs, since those are modal, and these should leave the shelves, the
