@@ -25,8 +25,8 @@ pub view ChallengesPanel() {
   live table = data_table.table(@listings, listing => listing.challenge.name, @columns)
 
   <p class="rules">
-    "Enter one in the morning, for free. To win it, post exactly its odds, sell its turns and empty "
-    "no shelf. Purses don't count towards Best in Show's {short_dollars(winning_profit)}."
+    "Enter one in the morning, for free. To win it, post exactly its odds, sell its turns and "
+    "empty no shelf. Purses don't count towards Best in Show's {short_dollars(winning_profit)}."
   </p>
   <data_table.Table table={@table} label="Challenges" cards={false} class="plain-table challenges">
     view cell(listing, field) {

@@ -50,13 +50,17 @@ pub view EntryPanel(entry: Challenge) {
           </span>
           "wanted" => <b>{comparison.wanted}</b>
           "posted" => <b>{comparison.posted}</b>
-          else => <span class="standing badge {if comparison.standing == :met { "success" } else { "warning" }}">
-            {comparison.standing.label}
-          </span>
+          else => <Badge standing={comparison.standing}/>
         }
       }
     </data_table.Table>
   </section>
+}
+
+view Badge(standing: Standing) {
+  <span class="standing badge" class.success={standing == :met} class.warning={standing != :met}>
+    {standing.label}
+  </span>
 }
 
 view Turns(today: Afternoon, wanted: Int) {

@@ -14,10 +14,11 @@ import ./rosettes { Rosettes }
 
 pub view Scene() {
   live won = game.season.rosettes()
-  live honors = if @won.is_empty() { "" } else { ", with {@won.size.with_noun("rosette", "rosettes")}" }
+  live honors = @won.size.with_noun("rosette", "rosettes")
+  live label = if @won.is_empty() { "The marble booth" } else { "The marble booth, with {@honors}" }
 
   <div class="scene">
-    <svg viewBox="0 0 {layout.size} {layout.size}" role="img" aria-label="The marble booth{@honors}">
+    <svg viewBox="0 0 {layout.size} {layout.size}" role="img" aria-label={@label}>
       <Midway/>
       <Cabinet/>
       <board_art.Streams board={game.booth.board}/>
@@ -65,7 +66,8 @@ view Awning() {
 }
 
 view Counter() {
-  live boast = if game.season.is_grand_champion() { "Grand Champion" } else { "everyone wins something" }
+  live is_champion = game.season.is_grand_champion()
+  live boast = if @is_champion { "Grand Champion" } else { "everyone wins something" }
 
   <rect class="counter" x="0" y="676" width="720" height="44" rx="8"/>
   <rect class="counter-top" x="0" y="672" width="720" height="11" rx="5"/>
