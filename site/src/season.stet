@@ -192,9 +192,11 @@ pub fn Season.has_won(self, challenge: Challenge) -> Bool {
 pub fn Season.rosettes(self) -> List<Challenge> { @ledger.filter_map(day => day.won) }
 
 pub fn Season.is_grand_champion(self) -> Bool {
-  claim result
-    == ((every challenge: Challenge { any day in @ledger { day.won == challenge } })
-      and any day in @ledger { day.is_best_in_show() })
+  spec has_all_nine = every challenge: Challenge {
+    any day in @ledger { day.won == challenge }
+  }
+
+  claim result == (has_all_nine and any day in @ledger { day.is_best_in_show() })
 
   Challenge.all.all(challenge => @has_won(challenge)) and @winning_day() is not none
 }
