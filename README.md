@@ -20,6 +20,22 @@ Takings buy more rows, and each row earns a pitch at a bigger fair. Make $400 in
 the Grand Pier, without emptying a shelf, to win Best in Show. Along the way, enter the judge's
 challenges for purses and rosettes. The game is saved in the browser as you go.
 
+## Packing up early
+
+**Pack up now** ends the afternoon there and then, and asks no question. It works whenever Skip
+does, whether the clock is running, fast or paused.
+
+- Nobody else steps up. Those who haven't come by, and anyone who's waiting at the counter, count as
+  having found the booth shut.
+- Marbles that are still falling have been paid for, so they land at once and win their prizes. They
+  count as turns, and one of them can still empty a shelf.
+- Packing up costs what it always does, and the entry and Best in Show are judged by the usual
+  rules. Leaving early is no fault.
+- If some visitors found the booth shut, the receipt is headed "You packed up early" where it would
+  have been "The shelves held".
+
+The forecast and "Stock for a lucky day" assume that you play on until a shelf is empty.
+
 ## The judge's challenges
 
 The judge pays for exact odds that plain pegs can't make.
