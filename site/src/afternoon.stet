@@ -268,6 +268,13 @@ spec fn Afternoon.beats_to_next_landing(self) -> Int {
   max(marble.sold_at + beats_to_fall - @beat, 0)
 }
 
+// The afternoon once the marbles that are falling have landed, if nobody else steps up.
+pub fn Afternoon.with_marbles_landed(self) -> Afternoon {
+  var later = copy self
+  while not later.booth.falling.is_empty() { later.land() }
+  later
+}
+
 // A runner fetches prizes at once, for twice their cost.
 pub fn runner_cost(prize: Prize, count: Int) -> Int { 2 * prize.cost * count }
 

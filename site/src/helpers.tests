@@ -191,3 +191,14 @@ pub fn states(tab: BrowserTab) -> List<Text> {
   tab.click("Challenges")
   tab.texts(css(".state"))
 }
+
+// The afternoon at the beat when this many of its visitors have come by.
+pub fn served_up_to(count: Int, booth: Booth, line: List<Visitor>) -> Afternoon {
+  var afternoon = Afternoon(booth, line)
+  while afternoon.served < count {
+    if afternoon.is_stalled() { panic("a shelf was emptied first") }
+    afternoon.step()
+  }
+
+  afternoon
+}

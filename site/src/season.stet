@@ -332,12 +332,13 @@ pub fn Season.send_runner(edit self, prize: Prize) {
   if edit @phase is :open(afternoon) { afternoon.send_runner(prize) }
 }
 
-// Closes for the day, if everyone has gone or the booth has sold out.
+// Closes for the day, whoever is still to come. Marbles that are falling have been paid for, so
+// they land first.
 pub fn Season.close(edit self) {
   // The evening has the afternoon as it ended, with the purse if it won the entry.
-  claim if old @phase is :open(running) and (running.is_over() or running.is_stalled()) {
-    @phase is :evening(packed)
-      and packed.is_packed_from(running, purse_for(verdict(running, @entry)))
+  claim if old @phase is :open(running) {
+    spec ended = running.with_marbles_landed()
+    @phase is :evening(packed) and packed.is_packed_from(ended, purse_for(verdict(ended, @entry)))
   } else {
     identical(self, old self)
   }
@@ -345,8 +346,7 @@ pub fn Season.close(edit self) {
   claim identical(self, Season { ..old self, phase: @phase, ledger: @ledger })
 
   :open(running) = @phase else return
-  if not running.is_over() and not running.is_stalled() { return }
-  var afternoon = copy running
+  var afternoon = running.with_marbles_landed()
   won = judge.settle(edit afternoon, @entry)
   @ledger.push(Day {
     venue: @booth.venue(),

@@ -1,6 +1,9 @@
 import ./board { max_rows, min_rows }
 import ./crowd { Visitor }
-import ./helpers { bare_booth_with, booth_meeting, booth_of, hunters, hunting_booth, is_about }
+import ./helpers {
+  bare_booth_with, booth_meeting, booth_of, hunters, hunting_booth, is_about, players, served_up_to,
+  stingy,
+}
 
 const promise = Promise { profit: 10_00, risk: 25 }
 
@@ -8,8 +11,10 @@ fn assets(booth: Booth) -> Int { booth.cash + booth.stock_value() }
 
 test "a day goes from morning to morning, and leaves a line in the ledger" (seed: u64) {
   var season = Season()
-  season.open(seed, promise)
   season.close()
+  expect season == Season()
+
+  season.open(seed, promise)
   expect season.phase is :open(_)
 
   season.play_out()
@@ -82,6 +87,7 @@ test "a season reads back as it was saved, at any beat" (seed: u64, beats: u8) {
   var season = Season()
   season.open(seed, promise)
   for _ in 0..beats { season.step() }
+  expect json.try_decode<Season>(json.encode(season)) == season
   season.close()
   expect json.try_decode<Season>(json.encode(season)) == season
 }
@@ -293,4 +299,44 @@ test "each challenge can be won at the fair where it opens" {
 
   expect season.has_won(challenge)
   expect season.ledger.sum(day => day.accounts.purse) == challenge.purse
+}
+
+test "a day that's cut short goes as if nobody else had been coming" (seed: u64, beats: u8) {
+  booth = each(hunting_booth(), booth_meeting(:bear_hunt), booth_of(max_rows))
+  var cut_short = Season { booth, entry: :bear_hunt }
+  cut_short.open(seed, promise)
+  for _ in 0..beats / 3 { cut_short.step() }
+  :open(running) | :evening(running) = copy cut_short.phase else panic("the booth didn't open")
+  cut_short.close()
+  cut_short.close()
+  cut_short.next_morning()
+
+  // This one lands its marbles beat by beat.
+  whole = after_a_day(Season { booth, entry: :bear_hunt, promise }, running.line[..running.served])
+  expect cut_short
+    == Season { ..whole, ledger: [Day { ..whole.ledger[0], missed: running.to_come() }] }
+}
+
+test "the last marble to be sold can still make up the turns, or empty a shelf and lose the purse" {
+  (prize, emptied, purse) = each<(Prize, List<Prize>, Int)>((:duck, [], 20_00), (:bear, [:bear], 0))
+  booth = hunting_booth()
+  line = hunters(stickers: 5) + players(booth, prize, 1) + List.filled(25, stingy)
+  running = served_up_to(15, booth, line)
+  expect running.wins.size == 13 and running.booth.falling.size == 2 and running.emptied.is_empty()
+
+  var season = Season { booth, entry: :bear_hunt, phase: :open(running) }
+  season.close()
+  day = season.ledger[0]
+  expect (day.turns, day.missed, day.emptied, day.accounts.purse) == (15, 25, emptied, purse)
+}
+
+test "a visitor who is waiting at the counter finds the booth shut, and pays nothing" {
+  var running = served_up_to(2, Booth(), players(Booth(), :sticker, 3))
+  running.step()
+  expect running.is_holding() and running.booth.falling.size == 2
+
+  var season = Season { phase: :open(running) }
+  season.close()
+  expect season.ledger[0].missed == 1 and season.ledger[0].turns == 2
+  expect season.ledger[0].accounts == Accounts { takings: 6_00, prizes: 20, packing: 3_21 }
 }
