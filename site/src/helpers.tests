@@ -202,3 +202,20 @@ pub fn served_up_to(count: Int, booth: Booth, line: List<Visitor>) -> Afternoon 
 
   afternoon
 }
+
+// A booth at the Grand Pier where 120 turns that win crowns make $400.00, less `short` cents. They
+// take $660 and cost $240 in crowns, so packing up has to cost $20.
+pub fn million_booth(short: Int) -> Booth {
+  var booth = booth_meeting(:one_in_a_million)
+  {
+    for prize in Prize.all { booth.set_stock(prize, 0) }
+    booth.set_stock(:crown, 130)
+    booth.set_stock(:bear, 19)
+    booth.set_stock(:sticker, 2 * short)
+  } catch _ {
+    panic("the till can pay for less stock")
+  }
+
+  booth.set_price(5_50)
+  booth
+}

@@ -56,10 +56,12 @@ view Receipt(day: Day, today: Afternoon) {
     <h2>
       if @is_crowned {
         "Best in Show!"
-      } else if day.emptied.is_empty() {
-        "The shelves held"
-      } else {
+      } else if not day.emptied.is_empty() {
         "You ran out of {names_of(day.emptied)}"
+      } else if day.missed > 0 {
+        "You packed up early"
+      } else {
+        "The shelves held"
       }
     </h2>
     if game.entry is some(entry) { <Verdict entry={entry} day={day} today={today}/> }

@@ -2,7 +2,7 @@ import json
 import test_tabs { BrowserTab, css }
 import ./afternoon { Accounts, Afternoon }
 import ./helpers {
-  booth_meeting, hunters, hunting_booth, open_contest, open_saved, players, states,
+  hunters, hunting_booth, million_booth, open_contest, open_saved, players, states,
 }
 import ./season { Day, Promise }
 
@@ -30,19 +30,9 @@ fn all_but(challenge: Challenge?) -> List<Day> {
 }
 
 // Plays an afternoon that wins One in a Million, and makes $400.00 before the purse, less `short`
-// cents. Its 120 turns take $660 and cost $240 in crowns, so packing up has to cost $20.
+// cents.
 fn after_the_million(ledger: List<Day>, short: Int) -> BrowserTab {
-  var booth = booth_meeting(:one_in_a_million)
-  {
-    for prize in Prize.all { booth.set_stock(prize, 0) }
-    booth.set_stock(:crown, 130)
-    booth.set_stock(:bear, 19)
-    booth.set_stock(:sticker, 2 * short)
-  } catch _ {
-    panic("the till can pay for less stock")
-  }
-
-  booth.set_price(5_50)
+  booth = million_booth(short)
   phase = `{"open":` + json.encode(Afternoon(booth, players(booth, :crown, 120))) + "}"
   tab = open_saved(
     `{"entry":"one_in_a_million","booth":`

@@ -6,5 +6,11 @@ h2 { margin: 0; font-size: 1.15rem; font-weight: 700 }
 
 .go { padding: 0.6rem 1.1rem; font: 700 1.05rem var(--font-heading) }
 
-.controls { display: flex; gap: 0.3rem; min-width: 0; margin: 0; padding: 0; border: 0 }
+/* These have a row to themselves, below where "Open the booth" was. */
+.controls { display: flex; flex: 100%; flex-wrap: wrap; gap: 0.3rem; min-width: 0; margin: 0; padding: 0; border: 0 }
 .controls [aria-pressed="true"] { background: var(--teal); color: var(--cream) }
+
+/* On a phone, "Open the booth" was at the start of that row, so Pack up now goes to its far end. */
+@media (max-width: 36rem) {
+  .pack-up { margin-inline-start: auto }
+}

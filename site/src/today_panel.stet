@@ -48,7 +48,6 @@ view Progress(today: Afternoon) {
   "{today.served} of {today.line.size} have come by, and {today.turns_sold()} played."
 }
 
-// Skip is farthest from where "Open the booth" was, so that a double click doesn't reach it.
 view Controls(is_stalled: Bool) {
   <fieldset class="controls" disabled={is_stalled}>
     <button on.click={game.skip_ahead()}>"Skip"</button>
@@ -62,5 +61,6 @@ view Controls(is_stalled: Bool) {
         "Pause"
       }
     </button>
+    <button class="pack-up" on.click={game.close()}>"Pack up now"</button>
   </fieldset>
 }
