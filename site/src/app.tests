@@ -21,6 +21,7 @@ test "the help opens and closes" {
   tab.click("How to play")
   expect tab.has_text(css("dialog"), "Make $400 in one afternoon")
   expect tab.has_text(css("dialog"), "Post exactly its odds, sell its turns and empty no shelf")
+  expect tab.has_text(css("dialog"), "Pack up now ends the afternoon at once")
   tab.click("Roll up!")
   expect tab.count(css("dialog")) == 0
 }

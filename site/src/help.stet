@@ -39,6 +39,11 @@ pub view Help(on.close) {
           "turns and empty no shelf, to win its purse and a rosette. Purses don't count towards "
           "Best in Show, but with that and all nine rosettes you're Grand Champion."
         </li>
+        <li>
+          <b>"Quit while you're ahead. "</b>
+          "Pack up now ends the afternoon at once, and the judge doesn't mind. You lose the "
+          "visitors still to come, and any marbles that are falling still win their prizes."
+        </li>
       </ol>
       <button class="primary" on.click={on.close()}>"Roll up!"</button>
     </div>
