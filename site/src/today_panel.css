@@ -20,6 +20,7 @@ h2 { margin: 0; font-size: 1.15rem; font-weight: 700 }
 }
 
 .controls [aria-pressed="true"] { background: var(--teal); color: var(--cream) }
+.pack-up { margin-inline-start: 1rem }
 
 /* On a phone, "Open the booth" was at the start of that row, so Pack up now goes to its far end. */
 @media (max-width: 36rem) {
