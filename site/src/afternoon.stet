@@ -270,6 +270,27 @@ spec fn Afternoon.beats_to_next_landing(self) -> Int {
 
 // The afternoon once the marbles that are falling have landed, if nobody else steps up.
 pub fn Afternoon.with_marbles_landed(self) -> Afternoon {
+  claim result.booth.falling.is_empty() and result.served == @served and result.line == @line
+  claim if @booth.falling.is_empty() { identical(result, self) }
+  claim result.has_only_traded_since(self)
+
+  // The earlier wins stand, and each marble adds one for its own player.
+  claim result.continues(self) and result.wins.size == @wins.size + @booth.falling.size
+  claim every index, marble in @booth.falling {
+    result.wins[@wins.size + index].player == marble.player
+  }
+
+  // A shelf is on record only if it already was, or is now bare.
+  claim every prize: Prize {
+    if @emptied.has(prize) {
+      result.emptied.has(prize)
+    } else {
+      not result.emptied.has(prize) or result.booth.stock(prize) == 0
+    }
+  }
+
+  claim terminates
+
   var later = copy self
   while not later.booth.falling.is_empty() { later.land() }
   later

@@ -345,6 +345,23 @@ pub fn Season.close(edit self) {
 
   claim identical(self, Season { ..old self, phase: @phase, ledger: @ledger })
 
+  // Whenever it's done, nobody else is served or charged, and nobody who paid goes without a prize.
+  claim if old @phase is :open(running) and @phase is :evening(packed) {
+    packed.served == running.served
+      and packed.accounts.takings == running.accounts.takings
+      and every marble in running.booth.falling {
+        any win in packed.wins { win.player == marble.player }
+      }
+  }
+
+  // It's no way to dodge a falling marble: if that takes the last of a prize, there's no purse.
+  claim if old @phase is :open(running) and @phase is :evening(packed) {
+    every marble in running.booth.falling {
+      spec prize = running.booth.slots[running.booth.board.slot_of(marble.ticket)]
+      packed.booth.stock(prize) > 0 or packed.accounts.purse == 0
+    }
+  }
+
   :open(running) = @phase else return
   var afternoon = running.with_marbles_landed()
   won = judge.settle(edit afternoon, @entry)
