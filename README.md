@@ -107,6 +107,10 @@ which way it goes at that row's peg. These are proved for every board and booth:
 - **The money adds up.** The till is never overdrawn. Through an afternoon, the cash and the stock
   change in value by just the profit that the accounts show, and the day can't close while anyone is
   owed a prize.
+- **Packing up early cheats nobody.** An afternoon can be closed at any beat. Nobody else is then
+  served or charged, and each marble that was falling wins its player a prize. If one of those takes
+  the last of a prize, there's no purse. The day is packed up, judged and written in the ledger just
+  once, by the same rules as any other. Neither a beat nor Skip closes with a visitor still to come.
 - **One day leads to the next.** The afternoon begins with the morning's booth. Closing adds one
   line to the ledger, which has that afternoon's accounts, turns, missed visitors and emptied
   shelves, and earlier lines never change. The next morning has the till, the stock and the pegs
@@ -148,6 +152,9 @@ These are only tested:
   small cases, its search is compared with trying every stock.
 - The shortfalls that the button reports, and that a second press changes nothing.
 - How many prizes the runner brings, the figures in the tables, and that a season can be won.
+- When Pack up now can be pressed, the receipt's heading, and that a double click on "Open the
+  booth" leaves it open. A day that's cut short is also compared with one to which nobody else was
+  coming, played beat by beat.
 - The clock, all that the page draws, and its saving. Page tests read back the odds, shelves, till,
   forecast, receipts, ledger, challenges, menus and rosettes, and try reloads, two tabs, damaged
   saves and a phone's width.
@@ -163,7 +170,7 @@ The notes that a marble plays are tested, but nobody has listened to them.
   falling ones will go. Waiting loses no visitors.
 - A prize that no marble can reach needs no stock.
 - When a shelf is empty the clock stops. Send a runner, at twice the prizes' cost, or pack up early.
-  The forecast assumes that you pack up.
+  The forecast assumes that you pack up then.
 - "Running out" means that a shelf reached zero, even on the day's last marble.
 - Stock and pegs go back for what they cost, but rows don't. Packing up costs 5% of the stock that's
   left, or all of the till if that's less, so overstocking isn't free.
