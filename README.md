@@ -73,17 +73,16 @@ A season that was saved before there were challenges plays on, with no entry and
 ## The rules, and what's proved
 
 A marble is a numbered ticket, with one base-four digit for each row of pegs. The digit decides
-which way it goes at that row's peg. These are proved for every board and booth:
+which way it goes at that row's peg. An afternoon goes in beats, and in each one a marble may land
+and a visitor may step up. These are proved for every board and booth:
 
 - **The posted odds are exact.** A slot's fraction equals the share of all tickets that the pegs
   send there, and a prize's is the sum of its slots'.
 - **They total one,** both by slot and by prize.
 - **They govern every marble.** Each ticket is a draw of its own from all of the board's, and stays
-  as it was drawn. At each beat, whether a visitor plays would be the same with any other ticket.
-  Each win is the prize in the slot that its player's ticket leads to, and no marble lands where the
-  odds are zero. The pegs, the prizes and the price can't change once the booth is open. That the
-  random draws are even is only tested, on every size of board, and so is that Skip gives the same
-  afternoon as watching every beat.
+  as it was drawn. A visitor's ticket has no say in whether they play. Each win is the prize in the
+  slot that its player's ticket leads to, and no marble lands where the odds are zero. The pegs, the
+  prizes and the price can't change once the booth is open.
 - **A visitor gets one marble and one prize at most,** and each marble is paid for once. An
   afternoon is never wound back.
 - **Each win removes one prize from stock,** and nothing else leaves a shelf while the booth is
@@ -91,8 +90,7 @@ which way it goes at that row's peg. These are proved for every board and booth:
 - **Sales pause whenever a possible result couldn't be honored.** The booth accepts a sale exactly
   when, for each prize that can be won, it has one for this marble and one for every marble that's
   still falling. So there's always a prize for a marble that lands. A visitor who wants a turn waits
-  at the counter until it can be sold, and an afternoon that's played out always gets to its last
-  visitor or to an empty shelf.
+  at the counter until it can be sold, or until you pack up. Skip never gets stuck.
 - **A morning's change loses nothing.** Fitting a peg, offering a prize, stocking a shelf, setting
   the price or adding a row changes just that and the till. The till, the stock and the pegs are
   together worth what they were, less the price of a new row. The booth refuses one of these only
@@ -110,7 +108,7 @@ which way it goes at that row's peg. These are proved for every board and booth:
 - **Packing up early cheats nobody.** An afternoon can be closed at any beat. Nobody else is then
   served or charged, and each marble that was falling wins its player a prize. If one of those takes
   the last of a prize, there's no purse. The day is packed up, judged and written in the ledger just
-  once, by the same rules as any other. Neither a beat nor Skip closes with a visitor still to come.
+  once, by the same rules as any other.
 - **One day leads to the next.** The afternoon begins with the morning's booth. Closing adds one
   line to the ledger, which has that afternoon's accounts, turns, missed visitors and emptied
   shelves, and earlier lines never change. The next morning has the till, the stock and the pegs
@@ -127,20 +125,29 @@ which way it goes at that row's peg. These are proved for every board and booth:
   emptied shelf. The owner is Grand Champion exactly when the ledger has such a day and all nine
   wins.
 
-The proofs are about the rules' own files, and stop at the `Season` that the page keeps. They take
-the tables of pegs, prizes, venues and challenges as given. Start over replaces the season at any
-time, and is proved only to ask first.
+The proofs cover the game's rules, and not the page that shows and saves the season. They take the
+tables of pegs, prizes, venues and challenges as given, and don't rule out a crash. Start over
+replaces the season at any time, and is proved only to ask first.
 
-A save is checked whenever it's read, against the claims on `Booth`, `Afternoon` and `Season` that
-are about a single moment. One that breaks any of them gives a new season. The page says so, and the
-old text is kept in the browser's storage as `season.unread`. The check catches a save that
-contradicts itself, but not one that was forged with care, nor a change to the ledger's older lines,
-or to what the day's crowd will pay. Since a save is checked against what prizes cost and what the
-judge wants and pays, `stet check` stops a change to those tables until the old saves have been
-provided for.
+**Two windows can overwrite each other.** If both save at the same instant, one's change is lost. So
+while one window's clock is running, Pack up now in another is sometimes undone, along with its
+receipt and purse. REVIEWS.md has the details.
+
+A save is checked whenever it's read. If its till, stock, marbles and accounts don't agree, or it
+has a purse that wasn't won, the page says so and starts a new season. The old text is kept in the
+browser's storage as `season.unread`. The check can miss a careful forgery, or a change to the
+ledger's older lines or to what the day's crowd will pay. It depends on what prizes cost and on what
+the judge wants and pays, so `stet check` stops a change to those tables until the old saves have
+been provided for.
 
 These are only tested:
 
+- That the random draws are even, on every size of board.
+- That the clock and Skip give the same afternoon, play on to the last visitor or to an empty shelf,
+  and never close the booth with a visitor still to come.
+- That a shelf which was bare all day doesn't count as emptied, and so can't cost you a purse or
+  Best in Show. It's proved that a shelf counts if a win takes its last prize, and only if it has
+  been bare.
 - The forecast. It's an estimate from 500 rehearsals of the same code that runs the real afternoon,
   so a chance near 50% can be out by four points or so. Tests compare it with the binomial formula
   and with sums done by hand, and check which rehearsals get the purse.
