@@ -3,25 +3,27 @@
 // test says when they hear of each other.
 import json
 import test_tabs { BrowserTab, becomes_true, css, open_blank_tab, wait }
+import ./afternoon { Afternoon }
 import ./booth { Booth }
 import ./challenges { Challenge }
-import ./crowd { Visitor }
-import ./helpers { hunters, hunting_booth, served_up_to, stingy, till }
+import ./helpers { hunters, hunting_booth, players, served_up_to, stingy, till }
+import ./prizes { Prize }
 
 with test_tabs
 
 // `shared` is what was in the storage when they last heard of each other.
 data Windows { first: BrowserTab, second: BrowserTab, shared: Map<Text, Text> }
 
-// Opens both, paused, when this many of the line have come by.
-fn open_both(count: Int, booth: Booth, entry: Challenge?, line: List<Visitor>) -> Windows {
-  phase = `,"phase":{"open":` + json.encode(served_up_to(count, booth, line)) + "}"
+// Opens both on this afternoon, which began with this booth. Their clocks are paused.
+fn open_both(booth: Booth, entry: Challenge?, afternoon: Afternoon) -> Windows {
+  phase = `,"phase":{"open":` + json.encode(afternoon) + "}"
   season = `{"booth":` + json.encode(booth) + phase + `,"entry":` + json.encode(entry) + "}"
   (first, second) = (open_blank_tab(browser: "first"), open_blank_tab(browser: "second"))
   for tab in [first, second] {
     tab.store(:local, "season", season)
     tab.store(:local, "muted", "true")
     tab.visit("/")
+    tab.set_frame_rate(12)
   }
 
   Windows { first, second, shared: storage_of(first) }
@@ -63,7 +65,8 @@ fn Windows.save_a_late_beat(self) {
 }
 
 fn open_hunt() -> Windows {
-  open_both(28, hunting_booth(), :bear_hunt, hunters(stickers: 6) + List.filled(25, stingy))
+  line = hunters(stickers: 6) + List.filled(25, stingy)
+  open_both(hunting_booth(), :bear_hunt, served_up_to(28, hunting_booth(), line))
 }
 
 fn shows_the_hunt_won(tab: BrowserTab) -> Bool {
@@ -106,4 +109,97 @@ test "a day that's packed up in one window isn't opened again by the other's bea
   player.click("Open the booth")
   windows.go_on(750ms)
   expect both.all(tab => tab.texts(css(".news"))[0].starts_with("1 of 40 have come by"))
+}
+
+// What the first window's late beat does.
+type Beat = serves_a_visitor | empties_a_shelf | lands_the_last_marble | closes_the_day
+
+fn open_before(beat: Beat) -> Windows {
+  var booth = Booth()
+  booth.set_stock(:crown, 1) catch _ { panic("stock can always go back") }
+  prize: Prize = if beat is :serves_a_visitor | :empties_a_shelf { :crown } else { :duck }
+  var afternoon = Afternoon(booth, [stingy] + players(booth, prize, 1) + players(booth, :duck, 1))
+  beats = match beat {
+    :serves_a_visitor => 0
+    :empties_a_shelf => 6
+    :lands_the_last_marble => 11
+    :closes_the_day => 12
+  }
+
+  for _ in 0..beats { afternoon.step() }
+  open_both(booth, none, afternoon)
+}
+
+type Deed = pack_up | skip | send_runner | next_morning | buy | open | start_over
+
+// Presses those of the deed's buttons that can be pressed.
+fn carry_out(tab: BrowserTab, deed: Deed) {
+  buttons: List<Str> = match deed {
+    :pack_up => ["Pack up now", "Pack up early"]
+    :skip => ["Skip"]
+    :send_runner => ["Send the runner for $4.00"]
+    :next_morning => ["Next morning"]
+    :buy => ["Buy a crown"]
+    :open => ["Open the booth", "Pause"]
+    :start_over => ["Start over", "Start again"]
+  }
+
+  for button in buttons {
+    if can_press(tab, button) { tab.click(button) }
+  }
+}
+
+fn can_press(tab: BrowserTab, button: Str) -> Bool {
+  tab.is_visible(button) and tab.is_enabled(button)
+}
+
+fn state_of(tab: BrowserTab) -> List<Text> {
+  tab.texts(css(".till, .today h2, .news, .notice, .shelf > text"))
+}
+
+// The first window saves a beat, without having heard of anything that the second has done. What
+// the second showed has to be what both show from then on, even if it was closed in the meantime.
+fn Windows.expect_second_to_stand(edit self, is_closed: Bool) {
+  done = state_of(@second)
+  if is_closed { @second.reload() }
+  @first.click("Go on")
+  @save_a_late_beat()
+  if can_press(@first, "Pause") { @first.click("Pause") }
+  @go_on(1s)
+  for tab in [@first, @second] {
+    expect state_of(tab) == done
+    tab.reload()
+    expect state_of(tab) == done
+  }
+}
+
+test "no beat undoes a press in another window" {
+  set_time_limit(120s)
+  deeds = each<List<Deed>>(
+    [:pack_up],
+    [:skip],
+    [:skip, :send_runner],
+    [:start_over],
+    [:start_over, :open],
+    [:pack_up, :next_morning, :buy, :open, :pack_up, :next_morning],
+  )
+
+  var windows = open_before(Beat.all[each(0..Beat.all.size)])
+  for deed in deeds { carry_out(windows.second, deed) }
+  windows.expect_second_to_stand(is_closed: each(false, true))
+}
+
+test "whatever is pressed in one window stands" (deeds: [Deed; 5], beat: Beat, is_closed: Bool) {
+  set_time_limit(120s)
+  var windows = open_before(beat)
+  earlier = state_of(windows.second)
+  for deed in deeds { carry_out(windows.second, deed) }
+  if state_of(windows.second) != earlier { windows.expect_second_to_stand(is_closed) }
+}
+
+test "a day that one window's clock has closed isn't opened again by the other's" {
+  var windows = open_before(:lands_the_last_marble)
+  windows.second.click("Go on")
+  expect becomes_true(2s, () => windows.second.is_visible("The shelves held"))
+  windows.expect_second_to_stand(is_closed: false)
 }
