@@ -37,6 +37,21 @@ does, whether the clock is running, fast or paused.
 
 The forecast and "Stock for a lucky day" assume that you play on until a shelf is empty.
 
+## Saving, and two windows
+
+Every window shows the same season. Each has its own clock and its own Pause, and plays only an
+afternoon that it opened or was told to go on with. If two are told to, each has to be paused.
+
+One window's clock never undoes a press in another, such as Pack up now, Skip or Start over. A beat
+that's saved over such a press is ignored, and the save is put right a tenth of a second later. For
+that, the latest press is also kept in the browser's storage, as `season.pressed`.
+
+There are two limits:
+
+- **A browser that's killed can lose its latest saves,** up to a minute of them, and so come back
+  with a day open that you had packed up. Closing it in the usual way loses nothing.
+- If two windows are both pressed at the same instant, they agree on just one of the presses.
+
 ## The judge's challenges
 
 The judge pays for exact odds that plain pegs can't make.
@@ -109,6 +124,9 @@ and a visitor may step up. These are proved for every board and booth:
   served or charged, and each marble that was falling wins its player a prize. If one of those takes
   the last of a prize, there's no purse. The day is packed up, judged and written in the ledger just
   once, by the same rules as any other.
+- **A window that has seen a day packed up doesn't let a save reopen it** that evening. A beat of
+  that afternoon is still known to be out of date the next morning, or after Start over. That the
+  page acts on this, and that a late beat doesn't undo Skip or the runner, is only tested.
 - **One day leads to the next.** The afternoon begins with the morning's booth. Closing adds one
   line to the ledger, which has that afternoon's accounts, turns, missed visitors and emptied
   shelves, and earlier lines never change. The next morning has the till, the stock and the pegs
@@ -128,10 +146,6 @@ and a visitor may step up. These are proved for every board and booth:
 The proofs cover the game's rules, and not the page that shows and saves the season. They take the
 tables of pegs, prizes, venues and challenges as given, and don't rule out a crash. Start over
 replaces the season at any time, and is proved only to ask first.
-
-**Two windows can overwrite each other.** If both save at the same instant, one's change is lost. So
-while one window's clock is running, Pack up now in another is sometimes undone, along with its
-receipt and purse. REVIEWS.md has the details.
 
 A save is checked whenever it's read. If its till, stock, marbles and accounts don't agree, or it
 has a purse that wasn't won, the page says so and starts a new season. The old text is kept in the
@@ -199,8 +213,6 @@ The notes that a marble plays are tested, but nobody has listened to them.
   beside the receipt is still the morning's.
 - The forecast says that the odds can't win only when they aren't those wanted. If they're met but
   no rehearsal wins, as at too high a price, it says "<1%".
-- Each tab has its own clock, and plays only an afternoon that it opened or was told to go on with.
-  If two are told to, each has to be paused.
 - The booth can't go bankrupt. A row is refused if it would leave nothing to buy a prize with. If an
   older save is already worth less than a sticker, the page says that the season can't go on, and
   keeps it until the player starts over.
@@ -208,9 +220,9 @@ The notes that a marble plays are tested, but nobody has listened to them.
 ## The code
 
 It's all in site/src. The rules have no vars or views: `board`, `booth`, `odds`, `crowd`,
-`afternoon`, `judge`, `season`, `forecast`, `stocking` and `spares`, with the tables in `prizes`,
-`venues` and `challenges`. `game` holds the saved season, and `clock` plays it in time. `scene` puts
-the picture together, and the `_panel` files are what's beside it.
+`afternoon`, `judge`, `season`, `memory`, `forecast`, `stocking` and `spares`, with the tables in
+`prizes`, `venues` and `challenges`. `game` holds the saved season, and `clock` plays it in time.
+`scene` puts the picture together, and the `_panel` files are what's beside it.
 
 The page uses Stet's look, icons, menus, tabs, dialogs, toasts and data table. The receipt and the
 sold-out card aren't dialogs, since those are modal, and these should leave the shelves, the

@@ -5,6 +5,7 @@ import ./afternoon { Afternoon }
 import ./booth { Refusal }
 import ./challenges { Challenge }
 import ./forecast { Forecast }
+import ./memory { Memory }
 import ./money { dollars }
 import ./prizes { Prize }
 import ./season { Change, Promise, Season }
@@ -12,17 +13,20 @@ import ./stocking { Shortfall }
 
 pub const stuck_news = "This season can't go on, as there isn't enough left for a sticker. Press Start over for a new one."
 
-live saved = storage.slot("season", Season())
+live saved = storage.slot("season", Season(), on.outside_change: hear_save())
 
-pub live season = @saved.value
+// No clock writes to this key, so a window hears of a press even if its own beat has replaced that
+// save, and the window that was pressed has been closed.
+live last_press = storage.slot("season.pressed", Memory(Season()), on.outside_change: hear_press())
+
+var memory: Memory = Memory(@saved.value)
+
+pub live season = @memory.season
 
 // This lasts until the next save, which moves the old text to the key "season.unread".
 pub live is_save_unreadable = @saved.is_unreadable
 
-pub live today: Afternoon? = match @season.phase {
-  :morning => none
-  :open(afternoon) | :evening(afternoon) => afternoon
-}
+pub live today: Afternoon? = @season.afternoon()
 
 pub live booth = @today?.booth else @season.booth
 
@@ -37,38 +41,72 @@ live morning_booth = @season.booth
 
 pub live outlook = Forecast(@morning_booth, @occasion, @entry)
 
+fn save<R: Owned, E>(make_change: pure fn(edit Season) -> R fails E) -> R fails E {
+  known = @memory
+  answer = @saved.change(it => {
+    if known.is_past(it) { it = copy known.season }
+    make_change(edit it)
+  })
+
+  @memory.move_on(@saved.value)
+  answer
+}
+
+// Saves a change that the owner asked for.
+fn press<R: Owned, E>(make_change: pure fn(edit Season) -> R fails E) -> R fails E {
+  answer = save(make_change)
+  @last_press.set(@memory)
+  answer
+}
+
+fn hear_save() { @memory.hear(@saved.value) }
+
+fn hear_press() {
+  @saved.read_again()
+  @memory = @last_press.value
+  hear_save()
+}
+
+task undo_late_beat {
+  run while @memory.is_past(@saved.value)
+
+  // A window that was held up may have more presses to hear of, and mustn't save over those.
+  await sleep(100ms)
+  @saved.set(@season)
+}
+
 pub fn prepare(change: Change) {
-  shortfall = @saved.change(it => it.prepare(change)) catch refusal { return explain(refusal) }
+  shortfall = press(it => it.prepare(change)) catch refusal { return explain(refusal) }
   if shortfall is some(short) { toasts.show(news_of(short), kind: :warning, duration: 10s) }
 }
 
-pub fn enter(challenge: Challenge?) { @saved.change(it => it.enter(challenge)) }
+pub fn enter(challenge: Challenge?) { press(it => it.enter(challenge)) }
 
 pub fn open() {
   seed = Random.bytes(8).load_le64(0)
   promise = Promise { profit: @outlook.average_profit(), risk: @outlook.risk() }
-  @saved.change(it => it.open(seed, promise))
+  press(it => it.open(seed, promise))
 }
 
-pub fn step() { @saved.change(it => it.step()) }
+pub fn step() { save(it => it.step()) }
 
 // Jumps to closing time, or to the moment when a shelf is emptied.
 pub fn skip_ahead() {
-  @saved.change(it => {
+  press(it => {
     it.play_out()
     it.step()
   })
 }
 
 pub fn send_runner(prize: Prize) {
-  @saved.change(it => it.send_runner(prize)) catch refusal { explain(refusal) }
+  press(it => it.send_runner(prize)) catch refusal { explain(refusal) }
 }
 
-pub fn close() { @saved.change(it => it.close()) }
+pub fn close() { press(it => it.close()) }
 
-pub fn next_morning() { @saved.change(it => it.next_morning()) }
+pub fn next_morning() { press(it => it.next_morning()) }
 
-pub fn start_over() { @saved.set(Season()) }
+pub fn start_over() { press(it => it = Season()) }
 
 fn explain(refusal: Refusal) { toasts.show(reason_for(refusal), kind: :warning) }
 

@@ -177,6 +177,13 @@ pub fn Season.day(self) -> Int {
   if @phase is :evening(_) { @ledger.size } else { @ledger.size + 1 }
 }
 
+pub fn Season.afternoon(self) -> read Afternoon? {
+  match @phase {
+    :morning => none
+    :open(afternoon) | :evening(afternoon) => afternoon
+  }
+}
+
 pub fn Season.occasion(self) -> Occasion { crowd.occasion_on(@day()) }
 
 // The first day that was Best in Show.

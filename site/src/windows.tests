@@ -2,7 +2,8 @@
 // passes the saves between them a moment later. So each is in a browser of its own here, and the
 // test says when they hear of each other.
 import json
-import test_tabs { BrowserTab, becomes_true, css, open_blank_tab, wait }
+import random
+import test_tabs { BrowserTab, becomes_true, css, open_blank_tab, role, wait }
 import ./afternoon { Afternoon }
 import ./booth { Booth }
 import ./challenges { Challenge }
@@ -150,7 +151,7 @@ fn carry_out(tab: BrowserTab, deed: Deed) {
 }
 
 fn can_press(tab: BrowserTab, button: Str) -> Bool {
-  tab.is_visible(button) and tab.is_enabled(button)
+  tab.is_visible(role(:button, button)) and tab.is_enabled(button)
 }
 
 fn state_of(tab: BrowserTab) -> List<Text> {
@@ -164,13 +165,14 @@ fn Windows.expect_second_to_stand(edit self, is_closed: Bool) {
   if is_closed { @second.reload() }
   @first.click("Go on")
   @save_a_late_beat()
-  if can_press(@first, "Pause") { @first.click("Pause") }
+
+  // A hidden window plays no more beats, and Pause is out of reach at an empty shelf.
+  @first.hide()
   @go_on(1s)
-  for tab in [@first, @second] {
-    expect state_of(tab) == done
-    tab.reload()
-    expect state_of(tab) == done
-  }
+  expect state_of(@first) == done and state_of(@second) == done
+  expect storage_of(@first) == storage_of(@second)
+  @first.reload()
+  expect state_of(@first) == done
 }
 
 test "no beat undoes a press in another window" {
@@ -189,12 +191,16 @@ test "no beat undoes a press in another window" {
   windows.expect_second_to_stand(is_closed: each(false, true))
 }
 
-test "whatever is pressed in one window stands" (deeds: [Deed; 5], beat: Beat, is_closed: Bool) {
+test "whatever is pressed in one window stands" {
   set_time_limit(120s)
-  var windows = open_before(beat)
+
+  // A run takes seconds, so this draws just a few. memory.tests draws many more.
+  var rng = random.new(u64(each(0..12)))
+  var windows = open_before(Beat.all[rng.below(Beat.all.size)])
   earlier = state_of(windows.second)
-  for deed in deeds { carry_out(windows.second, deed) }
-  if state_of(windows.second) != earlier { windows.expect_second_to_stand(is_closed) }
+  for _ in 0..10 { carry_out(windows.second, Deed.all[rng.below(Deed.all.size)]) }
+  expect state_of(windows.second) != earlier
+  windows.expect_second_to_stand(is_closed: rng.below(2) == 0)
 }
 
 test "a day that one window's clock has closed isn't opened again by the other's" {

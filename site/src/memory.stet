@@ -1,0 +1,77 @@
+// What one window knows of the season. A browser has no lock on its storage, so a window's clock
+// can save a beat over a press that it hasn't yet heard of. This tells such a save from news.
+import fnv
+import json { Json }
+import ./afternoon { Afternoon }
+import ./season { Season }
+
+// `over` has a mark for each afternoon that has been followed by a morning.
+pub type Memory { pub readonly season: Season, over: List<u64> = [] }
+
+pub Memory is Json
+
+pub fn Memory.new(take season: Season) -> Memory { Memory { season } }
+
+// An afternoon is known by its crowd, which is drawn afresh for each and never changes.
+fn mark_of(afternoon: Afternoon) -> u64 { fnv.hash_64(json.encode(afternoon.line).bytes) }
+
+// Whether the season has already gone past this save. A clock never saves a morning.
+pub fn Memory.is_past(self, save: Season) -> Bool {
+  theirs = save.afternoon() else return false
+  if @season.afternoon() is some(ours) and ours.line == theirs.line {
+    return match (@season.phase, save.phase) {
+      (:open(_), :open(_)) =>
+        (theirs.beat, theirs.accounts.runner) < (ours.beat, ours.accounts.runner)
+      (:open(_), _) => false
+      (_, :open(_)) => true
+      // Of two closings, the one that came first in the day stands.
+      else => theirs.beat > ours.beat
+    }
+  }
+
+  @over.has(mark_of(theirs))
+}
+
+// Takes in what this window has saved.
+pub fn Memory.move_on(edit self, season: Season) {
+  if season.phase == :morning and @season.afternoon() is some(ended) { @over.push(mark_of(ended)) }
+  @season = season
+}
+
+// Takes in what another window has saved, unless it's out of date.
+pub fn Memory.hear(edit self, save: Season) {
+  claim @season == save or identical(self, old self)
+  claim if save.phase == :morning { @season == save }
+
+  // A day that's been packed up isn't opened again, or played any further.
+  claim if old @season.phase is :evening(packed) and save.afternoon()?.line == packed.line {
+    @season.phase is :evening(later) and later.beat <= packed.beat
+  }
+
+  // A window that's still playing the afternoon does hear that it has been packed up.
+  claim if old @season.phase is :open(running) and save.phase is :evening(packed) {
+    packed.line != running.line or @season == save
+  }
+
+  if not @is_past(save) { @move_on(save) }
+}
+
+// One window plays a beat, while another packs up and goes on to the next morning, or else starts
+// over. At each of those points, the beat is known to be out of date.
+pub fn late_beat_undoes_nothing(playing: Season) -> Bool {
+  require playing.phase is :open(afternoon) and not afternoon.is_over()
+  claim result
+
+  var beat = copy playing, season = copy playing, memory = Memory(playing)
+  beat.step()
+  season.close()
+  memory.move_on(season)
+  stays_packed = memory.is_past(beat)
+  season.next_morning()
+  memory.move_on(season)
+  stays_morning = memory.is_past(beat)
+
+  var restarted = Memory(playing)
+  restarted.move_on(Season())
+  stays_packed and stays_morning and restarted.is_past(beat)
+}
