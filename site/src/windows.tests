@@ -198,7 +198,10 @@ test "whatever is pressed in one window stands" {
   var rng = random.new(u64(each(0..12)))
   var windows = open_before(Beat.all[rng.below(Beat.all.size)])
   earlier = state_of(windows.second)
-  for _ in 0..10 { carry_out(windows.second, Deed.all[rng.below(Deed.all.size)]) }
+  for _ in 0..10 {
+    carry_out(windows.second, Deed.all[rng.below(Deed.all.size)])
+  }
+
   expect state_of(windows.second) != earlier
   windows.expect_second_to_stand(is_closed: rng.below(2) == 0)
 }
@@ -208,4 +211,13 @@ test "a day that one window's clock has closed isn't opened again by the other's
   windows.second.click("Go on")
   expect becomes_true(2s, () => windows.second.is_visible("The shelves held"))
   windows.expect_second_to_stand(is_closed: false)
+}
+
+test "a window that missed the morning doesn't play the afternoon that another has paused" {
+  var windows = open_before(:serves_a_visitor)
+  windows.first.click("Go on")
+  for deed in [Deed.pack_up, :next_morning, :open] { carry_out(windows.second, deed) }
+  windows.go_on(2s)
+  expect windows.second.is_visible("0 of 40 have come by, and 0 played.")
+  expect windows.first.is_visible("Go on")
 }
