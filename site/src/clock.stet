@@ -1,12 +1,16 @@
 // Plays the afternoon in real time.
+import ./crowd { Visitor }
 import ./game
 import ./sound
 import ./tune
 
 const beat_ms = 480.0
 
-// A page that's opened partway through an afternoon waits to be told to go on.
-pub var is_paused = true
+// The crowd of the afternoon that this window was told to play. Being told lasts for just that one,
+// since another window may open the next.
+var playing_to: List<Visitor>? = none
+
+pub live is_paused = @playing_to is none or @playing_to != game.today?.line
 pub var is_fast = false
 
 // How far it is from one beat to the next, from 0 to 1.
@@ -17,16 +21,11 @@ pub live beat_length = if @is_fast { beat_ms / 3.0 } else { beat_ms }
 pub live is_ticking =
   not @is_paused and game.season.phase is :open(today) and not today.is_stalled()
 
-pub fn set_paused(is_now_paused: Bool) { @is_paused = is_now_paused }
+pub fn set_paused(is_now_paused: Bool) {
+  @playing_to = if is_now_paused { none } else { game.today?.line }
+}
 
 pub fn toggle_speed() { @is_fast = not @is_fast }
-
-// Being told to go on lasts for one afternoon, since another tab may be the one to open the next.
-task pause_overnight {
-  run while game.season.phase is not :open(_)
-
-  @is_paused = true
-}
 
 task tick {
   run while @is_ticking
