@@ -30,3 +30,43 @@ test "the afternoon waits behind How to play, and then goes on, still fast" {
   wait(1s)
   expect tab.is_visible("8 of 40 have come by, and 1 played.")
 }
+
+test "whichever button opens a dialog, the clock waits, and is then as it was left" {
+  set_time_limit(120s)
+  (control, served) = each<(Str?, Int)>((none, 2), ("Fast", 6), ("Pause", 0))
+  tab = open_running()
+  if control is some(label) { tab.click(label) }
+  var dialogs = List<Text>()
+  for button in tab.texts(css("nav button")) {
+    tab.click(button)
+    if tab.count(css("dialog")) == 0 {
+      tab.click(button)
+      continue
+    }
+
+    dialogs.push(button)
+    earlier = state_of(tab)
+    wait(1m)
+    expect state_of(tab) == earlier
+    tab.press("escape")
+  }
+
+  expect dialogs == ["How to play", "Start over"]
+  wait(1100ms)
+  expect tab.texts(css(".news"))[0].starts_with("{served} of 40 have come by")
+}
+
+test "declining to start over lets the clock go on, and so does a new season's first afternoon" {
+  tab = open_running()
+  tab.click("Start over")
+  for press in each<List<Str>>(["Cancel"], ["Start again", "Open the booth"]) { tab.click(press) }
+  wait(1100ms)
+  expect tab.texts(css(".news"))[0].starts_with("2 of 40 have come by")
+}
+
+test "a dialog in one window doesn't hold up another's clock" {
+  tab = open_running()
+  open_tab("/").click("How to play")
+  wait(1100ms)
+  expect tab.is_visible("2 of 40 have come by, and 0 played.")
+}
