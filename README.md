@@ -15,7 +15,8 @@ Each morning, pick a peg to fit a deflector or a ramp, and a slot to change its 
 and stock the shelves, watching the forecast's average profit and chance of running out. Then open
 the booth. Odds readers pay for a fair deal, bear chasers for a shot at the giant bear, and
 followers play while a winner carries a prize past. Play on for more takings, or press Pack up now
-while you're ahead.
+while you're ahead. The clock waits while How to play or Start over's question is open, and is then
+as you left it.
 
 Takings buy more rows, and each row earns a pitch at a bigger fair. Make $400 in one afternoon at
 the Grand Pier, without emptying a shelf, to win Best in Show. Along the way, enter the judge's

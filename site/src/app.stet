@@ -3,6 +3,7 @@ import widgets/dialog
 import widgets/tabs
 import widgets/toasts
 import ./challenges_panel { ChallengesPanel }
+import ./clock
 import ./crowd_panel { CrowdPanel }
 import ./entry_panel { EntryPanel }
 import ./forecast_panel { ForecastPanel }
@@ -45,6 +46,11 @@ view Page() {
 view Marquee() {
   var shows_help = false
 
+  fn show_help(is_shown: Bool) {
+    @shows_help = is_shown
+    clock.set_held(is_shown)
+  }
+
   <header>
     <h1>"Everyone Wins Something"</h1>
     <nav aria-label="Game">
@@ -52,7 +58,7 @@ view Marquee() {
         <Icon name={if sound.is_on { icons.volume_2 } else { icons.volume_x }}/>
         <span>"Sound"</span>
       </button>
-      <button on.click={@shows_help = true}>
+      <button on.click={show_help(true)}>
         <Icon name={icons.circle_question_mark}/><span>"How to play"</span>
       </button>
       <button on.click={await start_over()}>
@@ -61,10 +67,12 @@ view Marquee() {
     </nav>
     <p class="till">"In the till " <strong>{dollars(game.booth.cash)}</strong></p>
   </header>
-  if @shows_help { <Help on.close={@shows_help = false}/> }
+  if @shows_help { <Help on.close={show_help(false)}/> }
 }
 
 fn start_over() {
+  clock.set_held(true)
+  on_exit(() => clock.set_held(false))
   detail = "Your board, your takings and your ledger will be gone."
   if await dialog.confirm(
     "Start a new season?",

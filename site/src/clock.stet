@@ -13,17 +13,22 @@ var playing_to: List<Visitor>? = none
 pub live is_paused = @playing_to is none or @playing_to != game.today?.line
 pub var is_fast = false
 
+// A dialog puts Pause out of reach, so the clock waits behind one.
+var is_held = false
+
 // How far it is from one beat to the next, from 0 to 1.
 pub var progress = 0.0
 
 pub live beat_length = if @is_fast { beat_ms / 3.0 } else { beat_ms }
 
 pub live is_ticking =
-  not @is_paused and game.season.phase is :open(today) and not today.is_stalled()
+  not @is_paused and not @is_held and game.season.phase is :open(today) and not today.is_stalled()
 
 pub fn set_paused(is_now_paused: Bool) {
   @playing_to = if is_now_paused { none } else { game.today?.line }
 }
+
+pub fn set_held(is_now_held: Bool) { @is_held = is_now_held }
 
 pub fn toggle_speed() { @is_fast = not @is_fast }
 
