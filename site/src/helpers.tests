@@ -219,3 +219,16 @@ pub fn million_booth(short: Int) -> Booth {
   booth.set_price(5_50)
   booth
 }
+
+// Presses whatever is at this spot of the window, with the mouse or a finger.
+pub fn press_at(tab: BrowserTab, x: F64, y: F64, is_touch: Bool = false) {
+  page = tab.bounding_box(css(".page"))
+  if is_touch {
+    tab.finger_down(css(".page"), x - page.x, y - page.y)
+    tab.finger_up()
+  } else {
+    tab.point_at(css(".page"), x - page.x, y - page.y)
+    tab.pointer_down()
+    tab.pointer_up()
+  }
+}

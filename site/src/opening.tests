@@ -1,6 +1,6 @@
 // What a press on "Open the booth" does, and what it mustn't.
 import test_tabs { BrowserTab, css, open_tab, wait }
-import ./helpers { till }
+import ./helpers { press_at, till }
 
 with test_tabs
 
@@ -28,4 +28,58 @@ test "a click that gets a typed count refused leaves the booth shut, and the nex
   wait(1s)
   tab.click("Open the booth")
   expect is_open(tab) and tab.is_visible("2 giant bears")
+}
+
+type Press = click | tap | enter_key
+
+fn press_open(tab: BrowserTab, press: Press) {
+  match press {
+    :click => tab.click("Open the booth")
+    :tap => tab.tap("Open the booth")
+    :enter_key => tab.press_in("Open the booth", "enter")
+  }
+}
+
+// By keyboard, the count is always dealt with first, as the focus leaves its field.
+test "the booth opens with the count that was typed, unless its refusal has already been shown" {
+  set_time_limit(120s)
+  (typed, bears, cash) = each(("3", 3, "$10.00"), ("5", 2, "$30.00"), ("", 2, "$30.00"))
+  (key, press) = (each<Str?>(none, "enter", "tab"), Press.all[each(0..Press.all.size)])
+  tab = open_quietly()
+  tab.type("Stock of giant bears", typed)
+  if key is some(name) { tab.press(name) }
+  press_open(tab, press)
+  if typed != "{bears}" and key is none and press != :enter_key {
+    expect not is_open(tab) and tab.count(css(".toast")) == 1
+    press_open(tab, each(press, :enter_key))
+  }
+
+  expect is_open(tab) and tab.is_visible("{bears} giant bears") and till(tab) == cash
+}
+
+test "one press opens the booth, if the count that it enters fills the last empty shelf" {
+  set_time_limit(120s)
+  tab = open_quietly()
+  for press in ["Slot 2: Lollipop, odds 1/4", "Tin robot"] { tab.click(press) }
+  tab.type("Stock of tin robots", "9")
+  tab.press("enter")
+  tab.type("Stock of tin robots", "3")
+
+  // The button is disabled until the press has taken the focus from the field.
+  button = tab.bounding_box("Open the booth")
+  press_at(tab, button.x + 20.0, button.y + 20.0, is_touch: each(false, true))
+  expect is_open(tab) and tab.is_visible("3 tin robots")
+}
+
+test "a press that's let go elsewhere doesn't cost the next one" {
+  set_time_limit(120s)
+  tab = open_quietly()
+  tab.type("Stock of giant bears", "5")
+  tab.point_at("Open the booth", 20.0, 20.0)
+  tab.pointer_down()
+  tab.point_at(css("h1"), 20.0, 20.0)
+  tab.pointer_up()
+  expect not is_open(tab) and tab.has_text(css(".toast"), too_dear)
+  press_open(tab, Press.all[each(0..Press.all.size)])
+  expect is_open(tab)
 }
