@@ -209,7 +209,8 @@ The notes that a marble plays are tested, but nobody has listened to them.
   slower search beat it by over four points on just one, and there by nine.
 - If the money can't buy one of each prize that can be won, the button changes nothing. Whenever
   the money falls short, of opening or of a lucky day, the page says by how much.
-- The board, the stock and the price are fixed once the booth opens.
+- The board, the stock and the price are fixed once the booth opens. So if a click or a tap on "Open
+  the booth" gets a typed count refused, it stays morning, and the next press opens the booth.
 - A rosette goes up at closing. The entry stays on the page for that evening, so that the forecast
   beside the receipt is still the morning's.
 - The forecast says that the odds can't win only when they aren't those wanted. If they're met but

@@ -75,9 +75,15 @@ task undo_late_beat {
   @saved.set(@season)
 }
 
-pub fn prepare(change: Change) {
-  shortfall = press(it => it.prepare(change)) catch refusal { return explain(refusal) }
+// Returns false if the change was refused.
+pub fn prepare(change: Change) -> ignorable Bool {
+  shortfall = press(it => it.prepare(change)) catch refusal {
+    explain(refusal)
+    return false
+  }
+
   if shortfall is some(short) { toasts.show(news_of(short), kind: :warning, duration: 10s) }
+  true
 }
 
 pub fn enter(challenge: Challenge?) { press(it => it.enter(challenge)) }

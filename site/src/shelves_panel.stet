@@ -13,6 +13,11 @@ import ./odds
 import ./prize_art { PrizeIcon }
 import ./prizes { Prize }
 
+// Whether the last count that was typed has been refused, since `forget_refusal` was called.
+pub var is_count_refused = false
+
+pub fn forget_refusal() { @is_count_refused = false }
+
 data Shelf { prize: Prize }
 
 Shelf is fields.Fields
@@ -74,12 +79,16 @@ view Odds(prize: Prize) {
 view Stepper(prize: Prize) {
   live stock = game.booth.stock(prize)
 
-  fn set(count: Count) { game.prepare(:stock(prize, count)) }
+  fn set(count: Count) -> ignorable Bool { game.prepare(:stock(prize, count)) }
 
   // The field holds text, since one that's tied to a number says only "This isn't valid".
   fn enter(typed: Str) {
-    if read_count(typed) is some(count) { return set(count) }
-    toasts.show("A shelf holds a whole number from 0 to {shelf_size}.", kind: :warning)
+    if read_count(typed) is some(count) {
+      @is_count_refused = not set(count)
+    } else {
+      @is_count_refused = true
+      toasts.show("A shelf holds a whole number from 0 to {shelf_size}.", kind: :warning)
+    }
   }
 
   <fieldset class="stepper" disabled={not game.is_morning}>

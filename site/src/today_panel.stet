@@ -4,6 +4,7 @@ import ./afternoon { Afternoon }
 import ./clock
 import ./game
 import ./prizes { names_of }
+import ./shelves_panel
 
 pub view TodayPanel() {
   <section id="today" class="panel today" aria-label="Today" tabindex="-1">
@@ -20,14 +21,22 @@ pub view TodayPanel() {
     if game.season.phase is :open(today) {
       <Controls is_stalled={today.is_stalled()}/>
     } else if game.is_morning {
-      <button class="primary go" disabled={not game.booth.can_sell()} on.click={open()}>
+      <button
+        class="primary go"
+        disabled={not game.booth.can_sell()}
+        on.pointerdown={shelves_panel.forget_refusal()}
+        on.click={open(is_by_key: event.click_count == 0)}
+      >
         "Open the booth"
       </button>
     }
   </section>
 }
 
-fn open() {
+// A click or a tap takes the focus from a stock field, which enters the count that was typed there.
+// If that's refused, the stock isn't what the owner meant to open with.
+fn open(is_by_key: Bool) {
+  if shelves_panel.is_count_refused and not is_by_key { return }
   game.open()
   clock.set_paused(false)
 }
