@@ -83,3 +83,28 @@ test "a press that's let go elsewhere doesn't cost the next one" {
   press_open(tab, Press.all[each(0..Press.all.size)])
   expect is_open(tab)
 }
+
+test "a second press on the same spot, however slow, neither skips nor packs up" {
+  set_time_limit(120s)
+  width = each(390, 320, 768, 1280)
+  tab = open_quietly()
+  tab.resize(width, 800)
+  tab.set_frame_rate(4)
+  for share in [0.04, 0.5, 0.96] {
+    for delay in [600ms, 1s, 2s] {
+      tab.hover("Open the booth")
+      button = tab.bounding_box("Open the booth")
+      (x, y) = (button.x + share * button.width, button.y + button.height / 2.0)
+      press_at(tab, x, y, is_touch: width < 768)
+      wait(delay)
+      press_at(tab, x, y, is_touch: width < 768)
+      expect is_open(tab)
+      start_over(tab)
+    }
+  }
+}
+
+fn start_over(tab: BrowserTab) {
+  for press in ["Start over", "Start again"] { tab.click(press) }
+  wait(600ms)
+}
