@@ -1,6 +1,6 @@
 // What a press on "Open the booth" does, and what it mustn't.
 import test_tabs { BrowserTab, css, open_tab, wait }
-import ./helpers { press_at, till }
+import ./helpers { open_saved, press_at, till }
 
 with test_tabs
 
@@ -107,4 +107,37 @@ test "a second press on the same spot, however slow, neither skips nor packs up"
 fn start_over(tab: BrowserTab) {
   for press in ["Start over", "Start again"] { tab.click(press) }
   wait(600ms)
+}
+
+// The page scrolls if the focus goes out of sight, and a warning goes at the first save.
+test "nothing that ends the afternoon comes up where Open the booth was, wherever that is" {
+  set_time_limit(120s)
+  (width, has_warning) =
+    (each(320, 360, 390, 480, 576, 580, 768, 1000, 1280, 1920), each(false, true))
+  tab = open_saved("\{}")
+  tab.click("Sound")
+  tab.resize(width, 1200)
+  for room_below in [400.0, 0.0, -20.0] {
+    if has_warning { tab.store(:local, "season", "damaged") }
+
+    // A wide page's picture shrinks with the window, but the button stays where it is.
+    tab.scroll_by(css(".page"), 0.0, -2000.0)
+    wait(600ms)
+    unscrolled = tab.bounding_box("Open the booth")
+    tab.resize(width, (unscrolled.y + unscrolled.height + room_below).to_int_clamped(0, 2000))
+    button = tab.bounding_box("Open the booth")
+    press_at(tab, button.x + 10.0, button.y + 10.0)
+    wait(600ms)
+    for label in ["Skip", "Pack up now"] { expect not tab.bounding_box(label).overlaps(button) }
+    expect not tab.overflows_horizontally(css(".today"))
+    start_over(tab)
+  }
+}
+
+test "Skip works at once for whoever aims at it" {
+  set_time_limit(120s)
+  tab = open_quietly()
+  tab.resize(each(390, 1280), 800)
+  for press in ["Open the booth", "Skip"] { tab.tap(press) }
+  expect tab.count(css(".notice")) == 1
 }
