@@ -211,6 +211,7 @@ The notes that a marble plays are tested, but nobody has listened to them.
   the money falls short, of opening or of a lucky day, the page says by how much.
 - The board, the stock and the price are fixed once the booth opens. So if a click or a tap on "Open
   the booth" gets a typed count refused, it stays morning, and the next press opens the booth.
+- Pause takes the place of "Open the booth", so a second press on that spot only pauses.
 - A rosette goes up at closing. The entry stays on the page for that evening, so that the forecast
   beside the receipt is still the morning's.
 - The forecast says that the odds can't win only when they aren't those wanted. If they're met but

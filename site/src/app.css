@@ -18,8 +18,6 @@ nav button:hover { background: #ffffff1f }
 .till { min-width: 11rem; margin: 0; text-align: end }
 .till strong { color: var(--gold); font: 700 1.5rem var(--font-heading) }
 
-.lost-save { margin: 0 0 0.75rem; background: var(--gold); font-weight: 700 }
-
 /* The picture is a square, and is as large as the window's height allows. */
 main {
   display: grid;

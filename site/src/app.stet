@@ -23,11 +23,6 @@ claim before game.start_over() { dialog.confirm returned true }
 view Page() {
   <div class="page light">
     <Marquee/>
-    if game.is_save_unreadable {
-      <p class="panel lost-save" role="alert">
-        "Your saved season couldn't be read, so this is a new one."
-      </p>
-    }
     <main>
       <Scene/>
       <div class="panels">

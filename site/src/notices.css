@@ -43,7 +43,7 @@ dl { display: grid; gap: 0.1rem }
 
 .rosette { position: absolute; top: -3.4rem; right: -1rem; width: 5rem; rotate: 12deg }
 
-.holding {
+.holding, .lost-save {
   position: absolute;
   top: 1.8%;
   left: 50%;
@@ -56,6 +56,8 @@ dl { display: grid; gap: 0.1rem }
   white-space: nowrap;
   translate: -50% 0;
 }
+
+.lost-save { top: 0; width: 94%; line-height: 1.25; text-align: center; white-space: normal }
 
 @keyframes pin-up {
   from { opacity: 0; scale: 0.92 }

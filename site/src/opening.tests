@@ -1,5 +1,5 @@
 // What a press on "Open the booth" does, and what it mustn't.
-import test_tabs { BrowserTab, css, open_tab, wait }
+import test_tabs { BoundingBox, BrowserTab, css, open_tab, wait }
 import ./helpers { open_saved, press_at, till }
 
 with test_tabs
@@ -125,7 +125,10 @@ test "nothing that ends the afternoon comes up where Open the booth was, whereve
     wait(600ms)
     unscrolled = tab.bounding_box("Open the booth")
     tab.resize(width, (unscrolled.y + unscrolled.height + room_below).to_int_clamped(0, 2000))
-    button = tab.bounding_box("Open the booth")
+    whole = tab.bounding_box("Open the booth")
+
+    // Only the part that's in the window can be pressed.
+    button = BoundingBox { ..whole, height: whole.height + min(room_below, 0.0) }
     press_at(tab, button.x + 10.0, button.y + 10.0)
     wait(600ms)
     for label in ["Skip", "Pack up now"] { expect not tab.bounding_box(label).overlaps(button) }

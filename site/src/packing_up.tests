@@ -174,7 +174,7 @@ test "a double click anywhere on Open the booth leaves the booth open" {
   tab.click("Sound")
   tab.resize(each(1280, 390), 800)
 
-  // On a phone, Skip, Fast and Pause take the places of its left, middle and right.
+  // These are its left, middle and right.
   tab.point_at("Open the booth", each(10.0, 90.0, 170.0), 25.0)
   tab.double_click("Open the booth")
   expect tab.is_visible("Pack up now") and tab.count(css(".notice")) == 0

@@ -1,28 +1,20 @@
-.today { display: flex; flex-wrap: wrap; align-items: center; gap: 0.4rem 0.75rem; outline: 0 }
-.words { flex: 1 1 13rem }
+.today { display: grid; gap: 0.5rem; outline: 0 }
+.line { display: flex; flex-wrap: wrap; align-items: center; gap: 0.4rem 0.75rem; min-height: 2.25rem }
 
-h2 { margin: 0; font-size: 1.15rem; font-weight: 700 }
-.news { margin: 0; font-size: 0.9rem }
+h2 { flex: 1 1 9rem; margin: 0; font-size: 1.15rem; font-weight: 700; line-height: 1.2 }
+.news { flex: 1 1 14rem; margin: 0; font-size: 0.9rem; line-height: 1.25 }
 
-.go { padding: 0.6rem 1.1rem; font: 700 1.05rem var(--font-heading) }
+/* Pause takes the very place of "Open the booth", so a second press there can't end the afternoon.
+   It gets the focus too, so the page has no need to scroll anything else under the pointer. */
+.go { width: 11.25rem; height: 2.5rem; padding: 0; font: 700 1.05rem var(--font-heading) }
 
-/* These have a row to themselves, below where "Open the booth" was. Stet drops the second half of a
-   double click, but only for half a second, and packing up can't be undone. */
-.controls {
-  display: flex;
-  flex: 100%;
-  flex-wrap: wrap;
-  gap: 0.3rem;
-  min-width: 0;
-  margin: 0.2rem 0 0;
-  padding: 0;
-  border: 0;
-}
-
+.controls { display: flex; flex: 1 1 auto; gap: 0.3rem; min-width: 0; margin: 0; padding: 0; border: 0 }
 .controls [aria-pressed="true"] { background: var(--teal); color: var(--cream) }
-.pack-up { margin-inline-start: 1rem }
 
-/* On a phone, "Open the booth" was at the start of that row, so Pack up now goes to its far end. */
+/* It can't be undone, so it's set apart. */
+.pack-up { margin-inline-end: auto }
+
 @media (max-width: 36rem) {
-  .pack-up { margin-inline-start: auto }
+  h2 { font-size: 1.05rem }
+  .go { flex-grow: 1 }
 }

@@ -8,8 +8,15 @@ import ./shelves_panel
 
 pub view TodayPanel() {
   <section id="today" class="panel today" aria-label="Today" tabindex="-1">
-    <div class="words">
+    <div class="line">
       <h2>"Day {game.season.day()} · {game.booth.venue().label}"</h2>
+      if game.season.phase is :open(today) {
+        <PauseButton is_stalled={today.is_stalled()}/>
+      } else if game.is_morning {
+        <OpenButton/>
+      }
+    </div>
+    <div class="line">
       <p class="news">
         match game.season.phase {
           :morning => <Prospects/>
@@ -17,20 +24,20 @@ pub view TodayPanel() {
           :evening(_) => "The booth has closed for the day."
         }
       </p>
+      if game.season.phase is :open(today) { <Controls is_stalled={today.is_stalled()}/> }
     </div>
-    if game.season.phase is :open(today) {
-      <Controls is_stalled={today.is_stalled()}/>
-    } else if game.is_morning {
-      <button
-        class="primary go"
-        disabled={not game.booth.can_sell()}
-        on.pointerdown={shelves_panel.forget_refusal()}
-        on.click={open(is_by_key: event.click_count == 0)}
-      >
-        "Open the booth"
-      </button>
-    }
   </section>
+}
+
+view OpenButton() {
+  <button
+    class="primary go"
+    disabled={not game.booth.can_sell()}
+    on.pointerdown={shelves_panel.forget_refusal()}
+    on.click={open(is_by_key: event.click_count == 0)}
+  >
+    "Open the booth"
+  </button>
 }
 
 // A click or a tap takes the focus from a stock field, which enters the count that was typed there.
@@ -57,19 +64,27 @@ view Progress(today: Afternoon) {
   "{today.served} of {today.line.size} have come by, and {today.turns_sold()} played."
 }
 
+view PauseButton(is_stalled: Bool) {
+  <button
+    class="primary go"
+    autofocus
+    disabled={is_stalled}
+    on.click={clock.set_paused(not clock.is_paused)}
+  >
+    if clock.is_paused {
+      <Icon name={icons.play}/>
+      "Go on"
+    } else {
+      <Icon name={icons.pause}/>
+      "Pause"
+    }
+  </button>
+}
+
 view Controls(is_stalled: Bool) {
   <fieldset class="controls" disabled={is_stalled}>
+    <button class="pack-up" on.click={game.close()}>"Pack up now"</button>
     <button on.click={game.skip_ahead()}>"Skip"</button>
     <button aria-pressed={clock.is_fast} on.click={clock.toggle_speed()}>"Fast"</button>
-    <button class="primary" autofocus on.click={clock.set_paused(not clock.is_paused)}>
-      if clock.is_paused {
-        <Icon name={icons.play}/>
-        "Go on"
-      } else {
-        <Icon name={icons.pause}/>
-        "Pause"
-      }
-    </button>
-    <button class="pack-up" on.click={game.close()}>"Pack up now"</button>
   </fieldset>
 }
