@@ -1,6 +1,6 @@
 // The stock table stays under the pointer while its counts change.
-import test_tabs { BrowserTab, css, open_tab, wait }
-import ./helpers { press_at, till }
+import test_tabs { BoundingBox, BrowserTab, css, open_tab, wait }
+import ./helpers { booth_meeting, booth_with, open_entered, open_saved, open_with, press_at, till }
 import ./prizes { Prize }
 
 with test_tabs
@@ -47,4 +47,58 @@ test "a click on Stock for a lucky day counts, though it also enters an empty sh
   tab.type("Stock of tin robots", "3")
   click_in_place(tab, "Stock for a lucky day", 0.0, 1)
   expect stock(tab) == "1 9 4 14 0 20" and till(tab) == "$0.00"
+}
+
+// Where the controls are on the page, and the page's own size, which decides how far it can scroll.
+fn layout_at(tab: BrowserTab, width: Int) -> List<BoundingBox> {
+  tab.resize(width, 800)
+  page = tab.bounding_box(css(".page"))
+  boxes = tab.bounding_boxes(css(".page, .go, .stepper > *, .book footer button"))
+  boxes.map(box => BoundingBox { ..box, y: box.y - page.y })
+}
+
+type Morning = first | after_a_lost_save | six_prizes_and_an_entry | rich_and_losing
+
+fn open_on(morning: Morning) -> BrowserTab {
+  match morning {
+    :first => open_with(booth_with(900_00))
+    :after_a_lost_save => open_saved("damaged")
+    :six_prizes_and_an_entry => open_entered(booth_meeting(:full_house), :full_house)
+    :rich_and_losing => {
+      var booth = booth_meeting(:one_in_a_million)
+      {
+        for slot in 0..10 { booth.offer(slot, :bear) }
+        booth.pay(-100_000_00)
+      } catch _ {
+        panic("no marble is falling")
+      }
+
+      open_with(booth)
+    }
+  }
+}
+
+test "no count on any shelf moves the table's controls, at any width" {
+  set_time_limit(120s)
+  tab = open_on(Morning.all[each(0..Morning.all.size)])
+  widths = each<List<Int>>(
+    [320, 340, 360, 375, 390, 414, 440, 480],
+    [530, 576, 580, 640, 768, 1000, 1280, 1366, 1440, 1920],
+  )
+
+  earlier = widths.map(width => layout_at(tab, width))
+  for counts in [
+    "0 0 0 0 0 0", "0 1 1 1 1 1", "1 1 1 1 1 1", "3 4 9 20 20 20", "999 9 99 99 99 99",
+  ] {
+    for index, count in counts.words().list() {
+      tab.type("Stock of {Prize.all.reversed()[index].plural}", count)
+      tab.press("enter")
+    }
+
+    // A refusal's toast could cover the next field.
+    wait(6s)
+    for index, width in widths {
+      expect (counts, width, layout_at(tab, width)) == (counts, width, earlier[index])
+    }
+  }
 }
