@@ -212,6 +212,8 @@ The notes that a marble plays are tested, but nobody has listened to them.
 - The board, the stock and the price are fixed once the booth opens. So if a click or a tap on "Open
   the booth" gets a typed count refused, it stays morning, and the next press opens the booth.
 - Pause takes the place of "Open the booth", so a second press on that spot only pauses.
+- Changing a count never moves the stock table, so the words above it always have room for their
+  longest wording. On a wide page, toasts come up over the picture, clear of the table.
 - A rosette goes up at closing. The entry stays on the page for that evening, so that the forecast
   beside the receipt is still the morning's.
 - The forecast says that the odds can't win only when they aren't those wanted. If they're met but

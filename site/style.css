@@ -36,6 +36,11 @@ body {
 
 h2 { font-family: var(--font-heading) }
 
+/* On the right, a toast could come between a press and the stock table. */
+@media (width > 62rem) {
+  .toasts { --toasts-inset: auto auto 1rem 1rem }
+}
+
 @media (max-width: 36rem) {
   .plain-table :is(th, td) { padding-inline: 0.12rem; font-size: 0.8rem }
   .plain-table th * { white-space: normal }

@@ -1,4 +1,4 @@
-.page { max-width: 88rem; margin: 0 auto; padding: 0 1.25rem 1rem; background: none }
+.page { max-width: 88rem; margin: 0 auto; padding: 0 1.25rem 0.5rem; background: none }
 
 header {
   display: flex;
@@ -36,10 +36,12 @@ main {
   main { grid-template-columns: minmax(0, 1fr); gap: 0.75rem }
 }
 
-/* On a phone the header's buttons keep only their icons, and share a row with the till. */
+/* On a phone the header's buttons keep only their icons, and share a row with the till, however full. */
 @media (max-width: 36rem) {
   header { gap: 0; justify-content: space-between; padding: 0.4rem 0.25rem }
   h1 { flex-basis: 100%; font-size: min(1.65rem, 6.2vw); text-align: center }
+  .till { display: flex; flex: 1; align-items: baseline; justify-content: end; gap: 0.25rem; min-width: 0; white-space: nowrap }
+  .till strong { font-size: min(1.5rem, 6.2vw) }
   nav span { position: absolute; width: 1px; overflow: hidden; opacity: 0; white-space: nowrap }
   .books { padding-inline: 0.65rem }
   .books :global([role="tablist"]) { justify-content: space-between; gap: 0.3rem }

@@ -12,14 +12,15 @@ dt { color: var(--muted-foreground); font-size: 0.85rem }
 .uneasy { color: #9a5b00 }
 .bad { color: var(--red) }
 
-svg { width: 100%; max-height: 6.75rem }
+/* The stock table is below, so no height here may depend on the figures. */
+svg { width: 100%; height: 6.25rem }
 svg text { fill: var(--muted-foreground); font-size: 12px; text-anchor: middle }
 .stocked { fill: #2f8f8a }
 .ran-out { fill: var(--red) }
 .axis { stroke: var(--muted-foreground) }
 
 .chance { grid-column: 1 / -1; margin: 0; font-size: 0.9rem }
-.chance b { margin-right: 0.3rem; color: var(--good); font: 700 1.2rem var(--font-heading) }
+.chance b { display: inline-block; width: 3.3em; color: var(--good); font: 700 1.2rem var(--font-heading) }
 .chance small { display: inline-block; color: var(--muted-foreground); font-size: 0.8rem }
 
 .summary { grid-column: 1 / -1; margin: 0; color: var(--muted-foreground); font-size: 0.8rem }

@@ -4,6 +4,10 @@ import ./challenges { Challenge }
 import ./forecast { Bar, Forecast, risk_text }
 import ./game
 import ./money { short_dollars }
+import ./room { Room }
+
+const longest_summary = "Forecast from 500 rehearsals: about 234 turns, and nine in ten made "
+  + "−$0,000.00 to −$0,000.00. Red ones ran out and packed up."
 
 pub view ForecastPanel() {
   live outlook = game.outlook
@@ -28,11 +32,13 @@ pub view ForecastPanel() {
     <Chart bars={@outlook.bars()}/>
     if game.entry is some(entry) { <Chance entry={entry}/> }
     <p class="summary">
-      "Forecast from {forecast.rehearsals} rehearsals: about "
-      "{@outlook.average_turns().with_noun("turn", "turns")}, and nine in ten made "
-      <Amount cents={@usual.0}/> " to " <Amount cents={@usual.1}/> ". "
-      <span class="key">"Red ones ran out"</span>
-      " and packed up."
+      <Room longest={longest_summary}>
+        "Forecast from {forecast.rehearsals} rehearsals: about "
+        "{@outlook.average_turns().with_noun("turn", "turns")}, and nine in ten made "
+        <Amount cents={@usual.0}/> " to " <Amount cents={@usual.1}/> ". "
+        <span class="key">"Red ones ran out"</span>
+        " and packed up."
+      </Room>
     </p>
   </section>
 }

@@ -6,6 +6,8 @@
 .stepper input { width: 3rem; min-height: 0; height: 1.8rem; padding: 0; text-align: center }
 .stepper input:invalid { outline: 2px solid var(--red) }
 
+/* If this column's width followed its badges, the steppers would move. */
+.risk-room { display: block; width: 3.25rem }
 .shelf-risk { margin: 0 }
 
 footer { display: flex; flex-wrap: wrap; align-items: center; gap: 0.4rem 1rem; margin-top: 0.5rem }
@@ -17,4 +19,10 @@ footer p { flex: 1 1 14rem; margin: 0; color: var(--muted-foreground); font-size
   .odds b { font-size: 0.72rem }
   .stepper { gap: 0.1rem }
   .stepper input { width: 2.3rem }
+  .risk-room { width: 2.75rem }
+  .shelf-risk { padding-inline: 0.25rem }
+}
+
+@media (max-width: 22rem) {
+  .name :global(.prize-icon) { display: none }
 }

@@ -46,7 +46,7 @@ pub view ShelvesPanel() {
           if game.today is some(today) {
             <b class="won">"{today.times_won(shelf.prize)}"</b>
           } else {
-            <Risk prize={shelf.prize}/>
+            <span class="risk-room"><Risk prize={shelf.prize}/></span>
           }
         }
       }

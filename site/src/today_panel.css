@@ -1,4 +1,4 @@
-.today { display: grid; gap: 0.5rem; outline: 0 }
+.today { display: grid; gap: 0.4rem; outline: 0 }
 .line { display: flex; flex-wrap: wrap; align-items: center; gap: 0.4rem 0.75rem; min-height: 2.25rem }
 
 h2 { flex: 1 1 9rem; margin: 0; font-size: 1.15rem; font-weight: 700; line-height: 1.2 }

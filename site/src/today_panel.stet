@@ -3,7 +3,8 @@ import icons { Icon }
 import ./afternoon { Afternoon }
 import ./clock
 import ./game
-import ./prizes { names_of }
+import ./prizes { Prize, names_of }
+import ./room { Room }
 import ./shelves_panel
 
 pub view TodayPanel() {
@@ -19,7 +20,7 @@ pub view TodayPanel() {
     <div class="line">
       <p class="news">
         match game.season.phase {
-          :morning => <Prospects/>
+          :morning => <Room longest={need_for(Prize.all)}><Prospects/></Room>
           :open(today) => <Progress today={today}/>
           :evening(_) => "The booth has closed for the day."
         }
@@ -56,8 +57,12 @@ view Prospects() {
   } else if game.booth.is_stuck() {
     <strong class="danger">{game.stuck_news}</strong>
   } else {
-    <strong class="danger">"You can't open until you have {names_of(@missing)} in stock."</strong>
+    <strong class="danger">{need_for(@missing)}</strong>
   }
+}
+
+fn need_for(prizes: [Prize]) -> Text {
+  "You can't open until you have {names_of(prizes)} in stock."
 }
 
 view Progress(today: Afternoon) {
