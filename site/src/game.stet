@@ -16,8 +16,13 @@ pub const stuck_news = "This season can't go on, as there isn't enough left for 
 live saved = storage.slot("season", Season(), on.outside_change: hear_save())
 
 // No clock writes to this key, so a window hears of a press even if its own beat has replaced that
-// save, and the window that was pressed has been closed.
-live last_press = storage.slot("season.pressed", Memory(Season()), on.outside_change: hear_press())
+// save, and the window that was pressed has been closed. The season is saved without it.
+live last_press = storage.slot(
+  "season.pressed",
+  Memory(Season()),
+  shows_notice: false,
+  on.outside_change: hear_press(),
+)
 
 var memory: Memory = Memory(@saved.value)
 
@@ -41,6 +46,7 @@ live morning_booth = @season.booth
 
 pub live outlook = Forecast(@morning_booth, @occasion, @entry)
 
+// Changes the newest save, or what this window knows if that save is a late beat.
 fn save<R: Owned, E>(make_change: pure fn(edit Season) -> R fails E) -> R fails E {
   known = @memory
   answer = @saved.change(it => {
@@ -72,7 +78,7 @@ task undo_late_beat {
 
   // A window that was held up may have more presses to hear of, and mustn't save over those.
   await sleep(100ms)
-  @saved.set(@season)
+  save(_ => {})
 }
 
 // Returns false if the change was refused.

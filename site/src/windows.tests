@@ -221,3 +221,22 @@ test "a window that missed the morning doesn't play the afternoon that another h
   expect windows.second.is_visible("0 of 40 have come by, and 0 played.")
   expect windows.first.is_visible("Go on")
 }
+
+test "a press starts from the newest save, though its window slept through that" {
+  var windows = open_before(:serves_a_visitor)
+  for deed in [Deed.pack_up, :next_morning] { carry_out(windows.second, deed) }
+  for key, text in storage_of(windows.second) {
+    windows.first.store(:local, key, text, is_heard: false)
+  }
+
+  windows.first.click("Skip")
+  expect state_of(windows.first) == state_of(windows.second)
+}
+
+test "with the storage full, a day can still be packed up, and the page says that it isn't saved" {
+  tab = open_before(:serves_a_visitor).first
+  tab.set_storage_full(true)
+  for deed in [Deed.pack_up, :next_morning] { carry_out(tab, deed) }
+  wait(1s)
+  expect tab.is_visible("Day 2 · Village Green") and tab.has_text(role(:alert), "save")
+}
