@@ -45,7 +45,8 @@ afternoon that it opened or was told to go on with. If two are told to, each has
 
 One window's clock never undoes a press in another, such as Pack up now, Skip or Start over. A beat
 that's saved over such a press is ignored, and the save is put right a tenth of a second later. For
-that, the latest press is also kept in the browser's storage, as `season.pressed`.
+that, the browser's storage has a second copy of the season, from the latest press, as
+`season.pressed`. So a season takes twice the room, and there's enough for over 10,000 days.
 
 There are two limits:
 
@@ -125,9 +126,10 @@ and a visitor may step up. These are proved for every board and booth:
   served or charged, and each marble that was falling wins its player a prize. If one of those takes
   the last of a prize, there's no purse. The day is packed up, judged and written in the ledger just
   once, by the same rules as any other.
-- **A window that has seen a day packed up doesn't let a save reopen it** that evening. A beat of
-  that afternoon is still known to be out of date the next morning, or after Start over. That the
-  page acts on this, and that a late beat doesn't undo Skip or the runner, is only tested.
+- **A late beat can't reopen the day.** A window that's showing the receipt takes in no save in
+  which that afternoon is open, and one that's still playing it takes in the receipt. An ordinary
+  beat that was played just as the day was packed up is still known to be out of date the next
+  morning, and so is one that was played just as the season was started over.
 - **One day leads to the next.** The afternoon begins with the morning's booth. Closing adds one
   line to the ledger, which has that afternoon's accounts, turns, missed visitors and emptied
   shelves, and earlier lines never change. The next morning has the till, the stock and the pegs
@@ -180,6 +182,11 @@ These are only tested:
 - The clock, all that the page draws, and its saving. Page tests read back the odds, shelves, till,
   forecast, receipts, ledger, challenges, menus and rosettes, and try reloads, two tabs, damaged
   saves and a phone's width.
+- That two windows end up agreeing, and that no late beat undoes Skip, the runner or later presses.
+  The tests give each window its own copy of the storage, and hold its saves back.
+- That the clock waits behind a dialog, that a refused count keeps the booth shut, and that a second
+  press on "Open the booth" can't end the afternoon. Where Skip comes up is measured at 10 widths,
+  and that the stock table stays still at 18, from 320 to 1920.
 - That old saves still load. Four from before the challenges, in site/src/golden, have to go on
   being read. `stet check` couldn't prove it of every old save, so that was vouched for by hand:
   with no entry, win or purse, each new claim holds.
@@ -212,7 +219,7 @@ The notes that a marble plays are tested, but nobody has listened to them.
 - The board, the stock and the price are fixed once the booth opens. So if a click or a tap on "Open
   the booth" gets a typed count refused, it stays morning, and the next press opens the booth.
 - Pause takes the place of "Open the booth", so a second press on that spot only pauses.
-- Changing a count never moves the stock table, so the words above it always have room for their
+- Changing a count doesn't move the stock table, since the lines above it keep room for their
   longest wording. On a wide page, toasts come up over the picture, clear of the table.
 - A rosette goes up at closing. The entry stays on the page for that evening, so that the forecast
   beside the receipt is still the morning's.
