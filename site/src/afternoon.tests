@@ -1,7 +1,8 @@
 import random
 import ./board { Peg }
 import ./crowd { Occasion }
-import ./helpers { booth_of, for_bear, for_crown, for_sticker, keen, stingy }
+import ./helpers/booths { booth_of }
+import ./helpers/crowds { for_bear, for_crown, for_sticker, keen, stingy }
 
 fn played_out(line: List<Visitor>) -> Afternoon {
   var afternoon = Afternoon(Booth(), line)

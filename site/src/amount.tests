@@ -1,7 +1,8 @@
 import json
 import test_tabs { BrowserTab, css }
 import ./afternoon { Accounts }
-import ./helpers { booth_with, open_saved }
+import ./helpers/booths { booth_with }
+import ./helpers/starts { open_saved }
 import ./season { Day, Promise }
 
 with test_tabs

@@ -2,7 +2,10 @@ import json
 import test_tabs { css, open_tab, wait }
 import ./afternoon { Afternoon }
 import ./booth { Booth }
-import ./helpers { booth_with, for_sticker, keen, open_saved, open_with, till }
+import ./helpers/booths { booth_with }
+import ./helpers/crowds { for_sticker, keen }
+import ./helpers/starts { open_saved, open_with }
+import ./helpers/steps { till }
 
 with test_tabs
 

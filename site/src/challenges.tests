@@ -1,5 +1,5 @@
 import ./board { min_rows }
-import ./helpers { booth_meeting, booth_of, hunting_booth }
+import ./helpers/booths { booth_meeting, booth_of, hunting_booth }
 import ./money { short_dollars }
 
 fn terms_of(challenge: Challenge) -> Text {

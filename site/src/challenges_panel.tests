@@ -1,7 +1,8 @@
 import test_tabs { css, open_tab, wait }
-import ./helpers {
-  booth_of, hunters, hunting_booth, open_contest, open_entered, open_saved, open_with, states, till,
-}
+import ./helpers/booths { booth_of, hunting_booth }
+import ./helpers/crowds { hunters }
+import ./helpers/starts { open_contest, open_entered, open_saved, open_with }
+import ./helpers/steps { states, till }
 
 with test_tabs
 

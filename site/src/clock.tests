@@ -1,6 +1,8 @@
 import test_tabs { BrowserTab, css, open_tab, wait }
 import ./booth { Booth }
-import ./helpers { for_sticker, keen, open_afternoon, stingy }
+import ./helpers/crowds { for_sticker, keen, stingy }
+import ./helpers/starts { open_afternoon }
+import ./helpers/steps { mute_for_speed }
 
 with test_tabs
 
@@ -10,7 +12,7 @@ fn open_running() -> BrowserTab {
     Booth(),
     [stingy, stingy, keen(:reader, for_sticker)] + List.filled(37, stingy),
   )
-  tab.click("Sound")
+  mute_for_speed(tab)
   tab.set_frame_rate(25)
   tab
 }

@@ -1,5 +1,6 @@
 import ./board { max_rows, min_rows }
-import ./helpers { booth_of, is_about }
+import ./helpers/booths { booth_of }
+import ./helpers/crowds { is_about }
 
 fn visitor(kind: Kind, keenness: Keenness) -> Visitor { Visitor { kind, keenness, ticket: 0 } }
 

@@ -1,7 +1,8 @@
 import test_tabs { css, open_tab }
 import ./booth { Booth }
 import ./forecast { Forecast }
-import ./helpers { open_afternoon, stingy }
+import ./helpers/crowds { stingy }
+import ./helpers/starts { open_afternoon }
 
 with test_tabs
 

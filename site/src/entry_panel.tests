@@ -1,7 +1,8 @@
 import test_tabs { BrowserTab, css, open_tab, wait }
-import ./helpers {
-  booth_meeting, booth_of, hunters, hunting_booth, open_contest, open_entered, players, till,
-}
+import ./helpers/booths { booth_meeting, booth_of, hunting_booth }
+import ./helpers/crowds { hunters, players }
+import ./helpers/starts { open_contest, open_entered }
+import ./helpers/steps { mute_for_speed, till }
 
 with test_tabs
 
@@ -42,7 +43,7 @@ test "the turns are counted as they're sold, and an emptied shelf is pointed out
   booth = hunting_booth()
   tab = open_contest(booth, :bear_hunt, hunters(stickers: 6) + players(booth, :bear, 1))
   expect tab.texts(css(".turns")) == ["0 of 15 turns"]
-  tab.click("Sound")
+  mute_for_speed(tab)
   tab.click("Go on")
   wait(1100ms)
   expect tab.texts(css(".turns")) == ["2 of 15 turns"]

@@ -1,5 +1,7 @@
 import test_tabs { css, open_tab, wait }
-import ./helpers { booth_meeting, booth_of, booth_with, open_entered, open_with, posted, till }
+import ./helpers/booths { booth_meeting, booth_of, booth_with }
+import ./helpers/starts { open_entered, open_with }
+import ./helpers/steps { mute_for_speed, posted, till }
 
 with test_tabs
 
@@ -127,7 +129,7 @@ test "a menu's odds go quietly when another tab opens the booth" {
   tab.click(each("Row 1, peg 1: Plain peg", "Slot 1: Crown, odds 1/16"))
   expect tab.count(css(".preview")) > 0
   other = open_tab("/")
-  other.click("Sound")
+  mute_for_speed(other)
   tab.hide()
   other.click("Open the booth")
   wait(3s)

@@ -1,4 +1,4 @@
-import ./helpers { hunting_booth }
+import ./helpers/booths { hunting_booth }
 
 // At 25 cents every odds reader and bear chaser plays, and with no showy prize no follower does.
 // So the number of turns, and of wins in any slot, follows a binomial distribution.

@@ -1,8 +1,8 @@
 import test_tabs { css, open_tab }
 import ./booth { Booth }
-import ./helpers {
-  booth_with, hunters, hunting_booth, open_afternoon, open_contest, open_entered, open_with, stingy,
-}
+import ./helpers/booths { booth_with, hunting_booth }
+import ./helpers/crowds { hunters, stingy }
+import ./helpers/starts { open_afternoon, open_contest, open_entered, open_with }
 import ./money { dollars }
 import ./prizes { Prize }
 

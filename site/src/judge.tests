@@ -1,7 +1,8 @@
 import ./afternoon { Accounts }
 import ./booth { Booth }
 import ./crowd { Visitor }
-import ./helpers { booth_meeting, hunters, hunting_booth, players }
+import ./helpers/booths { booth_meeting, hunting_booth }
+import ./helpers/crowds { hunters, players }
 
 fn played_out(booth: Booth, line: List<Visitor>) -> Afternoon {
   var afternoon = Afternoon(booth, line)

@@ -1,7 +1,9 @@
 import json
 import test_tabs { css, open_tab }
 import ./afternoon { Accounts }
-import ./helpers { hunters, hunting_booth, open_contest, open_saved }
+import ./helpers/booths { hunting_booth }
+import ./helpers/crowds { hunters }
+import ./helpers/starts { open_contest, open_saved }
 import ./season { Promise }
 
 with test_tabs

@@ -1,4 +1,4 @@
-import ./helpers { booth_with }
+import ./helpers/booths { booth_with }
 import ./prizes { Prize }
 import ./season { Promise }
 

@@ -1,6 +1,7 @@
 import test_tabs { css, wait }
 import ./booth { Booth }
-import ./helpers { for_bear, for_crown, for_sticker, keen, open_afternoon, stingy }
+import ./helpers/crowds { for_bear, for_crown, for_sticker, keen, stingy }
+import ./helpers/starts { open_afternoon }
 
 with test_tabs
 

@@ -1,9 +1,10 @@
 import test_tabs { css, open_tab, role, wait }
 import ./booth { Booth }
-import ./helpers {
-  booth_meeting, for_bear, for_crown, for_sticker, hunters, hunting_booth, keen, open_afternoon,
-  open_contest, players, states, stingy, till,
-}
+import ./helpers/booths { booth_meeting, hunting_booth }
+import ./helpers/crowds { for_bear, for_crown, for_sticker, hunters, keen, players, stingy }
+import ./helpers/receipt
+import ./helpers/starts { open_afternoon, open_contest }
+import ./helpers/steps { mute_for_speed, states, till }
 
 with test_tabs
 
@@ -11,8 +12,8 @@ test "the receipt adds up the day, and the next morning starts from what's left"
   tab = open_afternoon(Booth(), [keen(:reader, for_crown), stingy, keen(:chaser, for_sticker)])
   tab.click("Skip")
   expect tab.is_visible("The shelves held")
-  expect tab.texts(css(".entry dt")) == ["2 turns", "Prizes won", "Packing up", "Profit"]
-  expect tab.texts(css(".entry dd")) == ["$6.00", "−$2.10", "−$3.12", "$0.78"]
+  expect receipt.labels(tab) == ["2 turns", "Prizes won", "Packing up", "Profit"]
+  expect receipt.amounts(tab) == ["$6.00", "−$2.10", "−$3.12", "$0.78"]
   expect tab.texts(css(".won")) == ["0", "0", "1", "0", "0", "1"]
 
   tab.reload()
@@ -43,7 +44,7 @@ test "sales pause at an empty shelf, until the runner has been" {
   expect tab.is_visible("1 crown") and till(tab) == "$38.00"
   wait(12s)
   expect tab.is_visible("You ran out of crowns")
-  expect tab.texts(css(".entry dd")) == ["$12.00", "−$8.00", "−$2.00", "−$2.92", "−$0.92"]
+  expect receipt.amounts(tab) == ["$12.00", "−$8.00", "−$2.00", "−$2.92", "−$0.92"]
 }
 
 test "a booth that can't pay the runner has to pack up" {
@@ -52,7 +53,7 @@ test "a booth that can't pay the runner has to pack up" {
   expect tab.is_visible("A runner would want $40.00 for one, which you don't have.")
   tab.press("space")
   tab.click("Pack up early")
-  expect tab.has_text(css(".aside"), "3 visitors found the booth shut.")
+  expect receipt.aside(tab).contains("3 visitors found the booth shut.")
   tab.click("Next morning")
   expect tab.is_visible("You can't open until you have giant bears in stock.")
 }
@@ -73,7 +74,7 @@ test "whichever card comes up, a key meant for a control does nothing, and Tab r
   )
 
   tab = open_afternoon(Booth(), line)
-  tab.click("Sound")
+  mute_for_speed(tab)
   tab.set_frame_rate(4)
   control = each("Pause", "Skip")
   tab.focus(control)
@@ -92,17 +93,16 @@ test "the receipt repeats the morning's forecast" {
   tab.click("Open the booth")
   tab.click("Skip")
   if tab.is_visible("Pack up early") { tab.click("Pack up early") }
-  expect tab.has_text(css(".aside"), "The forecast was {figures[0]}, with a risk of {figures[1]}.")
+  expect receipt.aside(tab).contains("The forecast was {figures[0]}, with a risk of {figures[1]}.")
   expect tab.texts(css(".figure")) == figures
 }
 
 test "a win has its own line on the receipt, and is paid once however often it's read" {
   tab = open_contest(hunting_booth(), :bear_hunt, hunters(stickers: 6))
   tab.click("Skip")
-  expect tab.texts(css(".verdict")) == ["You won Bear Hunt!"]
-  expect tab.texts(css(".entry dt"))
-    == ["15 turns", "Prizes won", "Packing up", "Judge's purse", "Profit"]
-  expect tab.texts(css(".entry dd")) == ["$45.00", "−$25.25", "−$1.96", "$20.00", "$37.79"]
+  expect receipt.verdict(tab) == "You won Bear Hunt!"
+  expect receipt.labels(tab) == ["15 turns", "Prizes won", "Packing up", "Judge's purse", "Profit"]
+  expect receipt.amounts(tab) == ["$45.00", "−$25.25", "−$1.96", "$20.00", "$37.79"]
   expect till(tab) == "$85.04"
   tab.reload()
   expect till(tab) == "$85.04" and till(open_tab("/")) == "$85.04"
@@ -113,7 +113,7 @@ test "a win has its own line on the receipt, and is paid once however often it's
 test "two tabs that both run a winning afternoon are paid one purse" {
   set_time_limit(120s)
   first = open_contest(hunting_booth(), :bear_hunt, hunters(stickers: 6))
-  first.click("Sound")
+  mute_for_speed(first)
   second = open_tab("/")
   for tab in [first, second] {
     tab.set_frame_rate(4)
@@ -130,8 +130,8 @@ test "a turn too few gets no purse, and the entry is still there the next mornin
   tab = open_contest(hunting_booth(), :bear_hunt, hunters(stickers: 5))
   tab.click("Skip")
   expect tab.is_visible("Bear Hunt wasn't won.")
-  expect tab.texts(css(".verdict li")) == ["15 turns were wanted, and you sold 14."]
-  expect tab.texts(css(".entry dd")) == ["$42.00", "−$25.15", "−$1.96", "$14.89"]
+  expect receipt.reasons(tab) == ["15 turns were wanted, and you sold 14."]
+  expect receipt.amounts(tab) == ["$42.00", "−$25.15", "−$1.96", "$14.89"]
   tab.click("Next morning")
   expect till(tab) == "$62.04" and states(tab)[0] == "Entered"
 }
@@ -146,7 +146,7 @@ test "an emptied shelf is given as the reason, on the last marble or after a run
     tab.click("Skip")
   }
 
-  expect tab.texts(css(".verdict li")) == ["You ran out of giant bears."]
+  expect receipt.reasons(tab) == ["You ran out of giant bears."]
   expect tab.is_visible("20 turns") and not tab.is_visible("Judge's purse")
 }
 
@@ -154,7 +154,7 @@ test "the receipt gives every reason" {
   tab = open_contest(Booth(), :fair_shares, List.filled(5, keen(:chaser, for_bear)))
   tab.click("Skip")
   tab.click("Pack up early")
-  expect tab.texts(css(".verdict li")) == [
+  expect receipt.reasons(tab) == [
     "The odds were too high for stickers, and too low for crowns.",
     "20 turns were wanted, and you sold 2.",
     "You ran out of giant bears.",

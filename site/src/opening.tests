@@ -1,6 +1,7 @@
 // What a press on "Open the booth" does, and what it mustn't.
 import test_tabs { BoundingBox, BrowserTab, css, open_tab, wait }
-import ./helpers { open_saved, press_at, till }
+import ./helpers/starts { open_saved }
+import ./helpers/steps { mute_for_speed, press_at, till }
 
 with test_tabs
 
@@ -9,7 +10,7 @@ const not_a_count = "A shelf holds a whole number from 0 to 999."
 
 fn open_quietly() -> BrowserTab {
   tab = open_tab("/")
-  tab.click("Sound")
+  mute_for_speed(tab)
   tab
 }
 
@@ -115,7 +116,7 @@ test "nothing that ends the afternoon comes up where Open the booth was, whereve
   (width, has_warning) =
     (each(320, 360, 390, 480, 576, 580, 768, 1000, 1280, 1920), each(false, true))
   tab = open_saved("\{}")
-  tab.click("Sound")
+  mute_for_speed(tab)
   tab.resize(width, 1200)
   for room_below in [400.0, 0.0, -20.0] {
     if has_warning { tab.store(:local, "season", "damaged") }

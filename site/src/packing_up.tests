@@ -4,10 +4,11 @@ import test_tabs { BoundingBox, BrowserTab, css, open_tab, wait }
 import ./booth { Booth }
 import ./challenges { Challenge }
 import ./crowd { Visitor }
-import ./helpers {
-  hunters, hunting_booth, million_booth, open_afternoon, open_contest, open_entered, open_saved,
-  players, served_up_to, states, stingy, till,
-}
+import ./helpers/booths { hunting_booth, million_booth }
+import ./helpers/crowds { crowd_led_by, hunters, players, served_up_to, stingy }
+import ./helpers/receipt
+import ./helpers/starts { open_afternoon, open_contest, open_entered, open_saved }
+import ./helpers/steps { mute_for_speed, states, till }
 import ./prizes { Prize }
 
 with test_tabs
@@ -17,15 +18,6 @@ fn open_after(count: Int, booth: Booth, entry: Challenge?, line: List<Visitor>) 
   phase = `,"phase":{"open":` + json.encode(served_up_to(count, booth, line)) + "}"
   open_saved(`{"booth":` + json.encode(booth) + phase + `,"entry":` + json.encode(entry) + "}")
 }
-
-// These come first, and nobody else in the crowd of 40 wants a turn.
-fn crowd_led_by(first: List<Visitor>) -> List<Visitor> {
-  first + List.filled(40 - first.size, stingy)
-}
-
-fn heading(tab: BrowserTab) -> Text { tab.texts(css(".notice h2")).join("") }
-
-fn amounts(tab: BrowserTab) -> List<Text> { tab.texts(css(".entry dd")) }
 
 fn ledger(tab: BrowserTab) -> Text {
   tab.click("Ledger")
@@ -38,9 +30,9 @@ test "packing up before anyone has come by costs just the usual fee" {
   tab.click("Open the booth")
   tab.click("Pause")
   tab.click("Pack up now")
-  expect heading(tab) == "You packed up early" and tab.is_visible("0 turns")
-  expect amounts(tab) == ["$0.00", "$0.00", "−$3.22", "−$3.22"]
-  expect tab.texts(css(".aside"))[0].starts_with("40 visitors found the booth shut.")
+  expect receipt.heading(tab) == "You packed up early" and tab.is_visible("0 turns")
+  expect receipt.amounts(tab) == ["$0.00", "$0.00", "−$3.22", "−$3.22"]
+  expect receipt.aside(tab).starts_with("40 visitors found the booth shut.")
 
   tab.click("Next morning")
   expect tab.is_visible("Day 2 · Village Green") and till(tab) == "$26.78"
@@ -54,9 +46,10 @@ test "packing up while ahead wins the purse, once" {
   for is_reloaded in [false, true] {
     if is_reloaded { tab.reload() }
     for shown in [tab, open_tab("/")] {
-      expect heading(shown) == "You packed up early" and shown.is_visible("You won Bear Hunt!")
-      expect amounts(shown) == ["$45.00", "−$25.25", "−$1.96", "$20.00", "$37.79"]
-      expect shown.texts(css(".aside"))[0].starts_with("12 visitors found the booth shut.")
+      expect receipt.heading(shown) == "You packed up early"
+        and shown.is_visible("You won Bear Hunt!")
+      expect receipt.amounts(shown) == ["$45.00", "−$25.25", "−$1.96", "$20.00", "$37.79"]
+      expect receipt.aside(shown).starts_with("12 visitors found the booth shut.")
       expect till(shown) == "$85.04" and ledger(shown).starts_with("1 Held")
       expect shown.count(css(".ledger tbody tr")) == 1
     }
@@ -66,9 +59,9 @@ test "packing up while ahead wins the purse, once" {
 test "packing up a turn too soon gets no purse, and leaving early isn't given as a reason" {
   tab = open_after(28, hunting_booth(), :bear_hunt, crowd_led_by(hunters(stickers: 5)))
   tab.click("Pack up now")
-  expect heading(tab) == "You packed up early" and till(tab) == "$62.04"
-  expect amounts(tab) == ["$42.00", "−$25.15", "−$1.96", "$14.89"]
-  expect tab.texts(css(".verdict li")) == ["15 turns were wanted, and you sold 14."]
+  expect receipt.heading(tab) == "You packed up early" and till(tab) == "$62.04"
+  expect receipt.amounts(tab) == ["$42.00", "−$25.15", "−$1.96", "$14.89"]
+  expect receipt.reasons(tab) == ["15 turns were wanted, and you sold 14."]
   tab.click("Next morning")
   expect states(tab)[0] == "Entered"
 }
@@ -84,8 +77,8 @@ test "at a bare shelf the button waits with Skip, and a runner doesn't bring the
   expect tab.is_disabled("Skip") and tab.is_disabled("Pack up now")
   tab.click("Send the runner for $40.00")
   tab.click("Pack up now")
-  expect heading(tab) == "You ran out of giant bears" and till(tab) == "$28.04"
-  expect amounts(tab) == ["$48.00", "−$45.25", "−$20.00", "−$1.96", "−$19.21"]
+  expect receipt.heading(tab) == "You ran out of giant bears" and till(tab) == "$28.04"
+  expect receipt.amounts(tab) == ["$48.00", "−$45.25", "−$20.00", "−$1.96", "−$19.21"]
 }
 
 test "an afternoon that's cut short can be Best in Show" {
@@ -94,8 +87,8 @@ test "an afternoon that's cut short can be Best in Show" {
   booth = million_booth(short)
   tab = open_after(160, booth, none, List.filled(40, stingy) + players(booth, :crown, 140))
   tab.click("Pack up now")
-  expect amounts(tab).last() == profit and heading(tab) == expected
-  expect tab.texts(css(".aside"))[0].starts_with("20 visitors found the booth shut.")
+  expect receipt.amounts(tab).last() == profit and receipt.heading(tab) == expected
+  expect receipt.aside(tab).starts_with("20 visitors found the booth shut.")
 }
 
 test "the forecast assumes that the owner plays on, and the shelves hold if they do" {
@@ -104,7 +97,7 @@ test "the forecast assumes that the owner plays on, and the shelves hold if they
 
   tab = open_contest(hunting_booth(), :bear_hunt, crowd_led_by(hunters(stickers: 6)))
   tab.click("Skip")
-  expect heading(tab) == "The shelves held"
+  expect receipt.heading(tab) == "The shelves held"
 }
 
 test "the button is there only in the afternoon" {
@@ -118,15 +111,15 @@ test "the button is there only in the afternoon" {
 
 test "running, fast or paused, the falling marbles win their prizes and nobody else steps up" {
   tab = open_afternoon(Booth(), players(Booth(), :crown, 2) + players(Booth(), :duck, 8))
-  tab.click("Sound")
+  mute_for_speed(tab)
   wait(1100ms)
   if each<Str?>(none, "Fast", "Pause") is some(control) { tab.click(control) }
   expect tab.count(css(".marble")) == 2
   tab.click("Pack up now")
   wait(5s)
-  expect heading(tab) == "You packed up early" and tab.count(css(".marble")) == 0
+  expect receipt.heading(tab) == "You packed up early" and tab.count(css(".marble")) == 0
   expect tab.texts(css(".tally")) == ["2", "0", "0", "0", "0"] and tab.is_visible("2 crowns")
-  expect amounts(tab) == ["$6.00", "−$4.00", "−$3.02", "−$1.02"] and till(tab) == "$32.98"
+  expect receipt.amounts(tab) == ["$6.00", "−$4.00", "−$3.02", "−$1.02"] and till(tab) == "$32.98"
 }
 
 test "the heading goes by what the falling marbles won, and by who was still to come" {
@@ -139,19 +132,19 @@ test "the heading goes by what the falling marbles won, and by who was still to 
   tab = open_after(2, Booth(), none, players(Booth(), prize, visitors))
   expect tab.count(css(".marble")) == 2
   tab.click("Pack up now")
-  expect heading(tab) == expected
+  expect receipt.heading(tab) == expected
 }
 
 test "packing up in one tab ends the afternoon that two are playing" {
   first = open_after(28, hunting_booth(), :bear_hunt, crowd_led_by(hunters(stickers: 6)))
-  first.click("Sound")
+  mute_for_speed(first)
   second = open_tab("/")
   for tab in [first, second] { tab.click("Go on") }
   wait(600ms)
   second.click("Pack up now")
   wait(10s)
   for tab in [first, second] {
-    expect heading(tab) == "You packed up early" and till(tab) == "$85.04"
+    expect receipt.heading(tab) == "You packed up early" and till(tab) == "$85.04"
     expect ledger(tab).starts_with("1 Held") and tab.count(css(".ledger tbody tr")) == 1
   }
 }
@@ -163,7 +156,7 @@ test "the button is one Tab from Pause, and a second press of the key leaves the
   expect tab.is_focused("Pack up now")
   key = each("enter", "space")
   for _ in 0..2 { tab.press(key) }
-  expect heading(tab) == "You packed up early"
+  expect receipt.heading(tab) == "You packed up early"
   tab.press("tab")
   expect tab.is_focused("Next morning")
 }
@@ -171,7 +164,7 @@ test "the button is one Tab from Pause, and a second press of the key leaves the
 test "a double click anywhere on Open the booth leaves the booth open" {
   set_time_limit(120s)
   tab = open_tab("/")
-  tab.click("Sound")
+  mute_for_speed(tab)
   tab.resize(each(1280, 390), 800)
 
   // These are its left, middle and right.
@@ -211,5 +204,6 @@ test "a double click on the button doesn't throw the receipt away" {
   wait(1s)
   place = tab.bounding_box("Pack up now")
   tab.double_click("Pack up now")
-  expect heading(tab) == "You packed up early" and tab.bounding_box("Next morning").overlaps(place)
+  expect receipt.heading(tab) == "You packed up early"
+    and tab.bounding_box("Next morning").overlaps(place)
 }

@@ -1,9 +1,11 @@
 import json
 import test_tabs { BrowserTab, css }
 import ./afternoon { Accounts, Afternoon }
-import ./helpers {
-  hunters, hunting_booth, million_booth, open_contest, open_saved, players, states,
-}
+import ./helpers/booths { hunting_booth, million_booth }
+import ./helpers/crowds { hunters, players }
+import ./helpers/receipt
+import ./helpers/starts { open_contest, open_saved }
+import ./helpers/steps { states }
 import ./season { Day, Promise }
 
 with test_tabs
@@ -65,8 +67,8 @@ test "a win hangs a rosette, which stays until the owner starts over" {
 
 test "a purse doesn't make up the last cent for Best in Show, and the page says so" {
   tab = after_the_million(all_but(:one_in_a_million), short: 1)
-  expect tab.texts(css(".entry dd"))[3..] == ["$250.00", "$649.99"]
-  expect tab.texts(css(".notice h2")) == ["The shelves held"]
+  expect receipt.amounts(tab)[3..] == ["$250.00", "$649.99"]
+  expect receipt.heading(tab) == "The shelves held"
   expect tab.is_visible("The purse doesn't count towards Best in Show's $400.")
   expect tab.has_text(css(".goal"), "The judge's purses don't count.")
   expect hung(tab) == 9 and not is_champion(tab) and tab.count(css(".champion")) == 0
@@ -74,8 +76,8 @@ test "a purse doesn't make up the last cent for Best in Show, and the page says 
 
 test "one afternoon can bring Best in Show and the ninth rosette, and so Grand Champion" {
   tab = after_the_million(all_but(:one_in_a_million), short: 0)
-  expect tab.texts(css(".entry dd"))[3..] == ["$250.00", "$650.00"]
-  expect tab.texts(css(".notice h2")) == ["Best in Show!"] and tab.count(css(".champion")) == 1
+  expect receipt.amounts(tab)[3..] == ["$250.00", "$650.00"]
+  expect receipt.heading(tab) == "Best in Show!" and tab.count(css(".champion")) == 1
   tab.click("Next morning")
   expect hung(tab) == 9 and is_champion(tab)
 }

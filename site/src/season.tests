@@ -1,9 +1,7 @@
 import ./board { max_rows, min_rows }
 import ./crowd { Visitor }
-import ./helpers {
-  bare_booth_with, booth_meeting, booth_of, hunters, hunting_booth, is_about, players, served_up_to,
-  stingy,
-}
+import ./helpers/booths { bare_booth_with, booth_meeting, booth_of, hunting_booth }
+import ./helpers/crowds { hunters, is_about, players, served_up_to, stingy }
 
 const promise = Promise { profit: 10_00, risk: 25 }
 

@@ -1,7 +1,9 @@
 import test_tabs { css, open_tab }
 import ./booth { Booth }
 import ./forecast { Forecast }
-import ./helpers { bare_booth_with, booth_with, open_with, till }
+import ./helpers/booths { bare_booth_with, booth_with }
+import ./helpers/starts { open_with }
+import ./helpers/steps { till }
 
 with test_tabs
 

@@ -1,6 +1,8 @@
 // The stock table stays under the pointer while its counts change.
 import test_tabs { BoundingBox, BrowserTab, css, open_tab, wait }
-import ./helpers { booth_meeting, booth_with, open_entered, open_saved, open_with, press_at, till }
+import ./helpers/booths { booth_meeting, booth_with }
+import ./helpers/starts { open_entered, open_saved, open_with }
+import ./helpers/steps { press_at, till }
 import ./prizes { Prize }
 
 with test_tabs

@@ -1,6 +1,6 @@
 import ./board { Peg, max_rows, min_rows }
 import ./forecast { Forecast }
-import ./helpers { bare_booth_with, booth_of, booth_with }
+import ./helpers/booths { bare_booth_with, booth_of, booth_with }
 
 // The booth after a press of the button.
 fn stocked(take booth: Booth, occasion: Occasion) -> Booth {

@@ -1,9 +1,9 @@
 import test_tabs { css, open_tab, wait }
 import ./booth { Booth }
-import ./helpers {
-  booth_of, for_bear, for_crown, for_sticker, keen, open_afternoon, open_with, overbuilt_booth_with,
-  stingy, till,
-}
+import ./helpers/booths { booth_of, overbuilt_booth_with }
+import ./helpers/crowds { for_bear, for_crown, for_sticker, keen, stingy }
+import ./helpers/starts { open_afternoon, open_with }
+import ./helpers/steps { mute_for_speed, till }
 
 with test_tabs
 
@@ -150,9 +150,7 @@ test "a tab plays only an afternoon that it was asked to, however the last one e
   )
 
   earlier = open_afternoon(Booth(), List.filled(3, visitor))
-
-  // With no sound to play, this runs in the simulated browser, which is far quicker.
-  earlier.click("Sound")
+  mute_for_speed(earlier)
   tab = open_tab("/")
   is_hidden = each(false, true)
   ender = if is_hidden or each(false, true) { tab } else { earlier }

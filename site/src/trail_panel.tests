@@ -1,5 +1,9 @@
 import test_tabs { css, open_tab, wait }
-import ./helpers { bare_booth_with, booth_with, keen, open_afternoon, open_with, posted, till }
+import ./helpers/booths { bare_booth_with, booth_with }
+import ./helpers/crowds { keen }
+import ./helpers/receipt
+import ./helpers/starts { open_afternoon, open_with }
+import ./helpers/steps { posted, till }
 import ./stocking
 
 with test_tabs
@@ -52,7 +56,7 @@ test "a rich afternoon at the pier, with shelves that hold, is Best in Show" {
   tab = open_afternoon(booth, List.filled(50, keen(:reader, booth.board.tickets() - 1)))
   expect tab.has_text(css(".goal"), "make $400 in an afternoon without emptying a shelf")
   tab.click("Skip")
-  expect tab.texts(css(".notice h2")) == ["Best in Show!"] and tab.count(css(".reached")) == 8
+  expect receipt.heading(tab) == "Best in Show!" and tab.count(css(".reached")) == 8
   tab.click("Next morning")
   expect tab.has_text(css(".goal"), "Best in Show on day 1.")
 }

@@ -1,5 +1,5 @@
 import ./booth { Booth }
-import ./helpers { for_bear, keen }
+import ./helpers/crowds { for_bear, keen }
 
 test "a marble sounds each peg of its route once" {
   var today = Afternoon(Booth(), [keen(:reader, for_bear)]), pitches = List<Int>()

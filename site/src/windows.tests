@@ -7,7 +7,10 @@ import test_tabs { BrowserTab, becomes_true, css, open_blank_tab, role, wait }
 import ./afternoon { Afternoon }
 import ./booth { Booth }
 import ./challenges { Challenge }
-import ./helpers { hunters, hunting_booth, players, served_up_to, stingy, till }
+import ./helpers/booths { hunting_booth }
+import ./helpers/crowds { hunters, players, served_up_to, stingy }
+import ./helpers/receipt
+import ./helpers/steps { mute_for_speed, till }
 import ./prizes { Prize }
 
 with test_tabs
@@ -22,8 +25,8 @@ fn open_both(booth: Booth, entry: Challenge?, afternoon: Afternoon) -> Windows {
   (first, second) = (open_blank_tab(browser: "first"), open_blank_tab(browser: "second"))
   for tab in [first, second] {
     tab.store(:local, "season", season)
-    tab.store(:local, "muted", "true")
     tab.visit("/")
+    mute_for_speed(tab)
     tab.set_frame_rate(12)
   }
 
@@ -72,9 +75,9 @@ fn open_hunt() -> Windows {
 
 fn shows_the_hunt_won(tab: BrowserTab) -> Bool {
   tab.click("Ledger")
-  tab.texts(css(".notice h2")) == ["You packed up early"]
+  receipt.heading(tab) == "You packed up early"
     and tab.is_visible("You won Bear Hunt!")
-    and tab.texts(css(".entry dd")).last() == "$37.79"
+    and receipt.amounts(tab).last() == "$37.79"
     and till(tab) == "$85.04"
     and tab.count(css(".ledger tbody tr")) == 1
 }
