@@ -1,8 +1,7 @@
-import json
 import test_tabs { BrowserTab, css }
 import ./afternoon { Accounts }
 import ./helpers/booths { booth_with }
-import ./helpers/starts { open_saved }
+import ./helpers/starts { Save, open_save }
 import ./season { Day, Promise }
 
 with test_tabs
@@ -24,7 +23,7 @@ test "on a losing day, no screen has a minus sign in text that can wrap" {
     emptied: [],
   }
 
-  tab = open_saved(`{"booth":` + json.encode(booth) + `,"ledger":` + json.encode([yesterday]) + "}")
+  tab = open_save(Save { booth, ledger: [yesterday] })
   for press in ["Odds and stock", "Price and crowd", "Ledger", "Open the booth", "Skip"] {
     tab.click(press)
 

@@ -4,8 +4,9 @@ import ./afternoon { Afternoon }
 import ./booth { Booth }
 import ./helpers/booths { booth_with }
 import ./helpers/crowds { for_sticker, keen }
-import ./helpers/starts { open_saved, open_with }
+import ./helpers/starts { Save, open_morning, open_save, open_text }
 import ./helpers/steps { till }
+import ./season { Season }
 
 with test_tabs
 
@@ -30,7 +31,7 @@ test "the help opens and closes" {
 }
 
 test "starting over asks first, and works in the middle of an afternoon" {
-  tab = open_with(booth_with(77_00))
+  tab = open_morning(booth_with(77_00))
   tab.click("Start over")
   tab.press("escape")
   expect till(tab) == "$77.00"
@@ -45,21 +46,27 @@ test "starting over asks first, and works in the middle of an afternoon" {
 }
 
 test "a save that's damaged, or breaks a rule, gives a new season" {
-  saved = `{"booth":` + json.encode(booth_with(77_00)) + "}"
+  saved = Save { booth: booth_with(77_00) }.text()
   expect saved.contains(`"cash":7700`) and saved.contains(`"crown",`)
-  tab = open_saved(each(saved[..40], saved.replace("7700", "-1"), saved.replace(`"crown",`, "")))
+  tab = open_text(each(saved[..40], saved.replace("7700", "-1"), saved.replace(`"crown",`, "")))
   expect till(tab) == "$30.00" and tab.is_visible("Open the booth")
+}
+
+test "a save that leaves parts out has a new season's in their place" {
+  expect json.decode<Season>("\{}") == Season()
+  tab = open_text(`{"entry":"bear_hunt"}`)
+  expect till(tab) == "$30.00" and tab.is_visible("Bear Hunt, for $20")
 }
 
 test "the owner is told when a save can't be read, and its text is kept" {
   warning = "Your saved season couldn't be read, so this is a new one."
   expect not open_tab("/").is_visible(warning)
-  saved = `{"booth":` + json.encode(booth_with(77_00)) + "}"
-  expect not open_saved(saved).is_visible(warning)
+  saved = Save { booth: booth_with(77_00) }.text()
+  expect not open_text(saved).is_visible(warning)
 
   // The last is what a later version of the page might leave behind.
   damaged = each(saved[..40], saved.replace("7700", "-1"), saved.replace("crown", "goldfish"))
-  tab = open_saved(damaged)
+  tab = open_text(damaged)
   expect tab.is_visible(warning)
   tab.click("Buy a crown")
   expect not tab.is_visible(warning) and tab.stored(:local, "season.unread") == damaged
@@ -70,23 +77,23 @@ test "a saved afternoon that lists a marble twice doesn't give four prizes to th
   var afternoon = Afternoon(booth, List.filled(3, keen(:reader, for_sticker)))
   afternoon.step()
   marble = json.encode(afternoon.booth.falling[0])
-  saved = `{"booth":` + json.encode(booth) + `,"phase":{"open":` + json.encode(afternoon) + "}}"
-  expect open_saved(saved).is_visible("Go on")
+  saved = Save { booth, phase: :open(afternoon) }.text()
+  expect open_text(saved).is_visible("Go on")
 
-  tab = open_saved(saved.replace(marble, "{marble},{marble}"))
+  tab = open_text(saved.replace(marble, "{marble},{marble}"))
   expect not tab.is_visible("Go on") and tab.is_visible("Open the booth")
 }
 
 test "a saved evening with no line in the ledger doesn't leave the owner with no way on" {
   var afternoon = Afternoon(Booth(), [])
   afternoon.pack_up()
-  tab = open_saved(`{"phase":{"evening":` + json.encode(afternoon) + "}}")
+  tab = open_save(Save { phase: :evening(afternoon) })
   expect tab.is_visible("Day 1 · Village Green") and not tab.is_disabled("Open the booth")
 }
 
 test "nothing that a person presses makes the page fail" {
   set_time_limit(120s)
-  tab = open_with(booth_with(each(0, 900_00)))
+  tab = open_morning(booth_with(each(0, 900_00)))
   tab.set_frame_rate(4)
   tab.run_random_steps(80)
 }
@@ -103,7 +110,7 @@ test "the longest fractions fit on a phone" {
   var booth = booth_with(2000_00)
   for _ in 0..6 { booth.add_row() }
   for row in 0..10 { booth.fit(row, row, :left_deflector) }
-  tab = open_with(booth)
+  tab = open_morning(booth)
   tab.resize(390, 800)
   expect tab.texts(css(".odds b"))[0] == "1/1048576"
   expect not tab.overflows_horizontally(css("html"))

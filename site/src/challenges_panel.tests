@@ -1,7 +1,7 @@
 import test_tabs { css, open_tab, wait }
 import ./helpers/booths { booth_of, hunting_booth }
 import ./helpers/crowds { hunters }
-import ./helpers/starts { open_contest, open_entered, open_saved, open_with }
+import ./helpers/starts { open_morning, open_paused, open_text }
 import ./helpers/steps { states, till }
 
 with test_tabs
@@ -37,7 +37,7 @@ test "entering, switching and withdrawing are free, and work by keyboard" {
 }
 
 test "the booth opens without meeting its entry, which is then fixed in every tab" {
-  tab = open_entered(booth_of(4), :bear_hunt)
+  tab = open_morning(booth_of(4), entry: :bear_hunt)
   other = open_tab("/")
   other.click("Challenges")
   expect not other.is_disabled("Enter Fair Shares")
@@ -49,18 +49,18 @@ test "the booth opens without meeting its entry, which is then fixed in every ta
 test "a new row keeps the entry, and opens Coronation" {
   var booth = hunting_booth()
   booth.pay(-18_00)
-  tab = open_entered(booth, :bear_hunt)
+  tab = open_morning(booth, entry: :bear_hunt)
   tab.click("Add a row for $40")
   tab.click("Buy the row")
   expect states(tab)[..4] == ["Entered", "Open", "Open", "Opens at Market Square"]
 }
 
 test "at the Grand Pier all nine are open" {
-  expect states(open_with(booth_of(10))) == List.filled(9, "Open")
+  expect states(open_morning(booth_of(10))) == List.filled(9, "Open")
 }
 
 test "a season that was won before there were challenges has them all still to win" {
-  tab = open_saved(pier_save)
+  tab = open_text(pier_save)
   expect states(tab) == List.filled(9, "Open") and till(tab) == "$1,785.65"
   expect tab.count(css(".contest, .hung")) == 0
   expect tab.texts(css(".goal"))
@@ -68,7 +68,7 @@ test "a season that was won before there were challenges has them all still to w
 }
 
 test "a challenge that has been won is listed so, and can't be entered" {
-  tab = open_contest(hunting_booth(), :bear_hunt, hunters(stickers: 6))
+  tab = open_paused(hunting_booth(), hunters(stickers: 6), entry: :bear_hunt)
   tab.click("Skip")
   expect states(tab)[..2] == ["Won", "Open"]
   tab.click("Next morning")
@@ -76,7 +76,7 @@ test "a challenge that has been won is listed so, and can't be entered" {
 }
 
 test "the list and its tab fit on a phone" {
-  tab = open_entered(booth_of(each(4, 10)), :bear_hunt)
+  tab = open_morning(booth_of(each(4, 10)), entry: :bear_hunt)
   tab.resize(390, 800)
   tab.click("Challenges")
   for part in ["html", "[role=tablist]", ".plain-table"] {
@@ -86,7 +86,7 @@ test "the list and its tab fit on a phone" {
 
 test "with an entry, nothing that a person presses makes the page fail" {
   set_time_limit(120s)
-  tab = open_entered(hunting_booth(), :bear_hunt)
+  tab = open_morning(hunting_booth(), entry: :bear_hunt)
   tab.click("Challenges")
   tab.set_frame_rate(4)
   tab.run_random_steps(60)

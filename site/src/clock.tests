@@ -1,17 +1,14 @@
 import test_tabs { BrowserTab, css, open_tab, wait }
 import ./booth { Booth }
-import ./helpers/crowds { for_sticker, keen, stingy }
-import ./helpers/starts { open_afternoon }
+import ./helpers/crowds { crowd_led_by, for_sticker, keen, stingy }
+import ./helpers/starts { open_running }
 import ./helpers/steps { mute_for_speed }
 
 with test_tabs
 
 // Opens the page on an afternoon that's running, at which the third visitor buys a turn.
-fn open_running() -> BrowserTab {
-  tab = open_afternoon(
-    Booth(),
-    [stingy, stingy, keen(:reader, for_sticker)] + List.filled(37, stingy),
-  )
+fn open_running_quietly() -> BrowserTab {
+  tab = open_running(Booth(), crowd_led_by([stingy, stingy, keen(:reader, for_sticker)]))
   mute_for_speed(tab)
   tab.set_frame_rate(25)
   tab
@@ -20,7 +17,7 @@ fn open_running() -> BrowserTab {
 fn state_of(tab: BrowserTab) -> List<Text> { tab.texts(css(".till, .news, .shelf > text")) }
 
 test "the afternoon waits behind How to play, and then goes on, still fast" {
-  tab = open_running()
+  tab = open_running_quietly()
   tab.click("Fast")
   wait(400ms)
   expect tab.is_visible("2 of 40 have come by, and 0 played.")
@@ -36,7 +33,7 @@ test "the afternoon waits behind How to play, and then goes on, still fast" {
 test "whichever button opens a dialog, the clock waits, and is then as it was left" {
   set_time_limit(120s)
   (control, served) = each<(Str?, Int)>((none, 2), ("Fast", 6), ("Pause", 0))
-  tab = open_running()
+  tab = open_running_quietly()
   if control is some(label) { tab.click(label) }
   var dialogs = List<Text>()
   for button in tab.texts(css("nav button")) {
@@ -59,7 +56,7 @@ test "whichever button opens a dialog, the clock waits, and is then as it was le
 }
 
 test "declining to start over lets the clock go on, and so does a new season's first afternoon" {
-  tab = open_running()
+  tab = open_running_quietly()
   tab.click("Start over")
   for press in each<List<Str>>(["Cancel"], ["Start again", "Open the booth"]) { tab.click(press) }
   wait(1100ms)
@@ -67,7 +64,7 @@ test "declining to start over lets the clock go on, and so does a new season's f
 }
 
 test "a dialog in one window doesn't hold up another's clock" {
-  tab = open_running()
+  tab = open_running_quietly()
   open_tab("/").click("How to play")
   wait(1100ms)
   expect tab.is_visible("2 of 40 have come by, and 0 played.")

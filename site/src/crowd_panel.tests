@@ -2,7 +2,7 @@ import test_tabs { css, open_tab }
 import ./booth { Booth }
 import ./forecast { Forecast }
 import ./helpers/crowds { stingy }
-import ./helpers/starts { open_afternoon }
+import ./helpers/starts { open_running }
 
 with test_tabs
 
@@ -34,7 +34,7 @@ test "bear chasers lose interest when the bear can't be won" {
 }
 
 test "the crowd and the forecast are those of the day's own occasion" {
-  tab = open_afternoon(Booth(), [stingy])
+  tab = open_running(Booth(), [stingy])
   tab.click("Skip")
   tab.click("Next morning")
   tab.click("Price and crowd")

@@ -1,6 +1,6 @@
 import test_tabs { css, open_tab, wait }
 import ./helpers/booths { booth_meeting, booth_of, booth_with }
-import ./helpers/starts { open_entered, open_with }
+import ./helpers/starts { open_morning }
 import ./helpers/steps { mute_for_speed, posted, till }
 
 with test_tabs
@@ -25,7 +25,7 @@ test "a lopsided board of ten rows posts each slot's odds under that slot" {
   booth.fit(0, 0, :left_ramp)
 
   // After the ramp, nine rows of plain pegs give 1, 9, 36, 84 and 126 in 512, and back down.
-  expect posted(open_with(booth))
+  expect posted(open_morning(booth))
     == "1 512 9 512 9 128 21 128 63 256 63 256 21 128 9 128 9 512 1 512 0"
 }
 
@@ -42,7 +42,7 @@ test "the streams are as wide as their share, and a ramp cuts one off" {
 }
 
 test "a peg that the till can't pay for can't be chosen" {
-  tab = open_with(booth_with(4_00))
+  tab = open_morning(booth_with(4_00))
   tab.click("Row 2, peg 1: Plain peg")
   expect tab.is_disabled("Right ramp") and not tab.is_disabled("Right deflector")
   tab.press("escape")
@@ -91,18 +91,18 @@ test "with an entry, each choice shows what the named prize's odds would become"
 }
 
 test "a slot's menu shows the odds of every named prize, with each prize in that slot" {
-  tab = open_entered(booth_of(4), :bear_hunt)
+  tab = open_morning(booth_of(4), entry: :bear_hunt)
   tab.click("Slot 1: Crown, odds 1/16")
   expect tab.texts(css(".preview")) == List.filled(5, Text("bear 1/16")) + ["bear 1/8"]
 
-  other = open_entered(booth_of(4), :fair_shares)
+  other = open_morning(booth_of(4), entry: :fair_shares)
   other.click("Slot 5: Giant bear, odds 1/16")
   expect other.texts(css("#preview-crown span"))
     == ["sticker 3/8", "lollipop 1/4 ✓", "duck 1/4 ✓", "crown 1/8"]
 }
 
 test "a peg that the till can't pay for still shows its odds" {
-  tab = open_entered(booth_with(0), :bear_hunt)
+  tab = open_morning(booth_with(0), entry: :bear_hunt)
   tab.click("Row 1, peg 1: Plain peg")
   expect tab.is_disabled("Right ramp") and tab.texts(css(".preview"))[4] == "bear 1/8"
 }
@@ -111,7 +111,7 @@ test "on the largest board, the fullest menus stay in the window, and work by ke
   set_time_limit(120s)
   var booth = booth_meeting(:one_in_a_million)
   for slot in 0..=10 { booth.offer(slot, Prize.all[slot % 6]) }
-  tab = open_entered(booth, :full_house)
+  tab = open_morning(booth, entry: :full_house)
   width = each(390, 1280)
   tab.resize(width, 800)
   for (button, last) in [("Row 10, peg 10:", "Right ramp"), ("Slot 1:", "Giant bear")] {
@@ -125,7 +125,7 @@ test "on the largest board, the fullest menus stay in the window, and work by ke
 }
 
 test "a menu's odds go quietly when another tab opens the booth" {
-  tab = open_entered(booth_of(4), :bear_hunt)
+  tab = open_morning(booth_of(4), entry: :bear_hunt)
   tab.click(each("Row 1, peg 1: Plain peg", "Slot 1: Crown, odds 1/16"))
   expect tab.count(css(".preview")) > 0
   other = open_tab("/")

@@ -2,7 +2,7 @@ import test_tabs { css, open_tab }
 import ./booth { Booth }
 import ./helpers/booths { booth_with, hunting_booth }
 import ./helpers/crowds { hunters, stingy }
-import ./helpers/starts { open_afternoon, open_contest, open_entered, open_with }
+import ./helpers/starts { open_morning, open_paused, open_running }
 import ./money { dollars }
 import ./prizes { Prize }
 
@@ -28,7 +28,7 @@ test "the panel shows the forecast for the booth as it stands" {
 test "a booth at which nobody would play is forecast to lose its packing fee" {
   var booth = booth_with(30_00)
   booth.set_price(10_00)
-  tab = open_with(booth)
+  tab = open_morning(booth)
 
   // The stock cost $64.50, and 5% of that is $3.22.
   expect tab.texts(css(".figure")) == ["−$3.22", "<1%"]
@@ -41,7 +41,7 @@ test "a booth at which nobody would play is forecast to lose its packing fee" {
 test "a shelf that's bare to begin with counts as running out" {
   var booth = booth_with(30_00)
   booth.set_stock(Prize.bear, 0)
-  tab = open_with(booth)
+  tab = open_morning(booth)
   expect tab.texts(css(".risk")) == [">99%"]
   expect tab.attribute(css("g:first-child > .ran-out"), "height") == "84"
 }
@@ -49,7 +49,7 @@ test "a shelf that's bare to begin with counts as running out" {
 test "in the evening, the chart marks the day's own profit" {
   var booth = booth_with(30_00)
   booth.set_price(10_00)
-  tab = open_afternoon(booth, [stingy])
+  tab = open_running(booth, [stingy])
   expect tab.count(css(".forecast .today")) == 0
   tab.click("Skip")
 
@@ -71,7 +71,7 @@ test "the forecast's loss keeps its sign on the same line, at any width" {
 test "the panel gives the chance of winning, and has the purse only while there's an entry" {
   entered = Forecast(hunting_booth(), :sunny, entry: :bear_hunt)
   plain = Forecast(hunting_booth(), :sunny)
-  tab = open_entered(hunting_booth(), :bear_hunt)
+  tab = open_morning(hunting_booth(), entry: :bear_hunt)
   expect tab.texts(css(".chance b")) == ["{entered.chance_of_winning()}%"]
   expect tab.texts(css(".figure")) == [dollars(entered.average_profit()), "{plain.risk()}%"]
   expect tab.count(css(".stocked")) == entered.bars().size
@@ -84,17 +84,17 @@ test "the panel gives the chance of winning, and has the purse only while there'
 }
 
 test "the panel tells odds that can't win from a price that hardly can" {
-  plain = open_entered(Booth(), :bear_hunt)
+  plain = open_morning(Booth(), entry: :bear_hunt)
   expect plain.texts(css(".chance")) == ["These odds can't win Bear Hunt."]
 
   var booth = hunting_booth()
   booth.set_price(10_00)
-  tab = open_entered(booth, :bear_hunt)
+  tab = open_morning(booth, entry: :bear_hunt)
   expect tab.texts(css(".chance b")) == ["<1%"] and tab.texts(css(".profit")) == ["−$3.22"]
 }
 
 test "on the evening of a win, the forecast is still the morning's" {
-  tab = open_contest(hunting_booth(), :bear_hunt, hunters(stickers: 6))
+  tab = open_paused(hunting_booth(), hunters(stickers: 6), entry: :bear_hunt)
   figures = tab.texts(css(".figure, .chance b"))
   tab.click("Skip")
   expect figures.size == 3 and tab.texts(css(".figure, .chance b")) == figures

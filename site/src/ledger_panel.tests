@@ -1,9 +1,8 @@
-import json
 import test_tabs { css, open_tab }
 import ./afternoon { Accounts }
 import ./helpers/booths { hunting_booth }
 import ./helpers/crowds { hunters }
-import ./helpers/starts { open_contest, open_saved }
+import ./helpers/starts { Save, open_paused, open_save }
 import ./season { Promise }
 
 with test_tabs
@@ -32,7 +31,7 @@ test "the ledger has the latest day first, adds them up, and sorts by profit" {
     emptied: [:bear],
   }
 
-  tab = open_saved(`{"ledger":` + json.encode([good, bad]) + "}")
+  tab = open_save(Save { ledger: [good, bad] })
   tab.click("Ledger")
   expect tab.texts(css("td")).join(" ")
     == "2 Ran out 45% 4 $9.99 −$50.00 1 Held <1% 20 $25.00 $37.50"
@@ -44,7 +43,7 @@ test "the ledger has the latest day first, adds them up, and sorts by profit" {
 }
 
 test "a day that won a challenge names it, and has the purse in its profit" {
-  tab = open_contest(hunting_booth(), :bear_hunt, hunters(stickers: 6))
+  tab = open_paused(hunting_booth(), hunters(stickers: 6), entry: :bear_hunt)
   tab.click("Skip")
   tab.click("Ledger")
   expect tab.texts(css(".books td b")) == ["$37.79"]
@@ -64,7 +63,7 @@ test "the profit and the longest win are in sight without scrolling sideways" {
 
   accounts = Accounts { takings: 1800_00, purse: 250_00 }
   win = Day { ..day, accounts, emptied: [], won: :one_in_a_million }
-  tab = open_saved(`{"ledger":` + json.encode(List.filled(120, day) + [win]) + "}")
+  tab = open_save(Save { ledger: List.filled(120, day) + [win] })
   tab.resize(each(1280, 390), 1300)
   tab.click("Ledger")
   expect tab.is_visible("Won One in a Million") and not tab.overflows_horizontally(css(".ledger"))

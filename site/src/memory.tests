@@ -1,4 +1,5 @@
 import ./helpers/booths { booth_with }
+import ./helpers/starts { Save }
 import ./prizes { Prize }
 import ./season { Promise }
 
@@ -23,7 +24,7 @@ fn make(edit season: Season, move: Move, seed: u64) {
 }
 
 test "a window takes in every move, and no beat that was played before one" (moves: List<Move>) {
-  var season = json.decode<Season>(`{"booth":` + json.encode(booth_with(500_00)) + "}")
+  var season = Save { booth: booth_with(500_00) }.season()
   var memory = Memory(season), late_beats = List<Season>()
   for index, move in [Move.open] + moves {
     var beat = copy season

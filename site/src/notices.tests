@@ -3,13 +3,13 @@ import ./booth { Booth }
 import ./helpers/booths { booth_meeting, hunting_booth }
 import ./helpers/crowds { for_bear, for_crown, for_sticker, hunters, keen, players, stingy }
 import ./helpers/receipt
-import ./helpers/starts { open_afternoon, open_contest }
+import ./helpers/starts { open_paused, open_running }
 import ./helpers/steps { mute_for_speed, states, till }
 
 with test_tabs
 
 test "the receipt adds up the day, and the next morning starts from what's left" {
-  tab = open_afternoon(Booth(), [keen(:reader, for_crown), stingy, keen(:chaser, for_sticker)])
+  tab = open_running(Booth(), [keen(:reader, for_crown), stingy, keen(:chaser, for_sticker)])
   tab.click("Skip")
   expect tab.is_visible("The shelves held")
   expect receipt.labels(tab) == ["2 turns", "Prizes won", "Packing up", "Profit"]
@@ -24,7 +24,7 @@ test "the receipt adds up the day, and the next morning starts from what's left"
 }
 
 test "with two bears on the shelf, a third marble is never in the air" {
-  tab = open_afternoon(Booth(), List.filled(6, keen(:reader, for_sticker)))
+  tab = open_running(Booth(), List.filled(6, keen(:reader, for_sticker)))
   tab.set_frame_rate(8)
   wait(1800ms)
   expect tab.is_visible("Sales wait for a marble to land") and till(tab) == "$36.00"
@@ -33,7 +33,7 @@ test "with two bears on the shelf, a third marble is never in the air" {
 }
 
 test "sales pause at an empty shelf, until the runner has been" {
-  tab = open_afternoon(Booth(), List.filled(4, keen(:reader, for_crown)) + List.filled(26, stingy))
+  tab = open_running(Booth(), List.filled(4, keen(:reader, for_crown)) + List.filled(26, stingy))
   tab.click("Skip")
   expect tab.has_text(role(:alert), "Out of crowns!") and tab.is_disabled("Skip")
   wait(10s)
@@ -48,7 +48,7 @@ test "sales pause at an empty shelf, until the runner has been" {
 }
 
 test "a booth that can't pay the runner has to pack up" {
-  tab = open_afternoon(Booth(), List.filled(5, keen(:chaser, for_bear)))
+  tab = open_running(Booth(), List.filled(5, keen(:chaser, for_bear)))
   wait(10s)
   expect tab.is_visible("A runner would want $40.00 for one, which you don't have.")
   tab.press("space")
@@ -59,7 +59,7 @@ test "a booth that can't pay the runner has to pack up" {
 }
 
 test "a key that was meant for Pause doesn't throw the receipt away" {
-  tab = open_afternoon(Booth(), [stingy])
+  tab = open_running(Booth(), [stingy])
   expect tab.is_focused("Pause")
   wait(1s)
   tab.press("space")
@@ -73,7 +73,7 @@ test "whichever card comes up, a key meant for a control does nothing, and Tab r
     (List.filled(3, keen(:chaser, for_bear)), "Pack up early"),
   )
 
-  tab = open_afternoon(Booth(), line)
+  tab = open_running(Booth(), line)
   mute_for_speed(tab)
   tab.set_frame_rate(4)
   control = each("Pause", "Skip")
@@ -98,7 +98,7 @@ test "the receipt repeats the morning's forecast" {
 }
 
 test "a win has its own line on the receipt, and is paid once however often it's read" {
-  tab = open_contest(hunting_booth(), :bear_hunt, hunters(stickers: 6))
+  tab = open_paused(hunting_booth(), hunters(stickers: 6), entry: :bear_hunt)
   tab.click("Skip")
   expect receipt.verdict(tab) == "You won Bear Hunt!"
   expect receipt.labels(tab) == ["15 turns", "Prizes won", "Packing up", "Judge's purse", "Profit"]
@@ -112,7 +112,7 @@ test "a win has its own line on the receipt, and is paid once however often it's
 
 test "two tabs that both run a winning afternoon are paid one purse" {
   set_time_limit(120s)
-  first = open_contest(hunting_booth(), :bear_hunt, hunters(stickers: 6))
+  first = open_paused(hunting_booth(), hunters(stickers: 6), entry: :bear_hunt)
   mute_for_speed(first)
   second = open_tab("/")
   for tab in [first, second] {
@@ -127,7 +127,7 @@ test "two tabs that both run a winning afternoon are paid one purse" {
 }
 
 test "a turn too few gets no purse, and the entry is still there the next morning" {
-  tab = open_contest(hunting_booth(), :bear_hunt, hunters(stickers: 5))
+  tab = open_paused(hunting_booth(), hunters(stickers: 5), entry: :bear_hunt)
   tab.click("Skip")
   expect tab.is_visible("Bear Hunt wasn't won.")
   expect receipt.reasons(tab) == ["15 turns were wanted, and you sold 14."]
@@ -139,7 +139,7 @@ test "a turn too few gets no purse, and the entry is still there the next mornin
 test "an emptied shelf is given as the reason, on the last marble or after a runner" {
   (booth, early) = (hunting_booth(), each(10, 6))
   line = hunters(stickers: early) + players(booth, :bear, 1) + players(booth, :sticker, 10 - early)
-  tab = open_contest(booth, :bear_hunt, line)
+  tab = open_paused(booth, line, entry: :bear_hunt)
   tab.click("Skip")
   if early < 10 {
     tab.click("Send the runner for $40.00")
@@ -151,7 +151,7 @@ test "an emptied shelf is given as the reason, on the last marble or after a run
 }
 
 test "the receipt gives every reason" {
-  tab = open_contest(Booth(), :fair_shares, List.filled(5, keen(:chaser, for_bear)))
+  tab = open_paused(Booth(), List.filled(5, keen(:chaser, for_bear)), entry: :fair_shares)
   tab.click("Skip")
   tab.click("Pack up early")
   expect receipt.reasons(tab) == [
@@ -163,7 +163,7 @@ test "the receipt gives every reason" {
 
 test "with no entry there's no verdict, though the odds would have won" {
   booth = booth_meeting(:fair_shares)
-  tab = open_afternoon(booth, players(booth, :duck, 20))
+  tab = open_running(booth, players(booth, :duck, 20))
   tab.click("Skip")
   expect tab.is_visible("20 turns") and tab.count(css(".verdict")) == 0
   expect not tab.is_visible("Judge's purse")

@@ -1,6 +1,6 @@
 // What a press on "Open the booth" does, and what it mustn't.
 import test_tabs { BoundingBox, BrowserTab, css, open_tab, wait }
-import ./helpers/starts { open_saved }
+import ./helpers/starts { open_text }
 import ./helpers/steps { mute_for_speed, press_at, till }
 
 with test_tabs
@@ -115,7 +115,7 @@ test "nothing that ends the afternoon comes up where Open the booth was, whereve
   set_time_limit(120s)
   (width, has_warning) =
     (each(320, 360, 390, 480, 576, 580, 768, 1000, 1280, 1920), each(false, true))
-  tab = open_saved("\{}")
+  tab = open_text("\{}")
   mute_for_speed(tab)
   tab.resize(width, 1200)
   for room_below in [400.0, 0.0, -20.0] {

@@ -1,23 +1,14 @@
 // Pack up now, as the owner sees it on the page.
-import json
 import test_tabs { BoundingBox, BrowserTab, css, open_tab, wait }
 import ./booth { Booth }
-import ./challenges { Challenge }
-import ./crowd { Visitor }
 import ./helpers/booths { hunting_booth, million_booth }
-import ./helpers/crowds { crowd_led_by, hunters, players, served_up_to, stingy }
+import ./helpers/crowds { crowd_led_by, hunters, players, stingy }
 import ./helpers/receipt
-import ./helpers/starts { open_afternoon, open_contest, open_entered, open_saved }
+import ./helpers/starts { late_in_the_hunt, open_morning, open_paused, open_running, open_save }
 import ./helpers/steps { mute_for_speed, states, till }
 import ./prizes { Prize }
 
 with test_tabs
-
-// Opens the page, paused, when this many of the line have come by.
-fn open_after(count: Int, booth: Booth, entry: Challenge?, line: List<Visitor>) -> BrowserTab {
-  phase = `,"phase":{"open":` + json.encode(served_up_to(count, booth, line)) + "}"
-  open_saved(`{"booth":` + json.encode(booth) + phase + `,"entry":` + json.encode(entry) + "}")
-}
 
 fn ledger(tab: BrowserTab) -> Text {
   tab.click("Ledger")
@@ -40,7 +31,7 @@ test "packing up before anyone has come by costs just the usual fee" {
 }
 
 test "packing up while ahead wins the purse, once" {
-  tab = open_after(28, hunting_booth(), :bear_hunt, crowd_led_by(hunters(stickers: 6)))
+  tab = open_save(late_in_the_hunt(stickers: 6))
   expect tab.is_visible("28 of 40 have come by, and 15 played.")
   tab.click("Pack up now")
   for is_reloaded in [false, true] {
@@ -57,7 +48,7 @@ test "packing up while ahead wins the purse, once" {
 }
 
 test "packing up a turn too soon gets no purse, and leaving early isn't given as a reason" {
-  tab = open_after(28, hunting_booth(), :bear_hunt, crowd_led_by(hunters(stickers: 5)))
+  tab = open_save(late_in_the_hunt(stickers: 5))
   tab.click("Pack up now")
   expect receipt.heading(tab) == "You packed up early" and till(tab) == "$62.04"
   expect receipt.amounts(tab) == ["$42.00", "−$25.15", "−$1.96", "$14.89"]
@@ -71,7 +62,7 @@ test "at a bare shelf the button waits with Skip, and a runner doesn't bring the
 
   // Four more walk by while the second bear's marble falls.
   line = hunters(stickers: 6) + List.filled(8, stingy) + players(booth, :bear, 1)
-  tab = open_contest(booth, :bear_hunt, crowd_led_by(line))
+  tab = open_paused(booth, crowd_led_by(line), entry: :bear_hunt)
   tab.click("Skip")
   expect tab.is_visible("28 of 40 have come by, and 16 played.")
   expect tab.is_disabled("Skip") and tab.is_disabled("Pack up now")
@@ -85,17 +76,17 @@ test "an afternoon that's cut short can be Best in Show" {
   (short, profit, expected) =
     each((0, "$400.00", "Best in Show!"), (1, "$399.99", "You packed up early"))
   booth = million_booth(short)
-  tab = open_after(160, booth, none, List.filled(40, stingy) + players(booth, :crown, 140))
+  tab = open_paused(booth, List.filled(40, stingy) + players(booth, :crown, 140), served: 160)
   tab.click("Pack up now")
   expect receipt.amounts(tab).last() == profit and receipt.heading(tab) == expected
   expect receipt.aside(tab).starts_with("20 visitors found the booth shut.")
 }
 
 test "the forecast assumes that the owner plays on, and the shelves hold if they do" {
-  morning = open_entered(hunting_booth(), :bear_hunt)
+  morning = open_morning(hunting_booth(), entry: :bear_hunt)
   expect morning.texts(css(".figure, .chance b")) == ["$38.85", "25%", "61%"]
 
-  tab = open_contest(hunting_booth(), :bear_hunt, crowd_led_by(hunters(stickers: 6)))
+  tab = open_paused(hunting_booth(), crowd_led_by(hunters(stickers: 6)), entry: :bear_hunt)
   tab.click("Skip")
   expect receipt.heading(tab) == "The shelves held"
 }
@@ -110,7 +101,7 @@ test "the button is there only in the afternoon" {
 }
 
 test "running, fast or paused, the falling marbles win their prizes and nobody else steps up" {
-  tab = open_afternoon(Booth(), players(Booth(), :crown, 2) + players(Booth(), :duck, 8))
+  tab = open_running(Booth(), players(Booth(), :crown, 2) + players(Booth(), :duck, 8))
   mute_for_speed(tab)
   wait(1100ms)
   if each<Str?>(none, "Fast", "Pause") is some(control) { tab.click(control) }
@@ -129,14 +120,14 @@ test "the heading goes by what the falling marbles won, and by who was still to 
     (:duck, 2, "The shelves held"),
   )
 
-  tab = open_after(2, Booth(), none, players(Booth(), prize, visitors))
+  tab = open_paused(Booth(), players(Booth(), prize, visitors), served: 2)
   expect tab.count(css(".marble")) == 2
   tab.click("Pack up now")
   expect receipt.heading(tab) == expected
 }
 
 test "packing up in one tab ends the afternoon that two are playing" {
-  first = open_after(28, hunting_booth(), :bear_hunt, crowd_led_by(hunters(stickers: 6)))
+  first = open_save(late_in_the_hunt(stickers: 6))
   mute_for_speed(first)
   second = open_tab("/")
   for tab in [first, second] { tab.click("Go on") }
@@ -196,7 +187,7 @@ test "the button fits at any width, and is never where Open the booth was" {
 
 test "a double click on the button doesn't throw the receipt away" {
   set_time_limit(120s)
-  tab = open_contest(Booth(), :bear_hunt, List.filled(40, stingy))
+  tab = open_paused(Booth(), List.filled(40, stingy), entry: :bear_hunt)
   tab.resize(390, 800)
 
   // From here, the page scrolls back to the receipt and puts Next morning under the pointer.

@@ -1,10 +1,9 @@
-import json
 import test_tabs { BrowserTab, css }
-import ./afternoon { Accounts, Afternoon }
+import ./afternoon { Accounts }
 import ./helpers/booths { hunting_booth, million_booth }
 import ./helpers/crowds { hunters, players }
 import ./helpers/receipt
-import ./helpers/starts { open_contest, open_saved }
+import ./helpers/starts { Save, afternoon_save, open_paused, open_save }
 import ./helpers/steps { states }
 import ./season { Day, Promise }
 
@@ -33,25 +32,16 @@ fn all_but(challenge: Challenge?) -> List<Day> {
 
 // Plays an afternoon that wins One in a Million, and makes $400.00 before the purse, less `short`
 // cents.
-fn after_the_million(ledger: List<Day>, short: Int) -> BrowserTab {
+fn win_the_million(ledger: List<Day>, short: Int) -> BrowserTab {
   booth = million_booth(short)
-  phase = `{"open":` + json.encode(Afternoon(booth, players(booth, :crown, 120))) + "}"
-  tab = open_saved(
-    `{"entry":"one_in_a_million","booth":`
-      + json.encode(booth)
-      + `,"phase":`
-      + phase
-      + `,"ledger":`
-      + json.encode(ledger)
-      + "}"
-  )
-
+  save = afternoon_save(booth, players(booth, :crown, 120), entry: :one_in_a_million)
+  tab = open_save(Save { ..save, ledger })
   tab.click("Skip")
   tab
 }
 
 test "a win hangs a rosette, which stays until the owner starts over" {
-  tab = open_contest(hunting_booth(), :bear_hunt, hunters(stickers: 6))
+  tab = open_paused(hunting_booth(), hunters(stickers: 6), entry: :bear_hunt)
   expect hung(tab) == 0
   tab.click("Skip")
   tab.click("Next morning")
@@ -66,7 +56,7 @@ test "a win hangs a rosette, which stays until the owner starts over" {
 }
 
 test "a purse doesn't make up the last cent for Best in Show, and the page says so" {
-  tab = after_the_million(all_but(:one_in_a_million), short: 1)
+  tab = win_the_million(all_but(:one_in_a_million), short: 1)
   expect receipt.amounts(tab)[3..] == ["$250.00", "$649.99"]
   expect receipt.heading(tab) == "The shelves held"
   expect tab.is_visible("The purse doesn't count towards Best in Show's $400.")
@@ -75,7 +65,7 @@ test "a purse doesn't make up the last cent for Best in Show, and the page says 
 }
 
 test "one afternoon can bring Best in Show and the ninth rosette, and so Grand Champion" {
-  tab = after_the_million(all_but(:one_in_a_million), short: 0)
+  tab = win_the_million(all_but(:one_in_a_million), short: 0)
   expect receipt.amounts(tab)[3..] == ["$250.00", "$650.00"]
   expect receipt.heading(tab) == "Best in Show!" and tab.count(css(".champion")) == 1
   tab.click("Next morning")
@@ -84,15 +74,15 @@ test "one afternoon can bring Best in Show and the ninth rosette, and so Grand C
 
 test "Best in Show may come before the last rosette, or after it" {
   best = day_of(none, takings: 400_00)
-  early = after_the_million([best] + all_but(:one_in_a_million), short: 1)
+  early = win_the_million([best] + all_but(:one_in_a_million), short: 1)
   expect early.count(css(".champion")) == 1 and is_champion(early)
-  expect is_champion(open_saved(`{"ledger":` + json.encode(all_but(none) + [best]) + "}"))
+  expect is_champion(open_save(Save { ledger: all_but(none) + [best] }))
 }
 
 test "with a rosette missing, Best in Show is only a step on the way" {
   missing = Challenge.all[each(0, 8)]
   ledger = all_but(missing) + [day_of(none, takings: 400_00)]
-  tab = open_saved(`{"ledger":` + json.encode(ledger) + "}")
+  tab = open_save(Save { ledger })
   expect hung(tab) == 8 and not is_champion(tab)
   expect tab.has_text(css(".goal"), "Win 1 more challenge to be Grand Champion.")
 }

@@ -2,7 +2,7 @@ import test_tabs { css, open_tab }
 import ./booth { Booth }
 import ./forecast { Forecast }
 import ./helpers/booths { bare_booth_with, booth_with }
-import ./helpers/starts { open_with }
+import ./helpers/starts { open_morning }
 import ./helpers/steps { till }
 
 with test_tabs
@@ -49,7 +49,7 @@ test "a bad count is answered with the range that a shelf holds" {
 
 test "whatever is typed as a count is either stocked or explained" {
   set_time_limit(120s)
-  tab = open_with(booth_with(100_00))
+  tab = open_morning(booth_with(100_00))
   good = [("0", "0"), ("999", "999"), (" 20 ", "20"), ("+020", "20"), ("２０", "20"), ("٢٠", "20")]
   for (typed, count) in good {
     tab.type("Stock of stickers", typed)
@@ -75,7 +75,7 @@ test "each shelf shows its own risk, and an empty one says so" {
 }
 
 test "stocking for a lucky day brings the risk down" {
-  tab = open_with(booth_with(500_00))
+  tab = open_morning(booth_with(500_00))
   tab.click("Stock for a lucky day")
   expect tab.texts(css(".risk"))[0] is "<1%" | "1%"
   stocked = till(tab)
@@ -85,7 +85,7 @@ test "stocking for a lucky day brings the risk down" {
 
 test "the page says how far the money fell short of a lucky day's stock, if it did" {
   (cash, short) = each((30_00, "$121.75"), (151_74, "$0.01"), (151_75, ""), (200_00, ""))
-  tab = open_with(booth_with(cash))
+  tab = open_morning(booth_with(cash))
   tab.click("Stock for a lucky day")
   if short.is_empty() {
     expect tab.count(css(".toast")) == 0 and tab.value("Stock of giant bears") == "9"
@@ -95,7 +95,7 @@ test "the page says how far the money fell short of a lucky day's stock, if it d
 }
 
 test "the page says how much more it would take to open, and what to try" {
-  tab = open_with(bare_booth_with(10_00))
+  tab = open_morning(bare_booth_with(10_00))
   tab.click("Stock for a lucky day")
   expect till(tab) == "$10.00" and tab.value("Stock of stickers") == "0"
   expect tab.has_text(css(".toast"), "Opening would take $13.15 more, so nothing was bought.")
@@ -105,7 +105,7 @@ test "the page says how much more it would take to open, and what to try" {
 test "an owner whose money is in the pegs is reminded that they can go back" {
   var booth = bare_booth_with(4_00)
   booth.fit(0, 0, :left_deflector)
-  tab = open_with(booth)
+  tab = open_morning(booth)
   tab.click("Stock for a lucky day")
   expect tab.has_text(css(".toast"), "cheaper prizes, or sending back a deflector or a ramp.")
 }

@@ -1,7 +1,7 @@
 // The stock table stays under the pointer while its counts change.
 import test_tabs { BoundingBox, BrowserTab, css, open_tab, wait }
 import ./helpers/booths { booth_meeting, booth_with }
-import ./helpers/starts { open_entered, open_saved, open_with }
+import ./helpers/starts { open_morning, open_text }
 import ./helpers/steps { press_at, till }
 import ./prizes { Prize }
 
@@ -63,9 +63,9 @@ type Morning = first | after_a_lost_save | six_prizes_and_an_entry | rich_and_lo
 
 fn open_on(morning: Morning) -> BrowserTab {
   match morning {
-    :first => open_with(booth_with(900_00))
-    :after_a_lost_save => open_saved("damaged")
-    :six_prizes_and_an_entry => open_entered(booth_meeting(:full_house), :full_house)
+    :first => open_morning(booth_with(900_00))
+    :after_a_lost_save => open_text("damaged")
+    :six_prizes_and_an_entry => open_morning(booth_meeting(:full_house), entry: :full_house)
     :rich_and_losing => {
       var booth = booth_meeting(:one_in_a_million)
       {
@@ -75,7 +75,7 @@ fn open_on(morning: Morning) -> BrowserTab {
         panic("no marble is falling")
       }
 
-      open_with(booth)
+      open_morning(booth)
     }
   }
 }

@@ -2,13 +2,13 @@ import test_tabs { css, open_tab, wait }
 import ./booth { Booth }
 import ./helpers/booths { booth_of, overbuilt_booth_with }
 import ./helpers/crowds { for_bear, for_crown, for_sticker, keen, stingy }
-import ./helpers/starts { open_afternoon, open_with }
+import ./helpers/starts { open_morning, open_running }
 import ./helpers/steps { mute_for_speed, till }
 
 with test_tabs
 
 test "a turn is paid for, falls to its slot, and takes a prize off the shelf" {
-  tab = open_afternoon(Booth(), [keen(:reader, for_crown), stingy, keen(:chaser, for_sticker)])
+  tab = open_running(Booth(), [keen(:reader, for_crown), stingy, keen(:chaser, for_sticker)])
   wait(1600ms)
   expect till(tab) == "$36.00" and tab.count(css(".marble")) == 2 and tab.is_visible("4 crowns")
   expect tab.is_visible("3 of 3 have come by, and 2 played.")
@@ -34,7 +34,7 @@ test "on the largest board, a marble is seen to fall into the slot that it wins"
   booth.set_price(25)
 
   // In base four this is 3303303303, which goes right at the third, sixth and ninth rows.
-  tab = open_afternoon(booth, [keen(:reader, 0b11_11_00_11_11_00_11_11_00_11)])
+  tab = open_running(booth, [keen(:reader, 0b11_11_00_11_11_00_11_11_00_11)])
   wait(2870ms)
 
   // The fourth of the eleven slots is centered on 245.
@@ -45,7 +45,7 @@ test "on the largest board, a marble is seen to fall into the slot that it wins"
 }
 
 test "pausing stops the afternoon, and Fast runs it at three times the pace" {
-  tab = open_afternoon(Booth(), List.filled(30, stingy))
+  tab = open_running(Booth(), List.filled(30, stingy))
   wait(1100ms)
   tab.click("Pause")
   wait(10s)
@@ -57,7 +57,7 @@ test "pausing stops the afternoon, and Fast runs it at three times the pace" {
 }
 
 test "a reload keeps the marbles that are falling, and waits" {
-  tab = open_afternoon(Booth(), [keen(:reader, for_crown)])
+  tab = open_running(Booth(), [keen(:reader, for_crown)])
   wait(1s)
   tab.reload()
   wait(10s)
@@ -78,7 +78,7 @@ test "the booth won't open without a prize that could be won" {
 }
 
 test "a season that can't go on says so, and is kept until the player starts over" {
-  tab = open_with(overbuilt_booth_with(each(0, 9)))
+  tab = open_morning(overbuilt_booth_with(each(0, 9)))
   save = tab.stored(:local, "season")
   tab.reload()
   expect tab.has_text(css(".news"), "This season can't go on")
@@ -96,7 +96,7 @@ test "the page gives up on a season just when selling everything wouldn't buy a 
   if has_sticker { booth.set_stock(:sticker, 1) }
   if has_deflector { booth.fit(0, 0, :left_deflector) }
   booth.pay(booth.cash - cash)
-  tab = open_with(booth)
+  tab = open_morning(booth)
   tab.click("Stock for a lucky day")
 
   is_stuck = cash < 10 and not has_sticker and not has_deflector
@@ -118,7 +118,7 @@ test "once the booth is open, nothing about it can be changed" {
 
 test "two tabs that both run the afternoon serve each visitor once" {
   set_time_limit(120s)
-  first = open_afternoon(Booth(), List.filled(6, keen(:reader, for_sticker)))
+  first = open_running(Booth(), List.filled(6, keen(:reader, for_sticker)))
   second = open_tab("/")
   second.click("Go on")
   wait(9s)
@@ -131,7 +131,7 @@ test "two tabs that both run the afternoon serve each visitor once" {
 }
 
 test "Pause holds, though another tab was used to play yesterday's afternoon" {
-  yesterday = open_afternoon(Booth(), [stingy])
+  yesterday = open_running(Booth(), [stingy])
   yesterday.click("Skip")
   tab = open_tab("/")
   tab.click("Next morning")
@@ -149,7 +149,7 @@ test "a tab plays only an afternoon that it was asked to, however the last one e
     (stingy, "Start over, Start again"),
   )
 
-  earlier = open_afternoon(Booth(), List.filled(3, visitor))
+  earlier = open_running(Booth(), List.filled(3, visitor))
   mute_for_speed(earlier)
   tab = open_tab("/")
   is_hidden = each(false, true)

@@ -2,7 +2,7 @@ import test_tabs { css, open_tab, wait }
 import ./helpers/booths { bare_booth_with, booth_with }
 import ./helpers/crowds { keen }
 import ./helpers/receipt
-import ./helpers/starts { open_afternoon, open_with }
+import ./helpers/starts { open_morning, open_running }
 import ./helpers/steps { posted, till }
 import ./stocking
 
@@ -11,7 +11,7 @@ with test_tabs
 test "a row is bought only with enough in the till, and a yes" {
   expect open_tab("/", browser: "new").is_disabled("Add a row for $40")
 
-  tab = open_with(booth_with(45_00))
+  tab = open_morning(booth_with(45_00))
   tab.click("Add a row for $40")
   expect tab.has_text(css("dialog"), "You'll have $5.00 in the till")
   tab.press("escape")
@@ -26,14 +26,14 @@ test "a row is bought only with enough in the till, and a yes" {
 }
 
 test "a row that would leave less than a sticker's price is refused, and the page says why" {
-  tab = open_with(bare_booth_with(40_09))
+  tab = open_morning(bare_booth_with(40_09))
   tab.click("Add a row for $40")
   tab.click("Buy the row")
   expect tab.has_text(css(".toast"), "nothing to buy a prize with") and till(tab) == "$40.09"
 }
 
 test "two tabs that are asked about the same row buy it once" {
-  first = open_with(booth_with(500_00))
+  first = open_morning(booth_with(500_00))
   second = open_tab("/")
   for tab in [first, second] { tab.click("Add a row for $40") }
   for tab in [first, second] {
@@ -53,7 +53,7 @@ test "a rich afternoon at the pier, with shelves that hold, is Best in Show" {
   booth.set_price(10_00)
 
   // The robots tempt the readers, but the last ticket goes left all the way, to a sticker.
-  tab = open_afternoon(booth, List.filled(50, keen(:reader, booth.board.tickets() - 1)))
+  tab = open_running(booth, List.filled(50, keen(:reader, booth.board.tickets() - 1)))
   expect tab.has_text(css(".goal"), "make $400 in an afternoon without emptying a shelf")
   tab.click("Skip")
   expect receipt.heading(tab) == "Best in Show!" and tab.count(css(".reached")) == 8

@@ -1,15 +1,13 @@
 // Two windows that save at the same instant. Chromium gives each its own copy of the storage, and
 // passes the saves between them a moment later. So each is in a browser of its own here, and the
 // test says when they hear of each other.
-import json
 import random
-import test_tabs { BrowserTab, becomes_true, css, open_blank_tab, role, wait }
+import test_tabs { BrowserTab, becomes_true, css, role, wait }
 import ./afternoon { Afternoon }
 import ./booth { Booth }
-import ./challenges { Challenge }
-import ./helpers/booths { hunting_booth }
-import ./helpers/crowds { hunters, players, served_up_to, stingy }
+import ./helpers/crowds { players, stingy }
 import ./helpers/receipt
+import ./helpers/starts { Save, late_in_the_hunt, open_save }
 import ./helpers/steps { mute_for_speed, till }
 import ./prizes { Prize }
 
@@ -18,14 +16,10 @@ with test_tabs
 // `shared` is what was in the storage when they last heard of each other.
 data Windows { first: BrowserTab, second: BrowserTab, shared: Map<Text, Text> }
 
-// Opens both on this afternoon, which began with this booth. Their clocks are paused.
-fn open_both(booth: Booth, entry: Challenge?, afternoon: Afternoon) -> Windows {
-  phase = `,"phase":{"open":` + json.encode(afternoon) + "}"
-  season = `{"booth":` + json.encode(booth) + phase + `,"entry":` + json.encode(entry) + "}"
-  (first, second) = (open_blank_tab(browser: "first"), open_blank_tab(browser: "second"))
+// Opens both on this save, with their clocks paused.
+fn open_apart(save: Save) -> Windows {
+  (first, second) = (open_save(save, browser: "first"), open_save(save, browser: "second"))
   for tab in [first, second] {
-    tab.store(:local, "season", season)
-    tab.visit("/")
     mute_for_speed(tab)
     tab.set_frame_rate(12)
   }
@@ -68,11 +62,6 @@ fn Windows.save_a_late_beat(self) {
   expect becomes_true(1s, () => storage_of(@first) != earlier)
 }
 
-fn open_hunt() -> Windows {
-  line = hunters(stickers: 6) + List.filled(25, stingy)
-  open_both(hunting_booth(), :bear_hunt, served_up_to(28, hunting_booth(), line))
-}
-
 fn shows_the_hunt_won(tab: BrowserTab) -> Bool {
   tab.click("Ledger")
   receipt.heading(tab) == "You packed up early"
@@ -84,7 +73,7 @@ fn shows_the_hunt_won(tab: BrowserTab) -> Bool {
 
 test "a day that's packed up in one window isn't opened again by the other's beat" {
   set_time_limit(120s)
-  var windows = open_hunt()
+  var windows = open_apart(late_in_the_hunt(stickers: 6))
   both = [windows.first, windows.second]
   windows.first.click("Go on")
   windows.second.click("Pack up now")
@@ -131,7 +120,7 @@ fn open_before(beat: Beat) -> Windows {
   }
 
   for _ in 0..beats { afternoon.step() }
-  open_both(booth, none, afternoon)
+  open_apart(Save { booth, phase: :open(afternoon) })
 }
 
 type Deed = pack_up | skip | send_runner | next_morning | buy | open | start_over

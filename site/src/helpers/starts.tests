@@ -1,36 +1,71 @@
-// Ways to open the page on a season that a test has made up.
-import json
+// Ways to start from a season that a test has made up.
+import json { Json }
 import test_tabs { BrowserTab, open_blank_tab }
-import ../afternoon { Afternoon }
 import ../booth { Booth }
 import ../challenges { Challenge }
 import ../crowd { Visitor }
+import ../season { Day, Phase, Season }
+import ./booths { hunting_booth }
+import ./crowds { crowd_led_by, hunters, served_up_to }
 
-pub fn open_saved(season: Str) -> BrowserTab {
-  tab = open_blank_tab()
-  tab.store(:local, "season", season)
+// A season as it's saved. Unlike a Season, any test can build one, even one that breaks the rules.
+pub data Save is Json {
+  booth: Booth = Booth(),
+  phase: Phase = :morning,
+  ledger: List<Day> = [],
+  entry: Challenge? = none,
+}
+
+pub fn Save.text(self) -> Text { json.encode(self) }
+
+pub fn Save.season(self) -> Season {
+  json.decode<Season>(@text()) catch e { panic("{e}") }
+}
+
+// An afternoon with these visitors, at the beat when `served` of them have come by.
+pub fn afternoon_save(
+  booth: Booth,
+  line: List<Visitor>,
+  entry: Challenge? = none,
+  served: Int = 0,
+) -> Save {
+  Save { booth, phase: :open(served_up_to(served, booth, line)), entry }
+}
+
+// Bear Hunt, once 28 of 40 have come by and every marble has landed. It takes 6 stickers to have
+// sold enough turns.
+pub fn late_in_the_hunt(stickers: Int) -> Save {
+  afternoon_save(hunting_booth(), crowd_led_by(hunters(stickers)), entry: :bear_hunt, served: 28)
+}
+
+// Opens the page with any text where the season is saved. Each browser has storage of its own.
+pub fn open_text(text: Str, browser: Str = "tab") -> BrowserTab {
+  tab = open_blank_tab(browser: browser)
+  tab.store(:local, "season", text)
   tab.visit("/")
   tab
 }
 
-// Opens the page on a morning with this booth.
-pub fn open_with(booth: Booth) -> BrowserTab { open_saved(`{"booth":` + json.encode(booth) + "}") }
-
-// Opens the page on a morning with this booth, and enters this challenge.
-pub fn open_entered(booth: Booth, entry: Challenge) -> BrowserTab {
-  open_saved(`{"booth":` + json.encode(booth) + `,"entry":` + json.encode(entry) + "}")
+// A saved afternoon always opens paused.
+pub fn open_save(save: Save, browser: Str = "tab") -> BrowserTab {
+  open_text(save.text(), browser: browser)
 }
 
-// The same, but at the start of an afternoon with these visitors, which is paused.
-pub fn open_contest(booth: Booth, entry: Challenge, line: List<Visitor>) -> BrowserTab {
-  phase = `,"phase":{"open":` + json.encode(Afternoon(booth, line)) + "}"
-  open_saved(`{"booth":` + json.encode(booth) + phase + `,"entry":` + json.encode(entry) + "}")
+pub fn open_morning(booth: Booth, entry: Challenge? = none) -> BrowserTab {
+  open_save(Save { booth, entry })
 }
 
-// Opens the page at the start of an afternoon with these visitors, and sets it going.
-pub fn open_afternoon(booth: Booth, line: List<Visitor>) -> BrowserTab {
-  phase = `{"open":` + json.encode(Afternoon(booth, line)) + "}"
-  tab = open_saved(`{"booth":` + json.encode(booth) + `,"phase":` + phase + "}")
+pub fn open_paused(
+  booth: Booth,
+  line: List<Visitor>,
+  entry: Challenge? = none,
+  served: Int = 0,
+) -> BrowserTab {
+  open_save(afternoon_save(booth, line, entry: entry, served: served))
+}
+
+pub fn open_running(booth: Booth, line: List<Visitor>) -> BrowserTab {
+  tab = open_paused(booth, line)
   tab.click("Go on")
   tab
 }
