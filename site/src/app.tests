@@ -1,5 +1,5 @@
 import json
-import test_tabs { css, open_tab, wait }
+import test_tabs { css, open_tab, role, wait }
 import ./afternoon { Afternoon }
 import ./booth { Booth }
 import ./helpers/booths { booth_with }
@@ -70,6 +70,19 @@ test "the owner is told when a save can't be read, and its text is kept" {
   expect tab.is_visible(warning)
   tab.click("Buy a crown")
   expect not tab.is_visible(warning) and tab.stored(:local, "season.unread") == damaged
+}
+
+test "the season loads without its copy from the last press, or with a damaged one" {
+  tab = open_tab("/")
+  tab.click("Buy a crown")
+  expect tab.stored(:local, "season.pressed") is not none
+  tab.store(:local, "season.pressed", each<Str?>(none, "damaged"), is_heard: each(false, true))
+  tab.reload()
+  expect tab.is_visible("5 crowns") and till(tab) == "$28.00"
+  expect tab.count(css(".lost-save, .toast")) == 0 and tab.texts(role(:alert)).all(it => it == "")
+  tab.click("Buy a crown")
+  tab.reload()
+  expect tab.is_visible("6 crowns") and till(tab) == "$26.00"
 }
 
 test "a saved afternoon that lists a marble twice doesn't give four prizes to three visitors" {

@@ -16,6 +16,24 @@ fn open_running_quietly() -> BrowserTab {
 
 fn state_of(tab: BrowserTab) -> List<Text> { tab.texts(css(".till, .news, .shelf > text")) }
 
+test "Fast lasts from one day to the next, but a reload turns it off and pauses" {
+  tab = open_tab("/")
+  mute_for_speed(tab)
+  for press in ["Open the booth", "Fast", "Pack up now", "Next morning", "Open the booth"] {
+    tab.click(press)
+  }
+
+  wait(400ms)
+  expect tab.is_visible("Pause") and tab.attribute("Fast", "aria-pressed") == "true"
+  expect tab.texts(css(".news"))[0].starts_with("2 of 40 have come by")
+
+  earlier = state_of(tab)
+  tab.reload()
+  wait(2s)
+  expect tab.is_visible("Day 2 · Village Green") and state_of(tab) == earlier
+  expect tab.is_visible("Go on") and tab.attribute("Fast", "aria-pressed") == "false"
+}
+
 test "the afternoon waits behind How to play, and then goes on, still fast" {
   tab = open_running_quietly()
   tab.click("Fast")

@@ -2,7 +2,7 @@ import test_tabs { css, open_tab }
 import ./booth { Booth }
 import ./forecast { Forecast }
 import ./helpers/crowds { stingy }
-import ./helpers/starts { open_running }
+import ./helpers/starts { open_morning, open_running }
 
 with test_tabs
 
@@ -31,6 +31,19 @@ test "bear chasers lose interest when the bear can't be won" {
   tab.click("Left ramp")
   expect tab.is_visible("There's no giant bear to win, so they walk on.")
   expect tab.texts(css(".tempted strong"))[1] == "0%"
+}
+
+test "a booth that has only lollipops tempts nobody but odds readers" {
+  var booth = Booth()
+  for slot in 0..5 { booth.offer(slot, :lollipop) }
+  booth.set_price(1_00)
+  tab = open_morning(booth)
+  tab.click("Price and crowd")
+  expect tab.is_visible("The average prize costs you $0.30, so each turn makes $0.70.")
+  expect tab.texts(css(".tempted strong")) == ["76%", "0%", "0%"]
+  thoughts = tab.texts(css(".about p"))
+  expect thoughts[0].ends_with("The keenest will pay $1.60.")
+  expect thoughts[2] == "Stickers and lollipops are too small to be seen, so they walk on."
 }
 
 test "the crowd and the forecast are those of the day's own occasion" {

@@ -1,6 +1,6 @@
-import test_tabs { css, open_tab }
+import test_tabs { BrowserTab, css, open_tab }
 import ./booth { Booth }
-import ./helpers/booths { booth_with, hunting_booth }
+import ./helpers/booths { booth_with, hunting_booth, pier_booth }
 import ./helpers/crowds { hunters, stingy }
 import ./helpers/starts { open_morning, open_paused, open_running }
 import ./money { dollars }
@@ -98,4 +98,49 @@ test "on the evening of a win, the forecast is still the morning's" {
   figures = tab.texts(css(".figure, .chance b"))
   tab.click("Skip")
   expect figures.size == 3 and tab.texts(css(".figure, .chance b")) == figures
+}
+
+test "at the pier booth, One in a Million is all but won, and adds its purse to the forecast" {
+  tab = open_morning(pier_booth())
+  expect tab.texts(css(".figure, .chance b")) == ["$106.69", "<1%"]
+  for press in ["Challenges", "Enter One in a Million"] { tab.click(press) }
+  expect tab.texts(css(".figure, .chance b")) == ["$356.69", "<1%", ">99%"]
+}
+
+// The chance of running out, and then the bears' and the crowns' own, each with its color.
+fn colored_risks(tab: BrowserTab) -> List<Text> {
+  [
+    colored(tab, ".risk", red: ".bad", amber: ".uneasy", plain: "green"),
+    colored(tab, "tr:has([data-prize=bear]) .shelf-risk"),
+    colored(tab, "tr:has([data-prize=crown]) .shelf-risk"),
+  ]
+}
+
+fn colored(
+  tab: BrowserTab,
+  risk: Str,
+  red: Str = ".danger",
+  amber: Str = ".warning",
+  plain: Str = "plain",
+) -> Text {
+  color = match (tab.count(css(risk + red)), tab.count(css(risk + amber))) {
+    (0, 0) => plain
+    (0, 1) => "amber"
+    (1, 0) => "red"
+    else => panic("{risk} has two colors")
+  }
+
+  "{color} {tab.texts(css(risk)).join("")}"
+}
+
+test "as the shelves fill, each risk goes from red to amber, and is no worry at 5% or less" {
+  tab = open_morning(booth_with(100_00))
+  expect colored_risks(tab) == ["red 51%", "red 45%", "plain 5%"]
+  tab.click("Buy a giant bear")
+  expect colored_risks(tab) == ["red 28%", "red 21%", "amber 6%"]
+  tab.click("Buy a giant bear")
+  expect colored_risks(tab) == ["amber 15%", "amber 7%", "amber 7%"]
+  tab.click("Buy a giant bear")
+  for _ in 0..5 { tab.click("Buy a crown") }
+  expect colored_risks(tab)[0] == "green 3%"
 }

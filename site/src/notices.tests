@@ -1,9 +1,9 @@
 import test_tabs { css, open_tab, role, wait }
 import ./booth { Booth }
-import ./helpers/booths { booth_meeting, hunting_booth }
+import ./helpers/booths { booth_meeting, booth_with, hunting_booth, pier_booth }
 import ./helpers/crowds { for_bear, for_crown, for_sticker, hunters, keen, players, stingy }
 import ./helpers/receipt
-import ./helpers/starts { open_paused, open_running }
+import ./helpers/starts { Save, afternoon_save, day_of, open_paused, open_running, open_save }
 import ./helpers/steps { mute_for_speed, states, till }
 
 with test_tabs
@@ -21,6 +21,30 @@ test "the receipt adds up the day, and the next morning starts from what's left"
   expect tab.is_visible("Day 2 · Village Green") and till(tab) == "$32.88"
   expect tab.is_visible("A school trip will bring 40 visitors.")
   expect tab.value("Stock of crowns") == "3" and tab.value("Stock of stickers") == "17"
+}
+
+test "the largest crowd all play, and get the same receipt by Skip or by the clock" {
+  set_time_limit(120s)
+  (booth, ledger) = (pier_booth(), List.filled(3, day_of(none)))
+  expect open_save(Save { booth, ledger }).is_visible("A public holiday will bring 234 visitors.")
+
+  tab = open_save(
+    Save { ..afternoon_save(booth, players(booth, :crown, 234)), ledger },
+    browser: "b",
+  )
+  if each(false, true) {
+    tab.click("Skip")
+  } else {
+    mute_for_speed(tab)
+    tab.set_frame_rate(4)
+    for press in ["Fast", "Go on"] { tab.click(press) }
+    wait(70s)
+  }
+
+  expect tab.is_visible("Day 4 · Grand Pier") and receipt.heading(tab) == "The shelves held"
+  expect receipt.labels(tab) == ["234 turns", "Prizes won", "Packing up", "Profit"]
+  expect receipt.amounts(tab) == ["$702.00", "−$468.00", "−$5.60", "$228.40"]
+  expect receipt.aside(tab).starts_with("The forecast was") and till(tab) == "$796.40"
 }
 
 test "with two bears on the shelf, a third marble is never in the air" {
@@ -45,6 +69,37 @@ test "sales pause at an empty shelf, until the runner has been" {
   wait(12s)
   expect tab.is_visible("You ran out of crowns")
   expect receipt.amounts(tab) == ["$12.00", "−$8.00", "−$2.00", "−$2.92", "−$0.92"]
+}
+
+test "the receipt names each shelf that was emptied, and adds up the runner's trips" {
+  booth = booth_with(100_00)
+  line = players(booth, :bear, 2) + players(booth, :crown, 4) + players(booth, :sticker, 4)
+  tab = open_paused(booth, line)
+  for (load, cost) in [("1 giant bear", "$40.00"), ("1 crown", "$4.00")] {
+    tab.click("Skip")
+    expect tab.is_visible("A runner can fetch {load} at twice the usual cost.")
+    tab.click("Send the runner for {cost}")
+  }
+
+  tab.click("Skip")
+  expect receipt.heading(tab) == "You ran out of giant bears and crowns"
+  expect receipt.labels(tab) == ["10 turns", "Prizes won", "Runner's extra", "Packing up", "Profit"]
+  expect receipt.amounts(tab) == ["$30.00", "−$48.40", "−$22.00", "−$1.90", "−$42.30"]
+  expect till(tab) == "$84.10"
+}
+
+test "the runner brings only as many as the till can pay for" {
+  // With a full till the runner would bring 7, which is a quarter of two thirds of 39.
+  (cash, load, cost, left) = each((0, 2, "$3.00", "$0.00"), (100_00, 7, "$10.50", "$92.50"))
+  var booth = booth_with(cash)
+  booth.set_stock(:duck, 1)
+  booth.pay(booth.cash - cash)
+  tab = open_paused(booth, players(booth, :duck, 40))
+  tab.click("Skip")
+  expect tab.has_text(role(:alert), "with 39 visitors still to come")
+  expect tab.is_visible("A runner can fetch {load} rubber ducks at twice the usual cost.")
+  tab.click("Send the runner for {cost}")
+  expect tab.is_visible("{load} rubber ducks") and till(tab) == left
 }
 
 test "a booth that can't pay the runner has to pack up" {

@@ -1,11 +1,10 @@
 import test_tabs { BrowserTab, css }
-import ./afternoon { Accounts }
 import ./helpers/booths { hunting_booth, million_booth }
 import ./helpers/crowds { hunters, players }
 import ./helpers/receipt
-import ./helpers/starts { Save, afternoon_save, open_paused, open_save }
+import ./helpers/starts { Save, afternoon_save, day_of, open_paused, open_save }
 import ./helpers/steps { states }
-import ./season { Day, Promise }
+import ./season { Day }
 
 with test_tabs
 
@@ -18,12 +17,6 @@ fn is_champion(tab: BrowserTab) -> Bool {
   }
 
   on_sign
-}
-
-fn day_of(won: Challenge?, takings: Int = 0) -> Day {
-  accounts = Accounts { takings, purse: won?.purse else 0 }
-  promise = Promise { profit: 0, risk: 0 }
-  Day { venue: :grand_pier, promise, accounts, turns: 100, missed: 0, emptied: [], won }
 }
 
 fn all_but(challenge: Challenge?) -> List<Day> {

@@ -3,6 +3,7 @@ import ../board { Peg, min_rows }
 import ../booth { Booth }
 import ../challenges { Challenge }
 import ../prizes { Prize }
+import ../stocking
 
 // The first booth, with this much in the till.
 pub fn booth_with(cash: Int) -> Booth {
@@ -58,6 +59,20 @@ pub fn hunting_booth() -> Booth {
     booth.fit(3, 3, :left_deflector)
   } catch _ {
     panic("the till can pay for two deflectors")
+  }
+
+  booth
+}
+
+// A booth at the Grand Pier that posts One in a Million's odds, and has crowns for the largest crowd.
+// A turn is $3, and its till has $100.
+pub fn pier_booth() -> Booth {
+  var booth = booth_meeting(:one_in_a_million)
+  {
+    stocking.restock(edit booth, [0, 0, 0, 240, 0, 5])
+    booth.pay(booth.cash - 100_00)
+  } catch _ {
+    panic("the till can pay for less stock")
   }
 
   booth

@@ -1,10 +1,11 @@
 // Ways to start from a season that a test has made up.
 import json { Json }
 import test_tabs { BrowserTab, open_blank_tab }
+import ../afternoon { Accounts }
 import ../booth { Booth }
 import ../challenges { Challenge }
 import ../crowd { Visitor }
-import ../season { Day, Phase, Season }
+import ../season { Day, Phase, Promise, Season }
 import ./booths { hunting_booth }
 import ./crowds { crowd_led_by, hunters, served_up_to }
 
@@ -20,6 +21,13 @@ pub fn Save.text(self) -> Text { json.encode(self) }
 
 pub fn Save.season(self) -> Season {
   json.decode<Season>(@text()) catch e { panic("{e}") }
+}
+
+// A line for a made-up ledger, from a day at the Grand Pier on which the shelves held.
+pub fn day_of(won: Challenge?, takings: Int = 0) -> Day {
+  accounts = Accounts { takings, purse: won?.purse else 0 }
+  promise = Promise { profit: 0, risk: 0 }
+  Day { venue: :grand_pier, promise, accounts, turns: 100, missed: 0, emptied: [], won }
 }
 
 // An afternoon with these visitors, at the beat when `served` of them have come by.
