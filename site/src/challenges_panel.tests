@@ -1,4 +1,4 @@
-import test_tabs { css, open_tab, wait }
+import test_tabs { css, open_tab }
 import ./helpers/booths { booth_of, hunting_booth }
 import ./helpers/crowds { hunters }
 import ./helpers/starts { open_morning, open_paused, open_text }
@@ -34,16 +34,6 @@ test "entering, switching and withdrawing are free, and work by keyboard" {
   expect states(tab)[..2] == ["Open", "Entered"]
   tab.click("Withdraw Fair Shares")
   expect states(tab)[..2] == ["Open", "Open"] and till(tab) == "$30.00"
-}
-
-test "the booth opens without meeting its entry, which is then fixed in every tab" {
-  tab = open_morning(booth_of(4), entry: :bear_hunt)
-  other = open_tab("/")
-  other.click("Challenges")
-  expect not other.is_disabled("Enter Fair Shares")
-  tab.click("Open the booth")
-  wait(100ms)
-  expect other.is_disabled("Enter Fair Shares") and other.is_disabled("Withdraw Bear Hunt")
 }
 
 test "a new row keeps the entry, and opens Coronation" {

@@ -1,18 +1,8 @@
 import test_tabs { BrowserTab, css, open_tab, wait }
-import ./booth { Booth }
-import ./helpers/crowds { crowd_led_by, for_sticker, keen, stingy }
-import ./helpers/starts { open_running }
+import ./helpers/starts { open_running_quietly }
 import ./helpers/steps { mute_for_speed }
 
 with test_tabs
-
-// Opens the page on an afternoon that's running, at which the third visitor buys a turn.
-fn open_running_quietly() -> BrowserTab {
-  tab = open_running(Booth(), crowd_led_by([stingy, stingy, keen(:reader, for_sticker)]))
-  mute_for_speed(tab)
-  tab.set_frame_rate(25)
-  tab
-}
 
 fn state_of(tab: BrowserTab) -> List<Text> { tab.texts(css(".till, .news, .shelf > text")) }
 
@@ -79,11 +69,4 @@ test "declining to start over lets the clock go on, and so does a new season's f
   for press in each<List<Str>>(["Cancel"], ["Start again", "Open the booth"]) { tab.click(press) }
   wait(1100ms)
   expect tab.texts(css(".news"))[0].starts_with("2 of 40 have come by")
-}
-
-test "a dialog in one window doesn't hold up another's clock" {
-  tab = open_running_quietly()
-  open_tab("/").click("How to play")
-  wait(1100ms)
-  expect tab.is_visible("2 of 40 have come by, and 0 played.")
 }

@@ -1,7 +1,7 @@
-import test_tabs { css, open_tab, wait }
+import test_tabs { css, open_tab }
 import ./helpers/booths { booth_meeting, booth_of, booth_with }
 import ./helpers/starts { open_morning }
-import ./helpers/steps { mute_for_speed, posted, till }
+import ./helpers/steps { posted, till }
 
 with test_tabs
 
@@ -122,17 +122,4 @@ test "on the largest board, the fullest menus stay in the window, and work by ke
     expect box.x >= 0.0 and box.x + box.width <= F64(width) and box.y + box.height <= 800.0
     tab.press("escape")
   }
-}
-
-test "a menu's odds go quietly when another tab opens the booth" {
-  tab = open_morning(booth_of(4), entry: :bear_hunt)
-  tab.click(each("Row 1, peg 1: Plain peg", "Slot 1: Crown, odds 1/16"))
-  expect tab.count(css(".preview")) > 0
-  other = open_tab("/")
-  mute_for_speed(other)
-  tab.hide()
-  other.click("Open the booth")
-  wait(3s)
-  tab.show()
-  expect tab.count(css(".preview")) == 0 and tab.count(css(".marble")) > 0
 }

@@ -165,22 +165,6 @@ test "a win has its own line on the receipt, and is paid once however often it's
   expect till(tab) == "$85.04" and tab.count(css(".contest")) == 0
 }
 
-test "two tabs that both run a winning afternoon are paid one purse" {
-  set_time_limit(120s)
-  first = open_paused(hunting_booth(), hunters(stickers: 6), entry: :bear_hunt)
-  mute_for_speed(first)
-  second = open_tab("/")
-  for tab in [first, second] {
-    tab.set_frame_rate(4)
-    tab.click("Go on")
-  }
-
-  wait(30s)
-  for tab in [first, second] {
-    expect tab.is_visible("You won Bear Hunt!") and till(tab) == "$85.04"
-  }
-}
-
 test "a turn too few gets no purse, and the entry is still there the next morning" {
   tab = open_paused(hunting_booth(), hunters(stickers: 5), entry: :bear_hunt)
   tab.click("Skip")

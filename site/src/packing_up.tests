@@ -5,15 +5,10 @@ import ./helpers/booths { hunting_booth, million_booth }
 import ./helpers/crowds { crowd_led_by, hunters, players, stingy }
 import ./helpers/receipt
 import ./helpers/starts { late_in_the_hunt, open_morning, open_paused, open_running, open_save }
-import ./helpers/steps { mute_for_speed, states, till }
+import ./helpers/steps { ledger_text, mute_for_speed, states, till }
 import ./prizes { Prize }
 
 with test_tabs
-
-fn ledger(tab: BrowserTab) -> Text {
-  tab.click("Ledger")
-  tab.texts(css(".ledger td")).join(" ")
-}
 
 test "packing up before anyone has come by costs just the usual fee" {
   tab = open_tab("/")
@@ -27,7 +22,8 @@ test "packing up before anyone has come by costs just the usual fee" {
 
   tab.click("Next morning")
   expect tab.is_visible("Day 2 · Village Green") and till(tab) == "$26.78"
-  expect tab.texts(css(".shelf > text")) == shelves and ledger(tab) == "1 Held 51% 0 $23.97 −$3.22"
+  expect tab.texts(css(".shelf > text")) == shelves
+    and ledger_text(tab) == "1 Held 51% 0 $23.97 −$3.22"
 }
 
 test "packing up while ahead wins the purse, once" {
@@ -41,7 +37,7 @@ test "packing up while ahead wins the purse, once" {
         and shown.is_visible("You won Bear Hunt!")
       expect receipt.amounts(shown) == ["$45.00", "−$25.25", "−$1.96", "$20.00", "$37.79"]
       expect receipt.aside(shown).starts_with("12 visitors found the booth shut.")
-      expect till(shown) == "$85.04" and ledger(shown).starts_with("1 Held")
+      expect till(shown) == "$85.04" and ledger_text(shown).starts_with("1 Held")
       expect shown.count(css(".ledger tbody tr")) == 1
     }
   }
@@ -124,20 +120,6 @@ test "the heading goes by what the falling marbles won, and by who was still to 
   expect tab.count(css(".marble")) == 2
   tab.click("Pack up now")
   expect receipt.heading(tab) == expected
-}
-
-test "packing up in one tab ends the afternoon that two are playing" {
-  first = open_save(late_in_the_hunt(stickers: 6))
-  mute_for_speed(first)
-  second = open_tab("/")
-  for tab in [first, second] { tab.click("Go on") }
-  wait(600ms)
-  second.click("Pack up now")
-  wait(10s)
-  for tab in [first, second] {
-    expect receipt.heading(tab) == "You packed up early" and till(tab) == "$85.04"
-    expect ledger(tab).starts_with("1 Held") and tab.count(css(".ledger tbody tr")) == 1
-  }
 }
 
 test "the button is one Tab from Pause, and a second press of the key leaves the receipt up" {

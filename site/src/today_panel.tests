@@ -1,9 +1,9 @@
 import test_tabs { css, open_tab, wait }
 import ./booth { Booth }
 import ./helpers/booths { booth_of, overbuilt_booth_with }
-import ./helpers/crowds { for_bear, for_crown, for_sticker, keen, stingy }
+import ./helpers/crowds { for_crown, for_sticker, keen, stingy }
 import ./helpers/starts { open_morning, open_running }
-import ./helpers/steps { mute_for_speed, till }
+import ./helpers/steps { till }
 
 with test_tabs
 
@@ -114,56 +114,6 @@ test "once the booth is open, nothing about it can be changed" {
   expect tab.is_disabled("Buy a crown") and tab.is_disabled("Stock for a lucky day")
   tab.click("Price and crowd")
   expect tab.is_disabled("Price of a turn")
-}
-
-test "two tabs that both run the afternoon serve each visitor once" {
-  set_time_limit(120s)
-  first = open_running(Booth(), List.filled(6, keen(:reader, for_sticker)))
-  second = open_tab("/")
-  second.click("Go on")
-  wait(9s)
-  for tab in [first, second] {
-    expect tab.texts(css(".tally")) == ["0", "0", "6", "0", "0"] and tab.is_visible("12 stickers")
-
-    // Six turns took $18.00, and packing the $63.90 of stock that was left cost $3.19.
-    expect till(tab) == "$44.81"
-  }
-}
-
-test "Pause holds, though another tab was used to play yesterday's afternoon" {
-  yesterday = open_running(Booth(), [stingy])
-  yesterday.click("Skip")
-  tab = open_tab("/")
-  tab.click("Next morning")
-  tab.click("Open the booth")
-  tab.click("Pause")
-  wait(2s)
-  expect tab.is_visible("0 of 40 have come by, and 0 played.")
-}
-
-test "a tab plays only an afternoon that it was asked to, however the last one ended" {
-  set_time_limit(120s)
-  (visitor, presses) = each(
-    (stingy, "Skip, Next morning"),
-    (keen(:chaser, for_bear), "Skip, Pack up early, Next morning, Buy a giant bear"),
-    (stingy, "Start over, Start again"),
-  )
-
-  earlier = open_running(Booth(), List.filled(3, visitor))
-  mute_for_speed(earlier)
-  tab = open_tab("/")
-  is_hidden = each(false, true)
-  ender = if is_hidden or each(false, true) { tab } else { earlier }
-  if is_hidden { earlier.hide() }
-  for press in presses.split_text(", ") { ender.click(press) }
-  tab.click("Open the booth")
-  tab.click("Pause")
-  if is_hidden { earlier.show() }
-  wait(1100ms)
-  expect earlier.is_visible("0 of 40 have come by, and 0 played.")
-  earlier.click("Go on")
-  wait(600ms)
-  expect tab.texts(css(".news"))[0].starts_with("1 of 40 have come by")
 }
 
 test "each new season has luck of its own" {

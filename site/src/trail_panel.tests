@@ -1,4 +1,4 @@
-import test_tabs { css, open_tab, wait }
+import test_tabs { css, open_tab }
 import ./helpers/booths { bare_booth_with, booth_with }
 import ./helpers/crowds { keen }
 import ./helpers/receipt
@@ -30,18 +30,6 @@ test "a row that would leave less than a sticker's price is refused, and the pag
   tab.click("Add a row for $40")
   tab.click("Buy the row")
   expect tab.has_text(css(".toast"), "nothing to buy a prize with") and till(tab) == "$40.09"
-}
-
-test "two tabs that are asked about the same row buy it once" {
-  first = open_morning(booth_with(500_00))
-  second = open_tab("/")
-  for tab in [first, second] { tab.click("Add a row for $40") }
-  for tab in [first, second] {
-    tab.click("Buy the row")
-    wait(100ms)
-  }
-
-  expect till(first) == "$460.00" and till(second) == "$460.00"
 }
 
 test "a rich afternoon at the pier, with shelves that hold, is Best in Show" {

@@ -1,17 +1,144 @@
-// Two windows that save at the same instant. Chromium gives each its own copy of the storage, and
-// passes the saves between them a moment later. So each is in a browser of its own here, and the
-// test says when they hear of each other.
+// The game in two windows. In the first tests, each hears of the other's saves at once.
 import random
-import test_tabs { BrowserTab, becomes_true, css, role, wait }
+import test_tabs { BrowserTab, becomes_true, css, open_tab, role, wait }
 import ./afternoon { Afternoon }
 import ./booth { Booth }
-import ./helpers/crowds { players, stingy }
+import ./helpers/booths { booth_of, booth_with, hunting_booth }
+import ./helpers/crowds { for_bear, for_sticker, hunters, keen, players, stingy }
 import ./helpers/receipt
-import ./helpers/starts { Save, late_in_the_hunt, open_save }
-import ./helpers/steps { mute_for_speed, till }
+import ./helpers/starts {
+  Save, late_in_the_hunt, open_morning, open_paused, open_running, open_running_quietly, open_save,
+}
+import ./helpers/steps { ledger_text, mute_for_speed, till }
 import ./prizes { Prize }
 
 with test_tabs
+
+test "two tabs that both run the afternoon serve each visitor once" {
+  set_time_limit(120s)
+  first = open_running(Booth(), List.filled(6, keen(:reader, for_sticker)))
+  second = open_tab("/")
+  second.click("Go on")
+  wait(9s)
+  for tab in [first, second] {
+    expect tab.texts(css(".tally")) == ["0", "0", "6", "0", "0"] and tab.is_visible("12 stickers")
+
+    // Six turns took $18.00, and packing the $63.90 of stock that was left cost $3.19.
+    expect till(tab) == "$44.81"
+  }
+}
+
+test "two tabs that both run a winning afternoon are paid one purse" {
+  set_time_limit(120s)
+  first = open_paused(hunting_booth(), hunters(stickers: 6), entry: :bear_hunt)
+  mute_for_speed(first)
+  second = open_tab("/")
+  for tab in [first, second] {
+    tab.set_frame_rate(4)
+    tab.click("Go on")
+  }
+
+  wait(30s)
+  for tab in [first, second] {
+    expect tab.is_visible("You won Bear Hunt!") and till(tab) == "$85.04"
+  }
+}
+
+test "packing up in one tab ends the afternoon that two are playing" {
+  first = open_save(late_in_the_hunt(stickers: 6))
+  mute_for_speed(first)
+  second = open_tab("/")
+  for tab in [first, second] { tab.click("Go on") }
+  wait(600ms)
+  second.click("Pack up now")
+  wait(10s)
+  for tab in [first, second] {
+    expect receipt.heading(tab) == "You packed up early" and till(tab) == "$85.04"
+    expect ledger_text(tab).starts_with("1 Held") and tab.count(css(".ledger tbody tr")) == 1
+  }
+}
+
+test "Pause holds, though another tab was used to play yesterday's afternoon" {
+  yesterday = open_running(Booth(), [stingy])
+  yesterday.click("Skip")
+  tab = open_tab("/")
+  tab.click("Next morning")
+  tab.click("Open the booth")
+  tab.click("Pause")
+  wait(2s)
+  expect tab.is_visible("0 of 40 have come by, and 0 played.")
+}
+
+test "a tab plays only an afternoon that it was asked to, however the last one ended" {
+  set_time_limit(120s)
+  (visitor, presses) = each(
+    (stingy, "Skip, Next morning"),
+    (keen(:chaser, for_bear), "Skip, Pack up early, Next morning, Buy a giant bear"),
+    (stingy, "Start over, Start again"),
+  )
+
+  earlier = open_running(Booth(), List.filled(3, visitor))
+  mute_for_speed(earlier)
+  tab = open_tab("/")
+  is_hidden = each(false, true)
+  ender = if is_hidden or each(false, true) { tab } else { earlier }
+  if is_hidden { earlier.hide() }
+  for press in presses.split_text(", ") { ender.click(press) }
+  tab.click("Open the booth")
+  tab.click("Pause")
+  if is_hidden { earlier.show() }
+  wait(1100ms)
+  expect earlier.is_visible("0 of 40 have come by, and 0 played.")
+  earlier.click("Go on")
+  wait(600ms)
+  expect tab.texts(css(".news"))[0].starts_with("1 of 40 have come by")
+}
+
+test "a dialog in one window doesn't hold up another's clock" {
+  tab = open_running_quietly()
+  open_tab("/").click("How to play")
+  wait(1100ms)
+  expect tab.is_visible("2 of 40 have come by, and 0 played.")
+}
+
+test "two tabs that are asked about the same row buy it once" {
+  first = open_morning(booth_with(500_00))
+  second = open_tab("/")
+  for tab in [first, second] { tab.click("Add a row for $40") }
+  for tab in [first, second] {
+    tab.click("Buy the row")
+    wait(100ms)
+  }
+
+  expect till(first) == "$460.00" and till(second) == "$460.00"
+}
+
+test "the booth opens without meeting its entry, which is then fixed in every tab" {
+  tab = open_morning(booth_of(4), entry: :bear_hunt)
+  other = open_tab("/")
+  other.click("Challenges")
+  expect not other.is_disabled("Enter Fair Shares")
+  tab.click("Open the booth")
+  wait(100ms)
+  expect other.is_disabled("Enter Fair Shares") and other.is_disabled("Withdraw Bear Hunt")
+}
+
+test "a menu's odds go quietly when another tab opens the booth" {
+  tab = open_morning(booth_of(4), entry: :bear_hunt)
+  tab.click(each("Row 1, peg 1: Plain peg", "Slot 1: Crown, odds 1/16"))
+  expect tab.count(css(".preview")) > 0
+  other = open_tab("/")
+  mute_for_speed(other)
+  tab.hide()
+  other.click("Open the booth")
+  wait(3s)
+  tab.show()
+  expect tab.count(css(".preview")) == 0 and tab.count(css(".marble")) > 0
+}
+
+// In the rest, two windows save at the same instant. Chromium gives each its own copy of the
+// storage, and passes the saves between them a moment later. So each is in a browser of its own
+// here, and the test says when they hear of each other.
 
 // `shared` is what was in the storage when they last heard of each other.
 data Windows { first: BrowserTab, second: BrowserTab, shared: Map<Text, Text> }

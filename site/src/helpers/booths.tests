@@ -64,8 +64,8 @@ pub fn hunting_booth() -> Booth {
   booth
 }
 
-// A booth at the Grand Pier that posts One in a Million's odds, and has crowns for the largest crowd.
-// A turn is $3, and its till has $100.
+// A booth at the Grand Pier that posts One in a Million's odds, and has crowns for the largest
+// crowd. A turn is $3, and its till has $100.
 pub fn pier_booth() -> Booth {
   var booth = booth_meeting(:one_in_a_million)
   {

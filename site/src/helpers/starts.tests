@@ -7,7 +7,8 @@ import ../challenges { Challenge }
 import ../crowd { Visitor }
 import ../season { Day, Phase, Promise, Season }
 import ./booths { hunting_booth }
-import ./crowds { crowd_led_by, hunters, served_up_to }
+import ./crowds { crowd_led_by, for_sticker, hunters, keen, served_up_to, stingy }
+import ./steps { mute_for_speed }
 
 // A season as it's saved. Unlike a Season, any test can build one, even one that breaks the rules.
 pub data Save is Json {
@@ -75,5 +76,13 @@ pub fn open_paused(
 pub fn open_running(booth: Booth, line: List<Visitor>) -> BrowserTab {
   tab = open_paused(booth, line)
   tab.click("Go on")
+  tab
+}
+
+// A muted afternoon of 40 visitors, of whom only the third buys a turn.
+pub fn open_running_quietly() -> BrowserTab {
+  tab = open_running(Booth(), crowd_led_by([stingy, stingy, keen(:reader, for_sticker)]))
+  mute_for_speed(tab)
+  tab.set_frame_rate(25)
   tab
 }

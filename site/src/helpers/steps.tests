@@ -27,3 +27,9 @@ pub fn states(tab: BrowserTab) -> List<Text> {
   tab.click("Challenges")
   tab.texts(css(".state"))
 }
+
+// The ledger's cells, from the latest day back.
+pub fn ledger_text(tab: BrowserTab) -> Text {
+  tab.click("Ledger")
+  tab.texts(css(".ledger td")).join(" ")
+}
