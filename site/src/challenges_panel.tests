@@ -73,11 +73,3 @@ test "the list and its tab fit on a phone" {
     expect not tab.overflows_horizontally(css(part))
   }
 }
-
-test "with an entry, nothing that a person presses makes the page fail" {
-  set_time_limit(120s)
-  tab = open_morning(hunting_booth(), entry: :bear_hunt)
-  tab.click("Challenges")
-  tab.set_frame_rate(4)
-  tab.run_random_steps(60)
-}

@@ -1,10 +1,34 @@
 import test_tabs { BrowserTab, css, open_tab, wait }
-import ./helpers/starts { open_running_quietly }
-import ./helpers/steps { mute_for_speed }
+import ./booth { Booth }
+import ./helpers/crowds { for_crown, keen, stingy }
+import ./helpers/starts { open_running, open_running_quietly }
+import ./helpers/steps { mute_for_speed, till }
 
 with test_tabs
 
 fn state_of(tab: BrowserTab) -> List<Text> { tab.texts(css(".till, .news, .shelf > text")) }
+
+test "pausing stops the afternoon, and Fast runs it at three times the pace" {
+  tab = open_running(Booth(), List.filled(30, stingy))
+  wait(1100ms)
+  tab.click("Pause")
+  wait(10s)
+  expect tab.is_visible("2 of 30 have come by, and 0 played.")
+  tab.click("Fast")
+  tab.click("Go on")
+  wait(1s)
+  expect tab.is_visible("8 of 30 have come by, and 0 played.")
+}
+
+test "a reload keeps the marbles that are falling, and waits" {
+  tab = open_running(Booth(), [keen(:reader, for_crown)])
+  wait(1s)
+  tab.reload()
+  wait(10s)
+  expect tab.count(css(".marble")) == 1 and till(tab) == "$33.00"
+  tab.click("Skip")
+  expect tab.is_visible("3 crowns") and tab.count(css(".marble")) == 0
+}
 
 test "Fast lasts from one day to the next, but a reload turns it off and pauses" {
   tab = open_tab("/")

@@ -8,6 +8,9 @@ with test_tabs
 const too_dear = "There isn't enough in the till."
 const not_a_count = "A shelf holds a whole number from 0 to 999."
 
+// The windows in which the buttons' places are measured.
+const widths: List<Int> = [320, 360, 390, 440, 460, 480, 576, 580, 768, 1000, 1280, 1920]
+
 fn open_quietly() -> BrowserTab {
   tab = open_tab("/")
   mute_for_speed(tab)
@@ -16,6 +19,27 @@ fn open_quietly() -> BrowserTab {
 
 fn is_open(tab: BrowserTab) -> Bool {
   tab.is_visible("Pack up now") and tab.count(css(".notice")) == 0
+}
+
+test "the booth won't open without a prize that could be won" {
+  tab = open_tab("/")
+  expect tab.is_visible("A sunny afternoon will bring 40 visitors.")
+  tab.click("Slot 3: Sticker, odds 3/8")
+  tab.click("Tin robot")
+  expect tab.is_visible("You can't open until you have tin robots in stock.")
+  expect tab.is_disabled("Open the booth")
+  tab.click("Buy a tin robot")
+  expect not tab.is_disabled("Open the booth")
+}
+
+test "once the booth is open, nothing about it can be changed" {
+  tab = open_tab("/")
+  expect tab.count(css(".fitting")) == 15
+  tab.click("Open the booth")
+  expect tab.count(css(".fitting")) == 0 and tab.is_focused("Pause")
+  expect tab.is_disabled("Buy a crown") and tab.is_disabled("Stock for a lucky day")
+  tab.click("Price and crowd")
+  expect tab.is_disabled("Price of a turn")
 }
 
 test "a click that gets a typed count refused leaves the booth shut, and the next opens it" {
@@ -85,6 +109,17 @@ test "a press that's let go elsewhere doesn't cost the next one" {
   expect is_open(tab)
 }
 
+test "a double click anywhere on Open the booth leaves the booth open" {
+  set_time_limit(120s)
+  tab = open_quietly()
+  tab.resize(each(1280, 390), 800)
+
+  // These are its left, middle and right.
+  tab.point_at("Open the booth", each(10.0, 90.0, 170.0), 25.0)
+  tab.double_click("Open the booth")
+  expect is_open(tab)
+}
+
 test "a second press on the same spot, however slow, neither skips nor packs up" {
   set_time_limit(120s)
   width = each(390, 320, 768, 1280)
@@ -113,8 +148,7 @@ fn start_over(tab: BrowserTab) {
 // The page scrolls if the focus goes out of sight, and a warning goes at the first save.
 test "nothing that ends the afternoon comes up where Open the booth was, wherever that is" {
   set_time_limit(120s)
-  (width, has_warning) =
-    (each(320, 360, 390, 480, 576, 580, 768, 1000, 1280, 1920), each(false, true))
+  (width, has_warning) = (widths[each(0..widths.size)], each(false, true))
   tab = open_text("\{}")
   mute_for_speed(tab)
   tab.resize(width, 1200)
@@ -135,6 +169,26 @@ test "nothing that ends the afternoon comes up where Open the booth was, whereve
     for label in ["Skip", "Pack up now"] { expect not tab.bounding_box(label).overlaps(button) }
     expect not tab.overflows_horizontally(css(".today"))
     start_over(tab)
+  }
+}
+
+// A slow double click counts as two presses.
+test "Pack up now fits beside Skip at any width, and is never where Open the booth was" {
+  set_time_limit(120s)
+  tab = open_tab("/")
+  var places = List<BoundingBox>()
+  for width in widths {
+    tab.resize(width, 1200)
+    places.push(tab.bounding_box("Open the booth"))
+  }
+
+  tab.click("Open the booth")
+  tab.click("Pause")
+  for index, width in widths {
+    tab.resize(width, 1200)
+    place = tab.bounding_box("Pack up now")
+    expect not place.overlaps(places[index]) and place.y == tab.bounding_box("Skip").y
+    expect not tab.overflows_horizontally(css(".today"))
   }
 }
 

@@ -1,5 +1,5 @@
 // Pack up now, as the owner sees it on the page.
-import test_tabs { BoundingBox, BrowserTab, css, open_tab, wait }
+import test_tabs { css, open_tab, wait }
 import ./booth { Booth }
 import ./helpers/booths { hunting_booth, million_booth }
 import ./helpers/crowds { crowd_led_by, hunters, players, stingy }
@@ -132,39 +132,6 @@ test "the button is one Tab from Pause, and a second press of the key leaves the
   expect receipt.heading(tab) == "You packed up early"
   tab.press("tab")
   expect tab.is_focused("Next morning")
-}
-
-test "a double click anywhere on Open the booth leaves the booth open" {
-  set_time_limit(120s)
-  tab = open_tab("/")
-  mute_for_speed(tab)
-  tab.resize(each(1280, 390), 800)
-
-  // These are its left, middle and right.
-  tab.point_at("Open the booth", each(10.0, 90.0, 170.0), 25.0)
-  tab.double_click("Open the booth")
-  expect tab.is_visible("Pack up now") and tab.count(css(".notice")) == 0
-}
-
-// A slow double click counts as two presses.
-test "the button fits at any width, and is never where Open the booth was" {
-  set_time_limit(120s)
-  tab = open_tab("/")
-  widths = [360, 390, 440, 460, 576, 580, 768, 1000, 1280, 1920]
-  var places = List<BoundingBox>()
-  for width in widths {
-    tab.resize(width, 1200)
-    places.push(tab.bounding_box("Open the booth"))
-  }
-
-  tab.click("Open the booth")
-  tab.click("Pause")
-  for index, width in widths {
-    tab.resize(width, 1200)
-    place = tab.bounding_box("Pack up now")
-    expect not place.overlaps(places[index]) and place.y == tab.bounding_box("Skip").y
-    expect not tab.overflows_horizontally(css(".today"))
-  }
 }
 
 test "a double click on the button doesn't throw the receipt away" {

@@ -109,3 +109,14 @@ test "an owner whose money is in the pegs is reminded that they can go back" {
   tab.click("Stock for a lucky day")
   expect tab.has_text(css(".toast"), "cheaper prizes, or sending back a deflector or a ramp.")
 }
+
+test "the longest fractions fit on a phone" {
+  var booth = booth_with(2000_00)
+  for _ in 0..6 { booth.add_row() }
+  for row in 0..10 { booth.fit(row, row, :left_deflector) }
+  tab = open_morning(booth)
+  tab.resize(390, 800)
+  expect tab.texts(css(".odds b"))[0] == "1/1048576"
+  expect not tab.overflows_horizontally(css("html"))
+  expect not tab.overflows_horizontally(css(".plain-table"))
+}

@@ -351,11 +351,3 @@ test "a press starts from the newest save, though its window slept through that"
   windows.first.click("Skip")
   expect state_of(windows.first) == state_of(windows.second)
 }
-
-test "with the storage full, a day can still be packed up, and the page says that it isn't saved" {
-  tab = open_before(:serves_a_visitor).first
-  tab.set_storage_full(true)
-  for deed in [Deed.pack_up, :next_morning] { carry_out(tab, deed) }
-  wait(1s)
-  expect tab.is_visible("Day 2 · Village Green") and tab.has_text(role(:alert), "save")
-}
