@@ -260,6 +260,13 @@ pub fn Afternoon.play_out(edit self) {
   }
 }
 
+// A whole afternoon at this booth, up to its last visitor or its first bare shelf.
+pub fn played_out(booth: Booth, take line: List<Visitor>) -> Afternoon {
+  var afternoon = Afternoon(booth, line)
+  afternoon.play_out()
+  afternoon
+}
+
 // At most, each visitor has still to step up, and each marble to land.
 spec fn Afternoon.moves_left(self) -> Int { 2 * @to_come() + @booth.falling.size }
 

@@ -4,12 +4,6 @@ import ./crowd { Occasion }
 import ./helpers/booths { booth_of }
 import ./helpers/crowds { for_bear, for_crown, for_sticker, keen, stingy }
 
-fn played_out(line: List<Visitor>) -> Afternoon {
-  var afternoon = Afternoon(Booth(), line)
-  afternoon.play_out()
-  afternoon
-}
-
 test "a marble lands five beats after it's sold" {
   var afternoon = Afternoon(Booth(), [keen(:reader, for_crown)])
   for _ in 0..5 { afternoon.step() }
@@ -19,7 +13,8 @@ test "a marble lands five beats after it's sold" {
 }
 
 test "the profit is the takings, less the prizes and packing up" {
-  var afternoon = played_out([keen(:reader, for_crown), stingy, keen(:chaser, for_sticker)])
+  var afternoon =
+    played_out(Booth(), [keen(:reader, for_crown), stingy, keen(:chaser, for_sticker)])
   afternoon.pack_up()
 
   // What's left cost 1.70 + 4.20 + 10.50 + 6.00 + 40.00, and 5% of that is 3.12.
@@ -28,13 +23,14 @@ test "the profit is the takings, less the prizes and packing up" {
 }
 
 test "a crown tempts the four visitors who come next after it lands" {
-  afternoon = played_out([keen(:reader, for_crown)] + List.filled(12, keen(:follower, for_sticker)))
+  afternoon =
+    played_out(Booth(), [keen(:reader, for_crown)] + List.filled(12, keen(:follower, for_sticker)))
   expect afternoon.wins.map(win => win.player) == [0, 5, 6, 7, 8]
 }
 
 test "a crown doesn't cut short a bear's parade" {
   line = [keen(:reader, for_bear), keen(:reader, for_crown)]
-  afternoon = played_out(line + List.filled(10, keen(:follower, for_sticker)))
+  afternoon = played_out(Booth(), line + List.filled(10, keen(:follower, for_sticker)))
   expect afternoon.parade == Parade { player: 0, prize: :bear, audience: 33 }
 }
 
@@ -47,7 +43,8 @@ test "a visitor who is held at the counter isn't lost" {
 }
 
 test "a bare shelf stalls the afternoon until the runner fills it" {
-  var afternoon = played_out(List.filled(2, keen(:chaser, for_bear)) + [keen(:reader, for_crown)])
+  var afternoon =
+    played_out(Booth(), List.filled(2, keen(:chaser, for_bear)) + [keen(:reader, for_crown)])
   expect afternoon.is_stalled() and afternoon.emptied == [:bear] and afternoon.served == 2
 
   // The till has $36, and a rushed bear is $40.
@@ -55,7 +52,7 @@ test "a bare shelf stalls the afternoon until the runner fills it" {
   afternoon.send_runner(:bear)
   expect afternoon.is_stalled() and afternoon.booth.cash == 36_00
 
-  afternoon = played_out(List.filled(30, keen(:reader, for_crown)))
+  afternoon = played_out(Booth(), List.filled(30, keen(:reader, for_crown)))
   expect afternoon.is_stalled() and afternoon.served == 4
 
   // Two thirds of 26 visitors, at 1 in 16, is just over one crown.
@@ -66,7 +63,7 @@ test "a bare shelf stalls the afternoon until the runner fills it" {
 }
 
 test "the last marble can empty a shelf without stalling anything" {
-  afternoon = played_out(List.filled(2, keen(:chaser, for_bear)))
+  afternoon = played_out(Booth(), List.filled(2, keen(:chaser, for_bear)))
   expect afternoon.is_over() and not afternoon.is_stalled() and afternoon.emptied == [:bear]
 }
 

@@ -1,7 +1,7 @@
 // The forecast plays the coming afternoon many times over, by the same rules as the real one, and
 // with a different crowd each time.
 import random
-import ./afternoon { Afternoon }
+import ./afternoon { played_out }
 import ./booth { Booth }
 import ./challenges { Challenge }
 import ./crowd { Occasion, Visitor }
@@ -30,8 +30,7 @@ pub fn Forecast.new(booth: Booth, occasion: Occasion, entry: Challenge? = none) 
 }
 
 fn rehearse(booth: Booth, take line: List<Visitor>, entry: Challenge?) -> Outcome {
-  var afternoon = Afternoon(booth, line)
-  afternoon.play_out()
+  var afternoon = played_out(booth, line)
   won = judge.settle(edit afternoon, entry)
   Outcome {
     profit: afternoon.accounts.profit(),

@@ -102,13 +102,7 @@ pub fn open() {
 
 pub fn step() { save(it => it.step()) }
 
-// Jumps to closing time, or to the moment when a shelf is emptied.
-pub fn skip_ahead() {
-  press(it => {
-    it.play_out()
-    it.step()
-  })
-}
+pub fn skip_ahead() { press(it => it.skip_ahead()) }
 
 pub fn send_runner(prize: Prize) {
   press(it => it.send_runner(prize)) catch refusal { explain(refusal) }

@@ -1,14 +1,7 @@
-import ./afternoon { Accounts }
+import ./afternoon { Accounts, played_out }
 import ./booth { Booth }
-import ./crowd { Visitor }
 import ./helpers/booths { booth_meeting, hunting_booth }
 import ./helpers/crowds { hunters, players }
-
-fn played_out(booth: Booth, line: List<Visitor>) -> Afternoon {
-  var afternoon = Afternoon(booth, line)
-  afternoon.play_out()
-  afternoon
-}
 
 test "fifteen turns at the hunting booth win the purse, and fourteen don't" {
   var afternoon = played_out(hunting_booth(), hunters(stickers: 6))

@@ -321,6 +321,17 @@ pub fn Season.play_out(edit self) {
   if edit @phase is :open(afternoon) { afternoon.play_out() }
 }
 
+// Jumps to the receipt, or to the moment when a shelf is emptied.
+pub fn Season.skip_ahead(edit self) {
+  // The owner never has to press Skip twice to get there.
+  claim if @phase is :open(afternoon) { afternoon.is_stalled() }
+
+  @play_out()
+
+  // Playing out leaves the booth open, even once everyone has gone home.
+  if @phase is :open(afternoon) and afternoon.is_over() { @close() }
+}
+
 pub fn Season.send_runner(edit self, prize: Prize) {
   claim succeeds
 

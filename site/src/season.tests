@@ -2,8 +2,7 @@ import ./board { max_rows, min_rows }
 import ./crowd { Visitor }
 import ./helpers/booths { bare_booth_with, booth_meeting, booth_of, hunting_booth }
 import ./helpers/crowds { hunters, is_about, players, served_up_to, stingy }
-
-const promise = Promise { profit: 10_00, risk: 25 }
+import ./helpers/moves { Move, make, promise }
 
 fn assets(booth: Booth) -> Int { booth.cash + booth.stock_value() }
 
@@ -90,51 +89,32 @@ test "a season reads back as it was saved, at any beat" (seed: u64, beats: u8) {
   expect json.try_decode<Season>(json.encode(season)) == season
 }
 
-type Move =
-  | change(Change)
-  | enter(Challenge?)
-  | open(u8)
-  | beats(u8)
-  | skip
-  | runner(Prize)
-  | close
-  | next_morning
+test "Skip ends where the clock would" (seed: u64) {
+  var skipped = Season { booth: each(Booth(), booth_meeting(:bear_hunt)) }
+  skipped.open(seed, promise)
+  var watched = copy skipped
+  skipped.skip_ahead()
+  while watched.phase is :open(today) and not today.is_stalled() { watched.step() }
+  expect skipped == watched
+}
+
+// Starting over would throw away the ledger that these tests add up.
+type MoveInSeason = Move where it != :start_over
 
 // A save that breaks a claim is thrown away, so no real game may ever come to one.
-test "whatever the owner does, the season can be saved, and no cent is lost" (moves: List<Move>) {
+test "whatever the owner does, the season can be saved, and no cent is lost" (
+  moves: List<MoveInSeason>,
+) {
   var season = Season { booth: booth_of(min_rows) }
   started_with = assets(season.booth)
   for move in moves {
-    _ = make(edit season, move) catch _ {}
+    make(edit season, move)
     expect json.try_decode<Season>(json.encode(season)) == season
     booth = season.booth
     earned = season.ledger[..season.day() - 1].sum(day => day.accounts.profit())
     rows = Venue.all[..booth.board.rows() - min_rows + 1].sum(venue => venue.cost)
     pegs = booth.board.pegs.sum(row => row.sum(peg => peg.cost))
     expect assets(booth) == started_with + earned - rows - pegs
-  }
-}
-
-fn make(edit season: Season, move: Move) {
-  match move {
-    :change(change) => season.prepare(on_board(change, season.booth.board.rows()))
-    :enter(entry) => season.enter(entry)
-    :open(seed) => season.open(seed, promise)
-    :beats(count) => for _ in 0..count { season.step() }
-    :skip => season.play_out()
-    :runner(prize) => season.send_runner(prize)
-    :close => season.close()
-    :next_morning => season.next_morning()
-  }
-}
-
-// The page has buttons only for the pegs and slots that there are.
-fn on_board(change: Change, rows: Int) -> Change {
-  match change {
-    :fit(row, column, peg) =>
-      :fit(row.floor_mod(rows), column.floor_mod(row.floor_mod(rows) + 1), peg)
-    :offer(slot, prize) => :offer(slot.floor_mod(rows + 1), prize)
-    else => change
   }
 }
 
@@ -261,19 +241,21 @@ test "a challenge that has been won can't be entered again, and pays no second p
 test "an entry changes nothing about the stock that's bought, or the afternoon" (seed: u64) {
   var plain = Season { booth: hunting_booth() }
   var entered = Season { ..plain, entry: :bear_hunt }
-  for move in [Move.change(:stock_for_a_lucky_day), :open(u8.wrap(seed)), :skip] {
+  for move in [Move.change(:stock_for_a_lucky_day), :open(seed), :play_out] {
     make(edit plain, move)
     make(edit entered, move)
     expect entered == Season { ..plain, entry: :bear_hunt }
   }
 }
 
-test "however the owner goes on from a winning booth, the purse comes once" (moves: List<Move>) {
+test "however the owner goes on from a winning booth, the purse comes once" (
+  moves: List<MoveInSeason>,
+) {
   var season = Season { booth: booth_meeting(:bear_hunt), entry: :bear_hunt }
   season.prepare(:price(25))
   started_with = assets(season.booth) + season.booth.board.value()
-  for move in [Move.open(1), :skip, :close] + moves {
-    _ = make(edit season, move) catch _ {}
+  for move in [Move.open(1), :play_out, :close] + moves {
+    make(edit season, move)
     expect json.try_decode<Season>(json.encode(season)) == season
     expect season.ledger.sum(day => day.accounts.purse)
       == if season.ledger.is_empty() { 0 } else { 20_00 }

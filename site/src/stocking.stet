@@ -1,6 +1,6 @@
 // Suggests how much of each prize to buy.
 import random
-import ./afternoon { Afternoon, beats_to_fall }
+import ./afternoon { beats_to_fall, played_out }
 import ./booth { Booth, shelf_size }
 import ./crowd { Occasion, Visitor }
 import ./odds
@@ -152,12 +152,6 @@ fn trials_with(on_trial: Spares, take booth: Booth, crowds: [List<Visitor>]) -> 
 // How many of these crowds empty none of the booth's shelves.
 fn outlasts(booth: Booth, crowds: [List<Visitor>]) -> Int {
   crowds.count(line => played_out(booth, line).emptied.is_empty())
-}
-
-fn played_out(booth: Booth, line: List<Visitor>) -> Afternoon {
-  var afternoon = Afternoon(booth, line)
-  afternoon.play_out()
-  afternoon
 }
 
 fn lucky_spares(trials: [Trial]) -> Spares {
