@@ -1,6 +1,7 @@
 // Plays the afternoon in real time.
 import ./crowd { Visitor }
 import ./game
+import ./saving
 import ./sound
 import ./tune
 
@@ -51,7 +52,7 @@ task tick {
 
 fn play_beat() {
   earlier_wins = game.today?.wins.size else 0
-  game.step()
+  saving.beat()
   today = game.today else return
   cheers = today.wins[min(earlier_wins, today.wins.size)..].flat_map(win => tune.cheer(win.prize))
   sound.play(tune.rattle(today) + cheers, @beat_length / 1000.0)

@@ -9,13 +9,14 @@ import ./money { dollars, short_dollars }
 import ./prize_art { PrizeIcon }
 import ./prizes { Prize, names_of }
 import ./rosettes { RosetteArt }
+import ./saving
 import ./season { Day, winning_profit }
 
 // A card takes the focus and not its buttons, so that a key meant for Pause chooses nothing.
 pub view Notice() {
   match game.season.phase {
     // This goes at the first save, so anywhere else it would move the page under that press.
-    :morning if game.is_save_unreadable => <p class="lost-save" role="alert">
+    :morning if saving.is_unreadable => <p class="lost-save" role="alert">
       "Your saved season couldn't be read, so this is a new one."
     </p>
     :open(today) if today.is_stalled() => {

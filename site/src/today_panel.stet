@@ -6,6 +6,7 @@ import ./game
 import ./prizes { Prize, names_of }
 import ./room { Room }
 import ./shelves_panel
+import ./warnings
 
 pub view TodayPanel() {
   <section id="today" class="panel today" aria-label="Today" tabindex="-1">
@@ -55,7 +56,7 @@ view Prospects() {
   if @missing.is_empty() {
     "{game.occasion.label} will bring {game.occasion.visitors(game.booth)} visitors."
   } else if game.booth.is_stuck() {
-    <strong class="danger">{game.stuck_news}</strong>
+    <strong class="danger">{warnings.stuck}</strong>
   } else {
     <strong class="danger">{need_for(@missing)}</strong>
   }
