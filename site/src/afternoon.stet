@@ -1,5 +1,6 @@
 // An afternoon at the booth. It goes in beats, and in each one a marble may land and a visitor may
 // step up. Nothing here is left to chance, since all the luck came with the visitors.
+import fnv
 import json { Json }
 import ./booth { Booth, Count, Marble, Refusal, shelf_size }
 import ./crowd { Appeal, Visitor }
@@ -106,6 +107,14 @@ pub fn Afternoon.new(booth: Booth, take line: List<Visitor>) -> Afternoon {
 
   Afternoon { booth, line, appeal: crowd.appeal_of(booth) }
 }
+
+// Whether they're one afternoon, though maybe at different beats. An afternoon is known by its
+// crowd, which is drawn afresh for each and never changes.
+pub fn Afternoon.is_same_as(self, other: Afternoon) -> Bool { @line == other.line }
+
+// A hash of what `is_same_as` compares, to know an afternoon by once it's no longer kept. These are
+// saved, so the hash can't change.
+pub fn Afternoon.mark(self) -> u64 { fnv.hash_64(json.encode(@line).bytes) }
 
 // Whether it has this booth's pegs, prizes and price.
 pub fn Afternoon.has_terms_of(self, booth: Booth) -> Bool {

@@ -123,3 +123,11 @@ test "skipping ahead gives the same afternoon as watching every beat" (seed: u32
   skipped.play_out()
   expect skipped == watched
 }
+
+test "an afternoon is the same one at every beat, and another crowd's isn't" {
+  line = [keen(:reader, for_crown), stingy]
+  (opened, over) = (Afternoon(Booth(), line), played_out(Booth(), line))
+  other = Afternoon(Booth(), line.reversed())
+  expect over.is_same_as(opened) and over.mark() == opened.mark()
+  expect not other.is_same_as(opened) and other.mark() != opened.mark()
+}

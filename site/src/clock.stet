@@ -1,5 +1,5 @@
 // Plays the afternoon in real time.
-import ./crowd { Visitor }
+import ./afternoon { Afternoon }
 import ./game
 import ./saving
 import ./sound
@@ -7,11 +7,13 @@ import ./tune
 
 const beat_ms = 480.0
 
-// The crowd of the afternoon that this window was told to play. Being told lasts for just that one,
-// since another window may open the next.
-var playing_to: List<Visitor>? = none
+// The afternoon that this window was told to play, as it was then. Being told lasts for just that
+// one, since another window may open the next.
+var told_to_play: Afternoon? = none
 
-pub live is_paused = @playing_to is none or @playing_to != game.today?.line
+pub live is_paused =
+  not (@told_to_play is some(told) and game.today is some(today) and today.is_same_as(told))
+
 pub var is_fast = false
 
 // A dialog puts Pause out of reach, so the clock waits behind one.
@@ -26,7 +28,7 @@ pub live is_ticking =
   not @is_paused and not @is_held and game.season.phase is :open(today) and not today.is_stalled()
 
 pub fn set_paused(is_now_paused: Bool) {
-  @playing_to = if is_now_paused { none } else { game.today?.line }
+  @told_to_play = if is_now_paused { none } else { game.today }
 }
 
 pub fn set_held(is_now_held: Bool) { @is_held = is_now_held }

@@ -1,6 +1,5 @@
-// What one window knows of the season. A browser has no lock on its storage, so a window's clock
-// can save a beat over a press that it hasn't yet heard of. This tells such a save from news.
-import fnv
+// What one window knows of the season, and how it tells a late beat from news. saving.stet says how
+// a beat comes to be saved late.
 import json { Json }
 import ./afternoon { Afternoon }
 import ./season { Season }
@@ -12,16 +11,13 @@ pub Memory is Json
 
 pub fn Memory.new(take season: Season) -> Memory { Memory { season } }
 
-// An afternoon is known by its crowd, which is drawn afresh for each and never changes.
-fn mark_of(afternoon: Afternoon) -> u64 { fnv.hash_64(json.encode(afternoon.line).bytes) }
-
-// Whether the season has already gone past this save. A clock never saves a morning.
+// Whether the season has already gone past this save.
 pub fn Memory.is_past(self, save: Season) -> Bool {
+  // A clock never saves a morning, so a morning is always news.
   theirs = save.afternoon() else return false
-  if @season.afternoon() is some(ours) and ours.line == theirs.line {
+  if @season.afternoon() is some(ours) and ours.is_same_as(theirs) {
     return match (@season.phase, save.phase) {
-      (:open(_), :open(_)) =>
-        (theirs.beat, theirs.accounts.runner) < (ours.beat, ours.accounts.runner)
+      (:open(_), :open(_)) => progress_of(theirs) < progress_of(ours)
       (:open(_), _) => false
       (_, :open(_)) => true
       // Of two closings, the one that came first in the day stands.
@@ -29,12 +25,16 @@ pub fn Memory.is_past(self, save: Season) -> Bool {
     }
   }
 
-  @over.has(mark_of(theirs))
+  @over.has(theirs.mark())
 }
+
+// How far an open afternoon has got. The runner comes between two beats, so only the runner's bill
+// tells a save from before that trip from one after it.
+fn progress_of(afternoon: Afternoon) -> (Int, Int) { (afternoon.beat, afternoon.accounts.runner) }
 
 // Takes in what this window has saved.
 pub fn Memory.move_on(edit self, season: Season) {
-  if season.phase == :morning and @season.afternoon() is some(ended) { @over.push(mark_of(ended)) }
+  if season.phase == :morning and @season.afternoon() is some(ended) { @over.push(ended.mark()) }
   @season = season
 }
 
