@@ -10,13 +10,9 @@ import ./forecast { risk_text }
 import ./game
 import ./money { dollars }
 import ./odds
+import ./opening
 import ./prize_art { PrizeIcon }
 import ./prizes { Prize }
-
-// Whether the last count that was typed has been refused, since `forget_refusal` was called.
-pub var is_count_refused = false
-
-pub fn forget_refusal() { @is_count_refused = false }
 
 data Shelf { prize: Prize }
 
@@ -82,13 +78,10 @@ view Stepper(prize: Prize) {
   fn set(count: Count) -> ignorable Bool { game.prepare(:stock(prize, count)) }
 
   // The field holds text, since one that's tied to a number says only "This isn't valid".
-  fn enter(typed: Str) {
-    if read_count(typed) is some(count) {
-      @is_count_refused = not set(count)
-    } else {
-      @is_count_refused = true
-      toasts.show("A shelf holds a whole number from 0 to {shelf_size}.", kind: :warning)
-    }
+  fn set_typed(typed: Str) -> Bool {
+    if read_count(typed) is some(count) { return set(count) }
+    toasts.show("A shelf holds a whole number from 0 to {shelf_size}.", kind: :warning)
+    false
   }
 
   <fieldset class="stepper" disabled={not game.is_morning}>
@@ -104,7 +97,7 @@ view Stepper(prize: Prize) {
       inputmode="numeric"
       aria-label="Stock of {prize.plural}"
       value="{@stock}"
-      on.change={enter(value)}
+      on.change={opening.hear_count(is_stocked: set_typed(value))}
     />
     <button
       class="icon small"

@@ -3,9 +3,9 @@ import icons { Icon }
 import ./afternoon { Afternoon }
 import ./clock
 import ./game
+import ./opening { OpenButton }
 import ./prizes { Prize, names_of }
 import ./room { Room }
-import ./shelves_panel
 import ./warnings
 
 pub view TodayPanel() {
@@ -15,7 +15,7 @@ pub view TodayPanel() {
       if game.season.phase is :open(today) {
         <PauseButton is_stalled={today.is_stalled()}/>
       } else if game.is_morning {
-        <OpenButton/>
+        <OpenButton class="primary go"/>
       }
     </div>
     <div class="line">
@@ -29,25 +29,6 @@ pub view TodayPanel() {
       if game.season.phase is :open(today) { <Controls is_stalled={today.is_stalled()}/> }
     </div>
   </section>
-}
-
-view OpenButton() {
-  <button
-    class="primary go"
-    disabled={not game.booth.can_sell()}
-    on.pointerdown={shelves_panel.forget_refusal()}
-    on.click={open(is_by_key: event.click_count == 0)}
-  >
-    "Open the booth"
-  </button>
-}
-
-// A click or a tap takes the focus from a stock field, which enters the count that was typed there.
-// If that's refused, the stock isn't what the owner meant to open with.
-fn open(is_by_key: Bool) {
-  if shelves_panel.is_count_refused and not is_by_key { return }
-  game.open()
-  clock.set_paused(false)
 }
 
 view Prospects() {
