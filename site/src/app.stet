@@ -41,9 +41,11 @@ view Page() {
 view Marquee() {
   var shows_help = false
 
-  fn show_help(is_shown: Bool) {
-    @shows_help = is_shown
-    clock.set_held(is_shown)
+  action show_help() {
+    skip if running
+
+    @shows_help = true
+    await clock.wait_behind(() => await until not @shows_help)
   }
 
   <header>
@@ -53,7 +55,7 @@ view Marquee() {
         <Icon name={if sound.is_on { icons.volume_2 } else { icons.volume_x }}/>
         <span>"Sound"</span>
       </button>
-      <button on.click={show_help(true)}>
+      <button on.click={show_help()}>
         <Icon name={icons.circle_question_mark}/><span>"How to play"</span>
       </button>
       <button on.click={await start_over()}>
@@ -62,21 +64,20 @@ view Marquee() {
     </nav>
     <p class="till">"In the till " <strong>{dollars(game.booth.cash)}</strong></p>
   </header>
-  if @shows_help { <Help on.close={show_help(false)}/> }
+  if @shows_help { <Help on.close={@shows_help = false}/> }
 }
 
 fn start_over() {
-  clock.set_held(true)
-  on_exit(() => clock.set_held(false))
-  detail = "Your board, your takings and your ledger will be gone."
-  if await dialog.confirm(
-    "Start a new season?",
-    detail: detail,
-    accept: "Start again",
-    is_destructive: true,
-  ) {
-    game.start_over()
-  }
+  is_sure = await clock.wait_behind(
+    () => await dialog.confirm(
+      "Start a new season?",
+      detail: "Your board, your takings and your ledger will be gone.",
+      accept: "Start again",
+      is_destructive: true,
+    )
+  )
+
+  if is_sure { game.start_over() }
 }
 
 table Book   | label: Str {

@@ -16,22 +16,28 @@ pub live is_paused =
 
 pub var is_fast = false
 
-// A dialog puts Pause out of reach, so the clock waits behind one.
-var is_held = false
+var is_behind_dialog = false
 
 // How far it is from one beat to the next, from 0 to 1.
 pub var progress = 0.0
 
 pub live beat_length = if @is_fast { beat_ms / 3.0 } else { beat_ms }
 
-pub live is_ticking =
-  not @is_paused and not @is_held and game.season.phase is :open(today) and not today.is_stalled()
+pub live is_ticking = not @is_paused
+  and not @is_behind_dialog
+  and game.season.phase is :open(today)
+  and not today.is_stalled()
 
 pub fn set_paused(is_now_paused: Bool) {
   @told_to_play = if is_now_paused { none } else { game.today }
 }
 
-pub fn set_held(is_now_held: Bool) { @is_held = is_now_held }
+// A dialog puts Pause out of reach, so this holds the clock until `show_dialog` has returned.
+pub fn wait_behind<R>(show_dialog: fn() -> R) -> R {
+  @is_behind_dialog = true
+  on_exit(() => @is_behind_dialog = false)
+  await show_dialog()
+}
 
 pub fn toggle_speed() { @is_fast = not @is_fast }
 
