@@ -4,6 +4,7 @@ import random { Rng }
 import ./booth { Booth, Price, max_price }
 import ./odds
 import ./prizes { Prize }
+import ./venues { Venue }
 
 pub table Kind | label: Str {
   reader       | "Odds readers"
@@ -35,7 +36,15 @@ pub fn Occasion.share(self, kind: Kind) -> Int {
   }
 }
 
-pub fn Occasion.visitors(self, booth: Booth) -> Int { booth.venue().visitors * @turnout / 100 }
+pub fn Occasion.visitors(self, booth: Booth) -> Int { @visitors_at(booth.venue()) }
+
+fn Occasion.visitors_at(self, venue: Venue) -> Int { venue.visitors * @turnout / 100 }
+
+// The size of the largest crowd, at any fair and on any occasion.
+pub const most_visitors = Venue.all
+    .flat_map(venue => Occasion.all.map(occasion => occasion.visitors_at(venue)))
+    .max()
+  else panic("there are no fairs")
 
 // The keenest visitor pays the whole of their kind's top price, and the least keen about half.
 pub type Keenness = Int where 1 <= it <= 100

@@ -1,17 +1,14 @@
 // Shows the forecast's two figures, and a chart of all its rehearsals.
 import ./amount { Amount }
 import ./challenges { Challenge }
+import ./crowd
 import ./forecast { Bar, Forecast, risk_text }
 import ./game
-import ./money { short_dollars }
+import ./money { dollars, short_dollars }
 import ./room { Room }
-
-const longest_summary = "Forecast from 500 rehearsals: about 234 turns, and nine in ten made "
-  + "−$0,000.00 to −$0,000.00. Red ones ran out and packed up."
 
 pub view ForecastPanel() {
   live outlook = game.outlook
-  live usual = @outlook.usual_range()
   live risk = @outlook.risk()
 
   <section class="panel forecast" aria-label="Forecast">
@@ -31,16 +28,51 @@ pub view ForecastPanel() {
     </dl>
     <Chart bars={@outlook.bars()}/>
     if game.entry is some(entry) { <Chance entry={entry}/> }
-    <p class="summary">
-      <Room longest={longest_summary}>
-        "Forecast from {forecast.rehearsals} rehearsals: about "
-        "{@outlook.average_turns().with_noun("turn", "turns")}, and nine in ten made "
-        <Amount cents={@usual.0}/> " to " <Amount cents={@usual.1}/> ". "
-        <span class="key">"Red ones ran out"</span>
-        " and packed up."
-      </Room>
-    </p>
+    <Summary turns={@outlook.average_turns()} usual={@outlook.usual_range()}/>
   </section>
+}
+
+// A piece of the summary. `key` has the color of the bars that it explains.
+type Phrase = words(Text) | amount(cents: Int) | key(Text)
+
+fn summary(turns: Int, usual: (Int, Int)) -> List<Phrase> {
+  [
+    :words("Forecast from {forecast.rehearsals} rehearsals: "),
+    :words("about {turns.with_noun("turn", "turns")}, and nine in ten made "),
+    :amount(usual.0),
+    :words(" to "),
+    :amount(usual.1),
+    :words(". "),
+    :key("Red ones ran out"),
+    :words(" and packed up."),
+  ]
+}
+
+fn Phrase.text(self) -> Text {
+  match self {
+    :words(text) | :key(text) => text
+    :amount(cents) => dollars(cents)
+  }
+}
+
+// No day's profit or loss has more digits than this.
+const widest_amount = -9_999_99
+
+const longest_summary =
+  summary(crowd.most_visitors, (widest_amount, widest_amount)).map(phrase => phrase.text()).join("")
+
+view Summary(turns: Int, usual: (Int, Int)) {
+  <p class="summary">
+    <Room longest={longest_summary}>
+      for index, phrase in summary(turns, usual) key index {
+        match phrase {
+          :words(text) => "{text}"
+          :amount(cents) => <Amount cents={cents}/>
+          :key(text) => <span class="key">{text}</span>
+        }
+      }
+    </Room>
+  </p>
 }
 
 view Chance(entry: Challenge) {

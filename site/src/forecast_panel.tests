@@ -1,9 +1,9 @@
 import test_tabs { BrowserTab, css, open_tab }
-import ./booth { Booth }
+import ./afternoon { packing_percent }
+import ./booth { Booth, shelf_size }
 import ./helpers/booths { booth_with, hunting_booth, pier_booth }
 import ./helpers/crowds { hunters, stingy }
 import ./helpers/starts { open_morning, open_paused, open_running }
-import ./money { dollars }
 import ./prizes { Prize }
 
 with test_tabs
@@ -66,6 +66,16 @@ test "the forecast's loss keeps its sign on the same line, at any width" {
     // A line is about 20 pixels high.
     expect tab.bounding_box(css(".summary *", text: "−$22.83")).height < 25.0
   }
+}
+
+test "the summary keeps room for the largest crowd, and for the worst loss there could be" {
+  longest = "Forecast from 500 rehearsals: about 234 turns, and nine in ten made "
+    + "−$9,999.99 to −$9,999.99. Red ones ran out and packed up."
+  expect open_tab("/").attribute(css(".summary .room"), "data-longest") == longest
+
+  // Every visitor wins a bear for nothing, and full shelves are packed up.
+  packing = shelf_size * Prize.all.sum(prize => prize.cost) * packing_percent / 100
+  expect -(crowd.most_visitors * Prize.bear.cost + packing) >= widest_amount
 }
 
 test "the panel gives the chance of winning, and has the purse only while there's an entry" {
