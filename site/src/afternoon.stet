@@ -365,7 +365,7 @@ pub spec fn Afternoon.is_packed_from(self, earlier: Afternoon, purse: Int) -> Bo
 }
 
 // Pays for packing up, as far as the till can. It's refused while anyone is owed a prize.
-pub fn Afternoon.pack_up(edit self) {
+pub fn Afternoon.pay_packing_fee(edit self) {
   claim succeeds == (old @booth).falling.is_empty()
   claim if succeeds { @is_packed_from(old self, 0) } else { identical(self, old self) }
 

@@ -15,7 +15,7 @@ test "a marble lands five beats after it's sold" {
 test "the profit is the takings, less the prizes and packing up" {
   var afternoon =
     played_out(Booth(), [keen(:reader, for_crown), stingy, keen(:chaser, for_sticker)])
-  afternoon.pack_up()
+  afternoon.pay_packing_fee()
 
   // What's left cost 1.70 + 4.20 + 10.50 + 6.00 + 40.00, and 5% of that is 3.12.
   expect afternoon.accounts == Accounts { takings: 6_00, prizes: 2_10, packing: 3_12 }
@@ -70,12 +70,12 @@ test "the last marble can empty a shelf without stalling anything" {
 test "nobody packs up under a falling marble, or pays more for it than the till has" {
   var afternoon = Afternoon(Booth(), [keen(:reader, for_crown)])
   afternoon.step()
-  expect afternoon.pack_up() fails Refusal.marbles_falling
+  expect afternoon.pay_packing_fee() fails Refusal.marbles_falling
 
   var booth = Booth()
   booth.pay(29_00)
   afternoon = Afternoon(booth, [])
-  afternoon.pack_up()
+  afternoon.pay_packing_fee()
   expect afternoon.accounts.packing == 1_00 and afternoon.booth.cash == 0
 }
 

@@ -15,8 +15,8 @@ pub table Kind | label: Str {
 pub Kind is Json
 
 // `turnout` is a percentage of the venue's usual crowd. `readers` and `chasers` are percentages of
-// those who come, and the rest are followers.
-pub table Occasion | turnout: Int | readers: Int | chasers: Int | label: Str               | outlook: Str {
+// those who come, and the rest are followers. `tip` goes on the chalkboard.
+pub table Occasion | turnout: Int | readers: Int | chasers: Int | label: Str               | tip: Str {
   sunny            | 100          | 40           | 30           | "A sunny afternoon"      | "A bit of everybody."
   school_trip      | 100          | 20           | 60           | "A school trip"          | "Most of them want the bear."
   math_club        | 100          | 70           | 10           | "The math club's outing" | "They'll check your sums."
@@ -83,7 +83,7 @@ fn kind_for(occasion: Occasion, percentile: Int) -> Kind {
   if percentile < occasion.readers + occasion.chasers { :chaser } else { :follower }
 }
 
-// At odds of one in this many, a bear chaser would spend half of their purse.
+// At odds of one in this many, a bear chaser would spend half of their pocket money.
 const long_shot = 150
 
 // The most that the keenest visitor of a kind would pay at a booth, in cents.
@@ -92,13 +92,13 @@ pub type TopPrice = Int where 0 <= it <= max_price
 pub data Appeal is Json { reader: TopPrice, chaser: TopPrice, follower: TopPrice }
 
 pub fn appeal_of(booth: Booth) -> Appeal {
-  purse = booth.venue().purse
+  pocket_money = booth.venue().pocket_money
   hope = odds.ways_to_win(booth, :bear) * long_shot
   has_showy_prize = Prize.all.any(prize => prize.fame > 0 and booth.can_award(prize))
   Appeal {
-    reader: min(odds.average_worth(booth), purse),
-    chaser: purse * hope / (hope + booth.board.tickets()),
-    follower: if has_showy_prize { purse } else { 0 },
+    reader: min(odds.average_worth(booth), pocket_money),
+    chaser: pocket_money * hope / (hope + booth.board.tickets()),
+    follower: if has_showy_prize { pocket_money } else { 0 },
   }
 }
 

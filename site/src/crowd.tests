@@ -4,7 +4,7 @@ import ./helpers/crowds { is_about }
 
 fn visitor(kind: Kind, keenness: Keenness) -> Visitor { Visitor { kind, keenness, ticket: 0 } }
 
-test "odds readers pay up to what the average prize is worth, as far as their purse goes" {
+test "odds readers pay up to what the average prize is worth, as far as their pocket money goes" {
   var booth = Booth()
   expect appeal_of(booth).reader == 4_84
   booth.offer(0, :robot)

@@ -75,7 +75,7 @@ pub fn Forecast.chance_of_winning(self) -> Int {
 }
 
 // Rehearsals can't show that something is impossible, or certain.
-pub table risk_text(percent: Int) -> Text {
+pub table chance_text(percent: Int) -> Text {
   0    => "<1%"
   100  => ">99%"
   else => "{percent}%"

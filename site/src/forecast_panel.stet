@@ -2,33 +2,33 @@
 import ./amount { Amount }
 import ./challenges { Challenge }
 import ./crowd
-import ./forecast { Bar, Forecast, risk_text }
+import ./forecast { Bar, Forecast, chance_text }
 import ./game
 import ./money { dollars, short_dollars }
 import ./room { Room }
 
 pub view ForecastPanel() {
-  live outlook = game.outlook
-  live risk = @outlook.risk()
+  live forecast = game.forecast
+  live risk = @forecast.risk()
 
   <section class="panel forecast" aria-label="Forecast">
     <dl>
       <div>
         <dt>"Average profit"</dt>
-        <dd class="figure profit" class.bad={@outlook.average_profit() < 0}>
-          <Amount cents={@outlook.average_profit()}/>
+        <dd class="figure profit" class.bad={@forecast.average_profit() < 0}>
+          <Amount cents={@forecast.average_profit()}/>
         </dd>
       </div>
       <div>
         <dt>"Chance of running out"</dt>
         <dd class="figure risk" class.bad={@risk > 20} class.uneasy={5 < @risk <= 20}>
-          {risk_text(@risk)}
+          {chance_text(@risk)}
         </dd>
       </div>
     </dl>
-    <Chart bars={@outlook.bars()}/>
+    <Chart bars={@forecast.bars()}/>
     if game.entry is some(entry) { <Chance entry={entry}/> }
-    <Summary turns={@outlook.average_turns()} usual={@outlook.usual_range()}/>
+    <Summary turns={@forecast.average_turns()} usual={@forecast.usual_range()}/>
   </section>
 }
 
@@ -79,7 +79,7 @@ view Chance(entry: Challenge) {
   <p class="chance">
     if entry.is_met_by(game.booth) {
       "Chance of winning {entry.label}: "
-      <b>{risk_text(game.outlook.chance_of_winning())}</b>
+      <b>{chance_text(game.forecast.chance_of_winning())}</b>
       <small>" Each win's profit has the {short_dollars(entry.purse)} purse."</small>
     } else {
       <strong class="uneasy">"These odds can't win {entry.label}."</strong>

@@ -24,7 +24,7 @@ pub live entry = @season.entry
 // This is a value of its own, so that the forecast isn't run again at each beat of the afternoon.
 live morning_booth = @season.booth
 
-pub live outlook = Forecast(@morning_booth, @occasion, @entry)
+pub live forecast = Forecast(@morning_booth, @occasion, @entry)
 
 // Returns false if the change was refused.
 pub fn prepare(change: Change) -> ignorable Bool {
@@ -44,7 +44,7 @@ pub fn enter(challenge: Challenge?) { press(it => it.enter(challenge)) }
 
 pub fn open() {
   seed = Random.bytes(8).load_le64(0)
-  promise = Promise { profit: @outlook.average_profit(), risk: @outlook.risk() }
+  promise = Promise { profit: @forecast.average_profit(), risk: @forecast.risk() }
   press(it => it.open(seed, promise))
 }
 

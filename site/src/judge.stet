@@ -31,13 +31,13 @@ pub fn faults(afternoon: Afternoon, challenge: Challenge) -> List<Fault> {
   found
 }
 
-// Packs up, and then pays the purse if the entry is won. Returns the challenge that was won.
+// Takes the packing fee, and then pays the purse if the entry is won. Returns what was won.
 pub fn settle(edit afternoon: Afternoon, entry: Challenge?) -> Challenge? {
   require afternoon.booth.falling.is_empty()
   claim result == verdict(old afternoon, entry)
   claim afternoon.is_packed_from(old afternoon, purse_for(result))
 
-  afternoon.pack_up() catch _ { panic("a marble was left falling") }
+  afternoon.pay_packing_fee() catch _ { panic("a marble was left falling") }
   challenge = try entry
   if not faults(afternoon, challenge).is_empty() { return none }
   afternoon.take_purse(challenge.purse)

@@ -3,11 +3,11 @@ import fields
 import extra/data_table
 import ./amount { Amount }
 import ./challenges { Challenge }
-import ./forecast { risk_text }
+import ./forecast { chance_text }
 import ./game
 import ./season { Day }
 
-data Entry {
+data LedgerLine {
   day: Int,
   turns: Int,
   forecast: Int,
@@ -17,10 +17,10 @@ data Entry {
   won: Challenge?,
 }
 
-Entry is fields.Fields
+LedgerLine is fields.Fields
 
-fn entry_for(number: Int, day: Day) -> Entry {
-  Entry {
+fn line_for(number: Int, day: Day) -> LedgerLine {
+  LedgerLine {
     day: number,
     turns: day.turns,
     forecast: day.promise.profit,
@@ -33,7 +33,7 @@ fn entry_for(number: Int, day: Day) -> Entry {
 
 pub view LedgerPanel() {
   live ledger = game.season.ledger
-  live entries = List.filled_by(@ledger.size, index => entry_for(index + 1, @ledger[index]))
+  live lines = List.filled_by(@ledger.size, index => line_for(index + 1, @ledger[index]))
   live columns = [
     data_table.column("day", "Day"),
     data_table.column("shelves", "Shelves"),
@@ -42,13 +42,8 @@ pub view LedgerPanel() {
     data_table.column("forecast", "Forecast", numeric: true),
     data_table.column("profit", "Profit", numeric: true),
   ]
-  live table = data_table.table(
-    @entries,
-    entry => "{entry.day}",
-    @columns,
-    default_sort: "-day",
-    is_paged: false,
-  )
+  live table =
+    data_table.table(@lines, line => "{line.day}", @columns, default_sort: "-day", is_paged: false)
 
   <data_table.Table
     table={@table}
@@ -58,24 +53,24 @@ pub view LedgerPanel() {
     class="plain-table ledger"
     style.max-height="17rem"
   >
-    view cell(entry, field) {
+    view cell(line, field) {
       match field {
-        "forecast" => <Amount cents={entry.forecast}/>
+        "forecast" => <Amount cents={line.forecast}/>
         "profit" => {
-          <b class.danger={entry.profit < 0}><Amount cents={entry.profit}/></b>
-          if entry.won is some(won) { <small class="prize-won">"Won {won.label}"</small> }
+          <b class.danger={line.profit < 0}><Amount cents={line.profit}/></b>
+          if line.won is some(won) { <small class="prize-won">"Won {won.label}"</small> }
         }
-        "risk" => "{risk_text(entry.risk)}"
-        else => "{@table.cell_text(entry, field)}"
+        "risk" => "{chance_text(line.risk)}"
+        else => "{@table.cell_text(line, field)}"
       }
     }
   </data_table.Table>
-  if not @entries.is_empty() {
+  if not @lines.is_empty() {
     <p class="totals" style.margin="0.5rem 0 0">
-      "In {@entries.size.with_noun("day", "days")} you've made "
-      <b><Amount cents={@entries.sum(entry => entry.profit)}/></b>
+      "In {@lines.size.with_noun("day", "days")} you've made "
+      <b><Amount cents={@lines.sum(line => line.profit)}/></b>
       ", against forecasts of "
-      <Amount cents={@entries.sum(entry => entry.forecast)}/>
+      <Amount cents={@lines.sum(line => line.forecast)}/>
       "."
     </p>
   }

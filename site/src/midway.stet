@@ -97,11 +97,7 @@ fn chalked_on(day: Int) -> List<Text> {
   }
 
   (today, tomorrow) = (crowd.occasion_on(day), crowd.occasion_on(day + 1))
-  [
-    "Today: {today.label.lower_ascii()}.",
-    today.outlook,
-    "Tomorrow: {tomorrow.label.lower_ascii()}.",
-  ]
+  ["Today: {today.label.lower_ascii()}.", today.tip, "Tomorrow: {tomorrow.label.lower_ascii()}."]
 }
 
 view Skyline() {

@@ -31,10 +31,10 @@ dl { display: grid; gap: 0.1rem }
   text-align: center;
 }
 
-.entry { display: flex; justify-content: space-between; font-variant-numeric: tabular-nums }
-.entry dt { color: inherit; font: inherit }
+.receipt-line { display: flex; justify-content: space-between; font-variant-numeric: tabular-nums }
+.receipt-line dt { color: inherit; font: inherit }
 
-.entry:last-child {
+.receipt-line:last-child {
   margin-top: 0.2rem;
   padding-top: 0.2rem;
   border-top: 2px solid var(--ink);

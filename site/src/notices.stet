@@ -2,7 +2,7 @@
 import ./afternoon { Afternoon, runner_cost }
 import ./amount { Amount }
 import ./challenges { Challenge, Standing }
-import ./forecast { risk_text }
+import ./forecast { chance_text }
 import ./game
 import ./judge { Fault }
 import ./money { dollars, short_dollars }
@@ -72,12 +72,16 @@ view Receipt(day: Day, today: Afternoon) {
     if game.entry is some(entry) { <Verdict entry={entry} day={day} today={today}/> }
     if @is_new_champion { <p class="champion">"★ You're Grand Champion! ★"</p> }
     <dl>
-      <Line label={day.turns.with_noun("turn", "turns")} cents={@accounts.takings}/>
-      <Line label="Prizes won" cents={-@accounts.prizes}/>
-      if @accounts.runner > 0 { <Line label="Runner's extra" cents={-@accounts.runner}/> }
-      <Line label="Packing up" cents={-@accounts.packing}/>
-      if day.won is not none { <Line label="Judge's purse" cents={@accounts.purse}/> }
-      <Line label="Profit" cents={@accounts.profit()}/>
+      <ReceiptLine label={day.turns.with_noun("turn", "turns")} cents={@accounts.takings}/>
+      <ReceiptLine label="Prizes won" cents={-@accounts.prizes}/>
+      if @accounts.runner > 0 {
+        <ReceiptLine label="Runner's extra" cents={-@accounts.runner}/>
+      }
+      <ReceiptLine label="Packing up" cents={-@accounts.packing}/>
+      if day.won is not none {
+        <ReceiptLine label="Judge's purse" cents={@accounts.purse}/>
+      }
+      <ReceiptLine label="Profit" cents={@accounts.profit()}/>
     </dl>
     <p class="aside">
       if day.missed > 0 {
@@ -85,7 +89,7 @@ view Receipt(day: Day, today: Afternoon) {
       }
       "The forecast was "
       <Amount cents={day.promise.profit}/>
-      ", with a risk of {risk_text(day.promise.risk)}."
+      ", with a risk of {chance_text(day.promise.risk)}."
     </p>
     <button class="primary" on.click={next_morning()}>"Next morning"</button>
   </section>
@@ -133,8 +137,8 @@ fn next_morning() {
   Window.focus("today")
 }
 
-view Line(label: Str, cents: Int) {
-  <div class="entry"><dt>{label}</dt><dd><Amount cents={cents}/></dd></div>
+view ReceiptLine(label: Str, cents: Int) {
+  <div class="receipt-line"><dt>{label}</dt><dd><Amount cents={cents}/></dd></div>
 }
 
 view Rosette() {

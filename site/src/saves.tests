@@ -167,7 +167,7 @@ test "a saved afternoon that lists a marble twice doesn't give three visitors fo
 test "a saved evening with no line in the ledger doesn't leave the owner with no way on"
     with test_tabs {
   var afternoon = Afternoon(Booth(), [])
-  afternoon.pack_up()
+  afternoon.pay_packing_fee()
   tab = open_save(Save { phase: :evening(afternoon) })
   expect tab.is_visible("Day 1 · Village Green") and not tab.is_disabled("Open the booth")
 }

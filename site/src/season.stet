@@ -350,8 +350,8 @@ pub fn Season.send_runner(edit self, prize: Prize) {
   if edit @phase is :open(afternoon) { afternoon.send_runner(prize) }
 }
 
-// Closes for the day, whoever is still to come. Marbles that are falling have been paid for, so
-// they land first.
+// Closes for the day, whoever is still to come, as Pack up now does. Marbles that are falling have
+// been paid for, so they land first.
 pub fn Season.close(edit self) {
   // The evening has the afternoon as it ended, with the purse if it won the entry.
   claim if old @phase is :open(running) {

@@ -159,7 +159,7 @@ test "Best in Show takes the Grand Pier, the profit, and shelves that held" {
 }
 
 // A sensible owner's morning: move up when there's money to spare, offer the bear only when a few
-// can be stocked, and ask about half of what the crowd has in its purse.
+// can be stocked, and ask about half of the crowd's pocket money.
 fn set_up(edit season: Season) {
   for prize in Prize.all { season.prepare(:stock(prize, 0)) }
   if season.booth.next_venue() is some(next)
@@ -173,7 +173,7 @@ fn set_up(edit season: Season) {
   }
 
   if season.booth.cash >= 150_00 { season.prepare(:offer(max(rows / 2 - 3, 0), :bear)) }
-  season.prepare(:price(season.booth.venue().purse / 50 * 25 + 75))
+  season.prepare(:price(season.booth.venue().pocket_money / 50 * 25 + 75))
   season.prepare(:stock_for_a_lucky_day)
 }
 

@@ -6,7 +6,7 @@ import extra/data_table
 import widgets/toasts
 import ./afternoon
 import ./booth { Count, shelf_size }
-import ./forecast { risk_text }
+import ./forecast { chance_text }
 import ./game
 import ./money { dollars }
 import ./odds
@@ -125,7 +125,7 @@ fn read_count(typed: Str) -> Count? {
 }
 
 view Risk(prize: Prize) {
-  live risk = game.outlook.risk_of(prize)
+  live risk = game.forecast.risk_of(prize)
 
   if not game.booth.can_award(prize) {
     <span class="shelf-risk muted">"–"</span>
@@ -133,7 +133,7 @@ view Risk(prize: Prize) {
     <span class="shelf-risk badge danger">"Empty"</span>
   } else {
     <span class="shelf-risk badge" class.warning={5 < @risk <= 20} class.danger={@risk > 20}>
-      {risk_text(@risk)}
+      {chance_text(@risk)}
     </span>
   }
 }

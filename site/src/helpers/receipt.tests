@@ -4,9 +4,9 @@ import test_tabs { BrowserTab, css }
 pub fn heading(tab: BrowserTab) -> Text { tab.texts(css(".notice h2")).join("") }
 
 // What each line is for, from the turns down to the profit.
-pub fn labels(tab: BrowserTab) -> List<Text> { tab.texts(css(".entry dt")) }
+pub fn labels(tab: BrowserTab) -> List<Text> { tab.texts(css(".receipt-line dt")) }
 
-pub fn amounts(tab: BrowserTab) -> List<Text> { tab.texts(css(".entry dd")) }
+pub fn amounts(tab: BrowserTab) -> List<Text> { tab.texts(css(".receipt-line dd")) }
 
 // Who found the booth shut, and what the forecast was.
 pub fn aside(tab: BrowserTab) -> Text { tab.texts(css(".aside")).join("") }
