@@ -377,7 +377,7 @@ pub fn Afternoon.pay_packing_fee(edit self) {
 pub fn Afternoon.take_purse(edit self, cents: Int) {
   require cents >= 0 and @booth.falling.is_empty()
 
-  @booth.pay(-cents) catch _ { panic("the till refused a purse") }
+  @booth.receive(cents)
   @accounts.purse += cents
 }
 

@@ -96,7 +96,7 @@ test "each player wins the prize in their own marble's slot" (seed: u32, top: Pe
 
 test "whoever plays would have played with any other ticket" (seed: u32, day: Occasion) {
   var booth = Booth(), rng = random.new(seed)
-  booth.pay(-30_00)
+  booth.receive(30_00)
   booth.offer(1, :robot)
   booth.set_stock(:robot, 8)
   line = crowd.gather(booth, day, edit rng)

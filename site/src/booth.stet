@@ -79,11 +79,24 @@ pub spec fn Booth.can_afford_to_open(self) -> Bool { @opening_cost() <= @assets(
 
 pub fn Booth.stock_value(self) -> Int { Prize.all.sum(prize => @stock(prize) * prize.cost) }
 
+// What the till would hold if the stock went back.
+pub fn Booth.money_for_stock(self) -> Int {
+  claim result == @assets()
+
+  @cash + @stock_value()
+}
+
+// Whether sending everything back, and then spending this much, would leave the price of the
+// cheapest prize.
+fn Booth.could_buy_a_prize(self, after_spending: Int = 0) -> Bool {
+  @money_for_stock() + @board.value() - after_spending >= Prize.sticker.cost
+}
+
 // Whether sending everything back wouldn't buy the cheapest prize. Only an old save can be so.
 pub fn Booth.is_stuck(self) -> Bool {
   claim if @falling.is_empty() { result == not @can_carry_on() }
 
-  @cash + @stock_value() + @board.value() < Prize.sticker.cost
+  not @could_buy_a_prize()
 }
 
 pub fn Booth.can_award(self, prize: Prize) -> Bool {
@@ -232,8 +245,9 @@ pub fn Booth.add_row(edit self) {
 
   // A row can't go back, so it has to leave the price of the cheapest prize, or the booth is done
   // for.
-  left = @cash + @stock_value() + @board.value() - venue.cost
-  if venue.cost <= @cash and left < Prize.sticker.cost { fail Refusal.nothing_left }
+  if venue.cost <= @cash and not @could_buy_a_prize(after_spending: venue.cost) {
+    fail Refusal.nothing_left
+  }
 
   @pay(venue.cost)
   middle = @slots.size / 2
@@ -269,4 +283,12 @@ pub fn Booth.pay(edit self, cents: Int) {
   if not @falling.is_empty() { fail Refusal.marbles_falling }
   if cents > @cash { fail Refusal.too_dear }
   @cash -= cents
+}
+
+// Puts money in the till.
+pub fn Booth.receive(edit self, cents: Int) {
+  require cents >= 0
+  claim identical(self, Booth { ..old self, cash: old @cash + cents })
+
+  @cash += cents
 }

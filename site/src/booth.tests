@@ -60,7 +60,7 @@ test "pegs and prizes go back for what they cost, and nothing is bought on credi
 test "a new row adds a slot in the middle, up to the largest board" {
   var booth = Booth()
   expect booth.add_row() fails Refusal.too_dear
-  booth.pay(-1330_00)
+  booth.receive(1330_00)
   booth.add_row()
   expect booth.slots == [:crown, :lollipop, :sticker, :sticker, :duck, :bear]
   for _ in 0..5 { booth.add_row() }
@@ -70,7 +70,7 @@ test "a new row adds a slot in the middle, up to the largest board" {
 
 test "a new row leaves the pegs, the prizes, the shelves and the price as they were" {
   var booth = Booth()
-  booth.pay(-100_00)
+  booth.receive(100_00)
   booth.fit(0, 0, :left_deflector)
   booth.fit(3, 2, :right_ramp)
   booth.set_stock(:robot, 3)

@@ -41,7 +41,7 @@ test "the bear's odds go from too high, to met, to too low with another row" {
   expect hunt.standing(Booth(), :bear) == :too_high
   var booth = hunting_booth()
   expect hunt.standing(booth, :bear) == :met and hunt.is_met_by(booth)
-  booth.pay(-18_00)
+  booth.receive(18_00)
   booth.add_row()
   expect hunt.standing(booth, :bear) == :too_low and odds.of_prize(booth, :bear).text() == "3/128"
 }

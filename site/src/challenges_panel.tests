@@ -38,7 +38,7 @@ test "entering, switching and withdrawing are free, and work by keyboard" {
 
 test "a new row keeps the entry, and opens Coronation" {
   var booth = hunting_booth()
-  booth.pay(-18_00)
+  booth.receive(18_00)
   tab = open_morning(booth, entry: :bear_hunt)
   tab.click("Add a row for $40")
   tab.click("Buy the row")

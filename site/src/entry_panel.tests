@@ -28,7 +28,7 @@ test "two deflectors take the bear from too high to met, and a new row makes it 
   expect compared(tab) == "Giant bear 3/64 3/64 met" and till(tab) == "$22.00"
 
   var booth = hunting_booth()
-  booth.pay(-18_00)
+  booth.receive(18_00)
   booth.add_row()
   expect compared(open_morning(booth, entry: :bear_hunt)) == "Giant bear 3/64 3/128 too low"
 }

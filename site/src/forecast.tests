@@ -4,7 +4,7 @@ import ./helpers/booths { hunting_booth }
 // So the number of turns, and of wins in any slot, follows a binomial distribution.
 fn lollipop_booth() -> Booth {
   var booth = Booth()
-  booth.pay(-100_00)
+  booth.receive(100_00)
   for slot in 0..4 { booth.offer(slot, :sticker) }
   booth.offer(4, :lollipop)
   for prize in Prize.all { booth.set_stock(prize, 0) }

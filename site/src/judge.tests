@@ -1,6 +1,6 @@
 import ./afternoon { Accounts, played_out }
 import ./booth { Booth }
-import ./helpers/booths { booth_meeting, hunting_booth }
+import ./helpers/booths { booth_meeting, hunting_booth, set_till }
 import ./helpers/crowds { hunters, players }
 
 test "fifteen turns at the hunting booth win the purse, and fourteen don't" {
@@ -46,7 +46,7 @@ test "only the entry is judged" {
 test "a till that packing up has drained still gets the whole purse" {
   var booth = booth_meeting(:fair_shares)
   booth.set_price(25)
-  booth.pay(booth.cash)
+  set_till(edit booth, 0)
   var afternoon = played_out(booth, players(booth, :duck, 20))
   _ = settle(edit afternoon, :fair_shares)
   expect afternoon.accounts.packing == 5_00 and afternoon.booth.cash == 25_00

@@ -1,6 +1,6 @@
 import test_tabs { css, open_tab, role, wait }
 import ./booth { Booth }
-import ./helpers/booths { booth_meeting, booth_with, hunting_booth, pier_booth }
+import ./helpers/booths { booth_meeting, booth_with, hunting_booth, pier_booth, set_till }
 import ./helpers/crowds { for_bear, for_crown, for_sticker, hunters, keen, players, stingy }
 import ./helpers/receipt
 import ./helpers/starts { Save, afternoon_save, day_of, open_paused, open_running, open_save }
@@ -91,9 +91,9 @@ test "the receipt names each shelf that was emptied, and adds up the runner's tr
 test "the runner brings only as many as the till can pay for" {
   // With a full till the runner would bring 7, which is a quarter of two thirds of 39.
   (cash, load, cost, left) = each((0, 2, "$3.00", "$0.00"), (100_00, 7, "$10.50", "$92.50"))
-  var booth = booth_with(cash)
+  var booth = Booth()
   booth.set_stock(:duck, 1)
-  booth.pay(booth.cash - cash)
+  set_till(edit booth, cash)
   tab = open_paused(booth, players(booth, :duck, 40))
   tab.click("Skip")
   expect tab.has_text(role(:alert), "with 39 visitors still to come")

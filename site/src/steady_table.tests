@@ -68,13 +68,11 @@ fn open_on(morning: Morning) -> BrowserTab {
     :six_prizes_and_an_entry => open_morning(booth_meeting(:full_house), entry: :full_house)
     :rich_and_losing => {
       var booth = booth_meeting(:one_in_a_million)
-      {
-        for slot in 0..10 { booth.offer(slot, :bear) }
-        booth.pay(-100_000_00)
-      } catch _ {
-        panic("no marble is falling")
+      for slot in 0..10 {
+        booth.offer(slot, :bear) catch _ { panic("no marble is falling") }
       }
 
+      booth.receive(100_000_00)
       open_morning(booth)
     }
   }

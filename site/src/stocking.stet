@@ -64,7 +64,7 @@ pub fn for_a_lucky_day(booth: Booth, occasion: Occasion) -> Advice {
 fn money_for_spares(booth: Booth) -> Int {
   claim result == booth.assets() - booth.opening_cost()
 
-  var money = booth.cash + booth.stock_value()
+  var money = booth.money_for_stock()
   for prize in Prize.all {
     if booth.can_award(prize) { money -= prize.cost }
   }
@@ -139,12 +139,8 @@ pub fn restock(edit booth: Booth, counts: [Int]) {
 // Plays each crowd at an imaginary copy of the booth, which has been given these spares.
 fn trials_with(on_trial: Spares, take booth: Booth, crowds: [List<Visitor>]) -> List<Trial> {
   counts = counts_for(booth, on_trial)
-  {
-    booth.pay(-shelf_size * Prize.all.sum(prize => prize.cost))
-    restock(edit booth, counts)
-  } catch _ {
-    panic("a marble is falling in the morning")
-  }
+  booth.receive(shelf_size * Prize.all.sum(prize => prize.cost))
+  restock(edit booth, counts) catch _ { panic("a marble is falling in the morning") }
 
   crowds.map(line => Trial(played_out(booth, line).wins.map(win => win.prize)))
 }

@@ -1,6 +1,6 @@
 import ./board { Peg, max_rows, min_rows }
 import ./forecast { Forecast }
-import ./helpers/booths { bare_booth_with, booth_of, booth_with }
+import ./helpers/booths { bare_booth_with, booth_of, booth_with, set_till }
 
 // The booth after a press of the button.
 fn stocked(take booth: Booth, occasion: Occasion) -> Booth {
@@ -12,7 +12,7 @@ fn counts_of(booth: Booth) -> List<Int> { Prize.all.map(prize => Int(booth.stock
 
 test "with enough money, the suggested stock seldom runs out" {
   var booth = Booth()
-  booth.pay(-500_00)
+  booth.receive(500_00)
   restock(edit booth, for_a_lucky_day(booth, :holiday).counts)
   expect Forecast(booth, :holiday).runs_out() <= 10
   expect booth.stock(:robot) == 0 and booth.stock(:bear) <= 10
@@ -40,14 +40,14 @@ test "when money is short, the suggestion doesn't sell a bear that's likely to b
 // cash.
 fn short_of_money(occasion: Occasion, edit rng: random.Rng) -> Booth {
   var booth = booth_of(min_rows + rng.below(max_rows - min_rows + 1))
-  booth.pay(-10_000_00)
+  booth.receive(10_000_00)
   for slot in 0..=booth.board.rows() { booth.offer(slot, Prize.all[rng.below(Prize.all.size)]) }
   booth.set_price(25 * (1 + rng.below(16)))
   for shelf, count in for_a_lucky_day(booth, occasion).counts {
     booth.set_stock(Prize.all[shelf], (count * (2 + rng.below(5))).ceil_div(6))
   }
 
-  booth.pay(booth.cash - rng.below(15_00))
+  set_till(edit booth, rng.below(15_00))
   booth
 }
 
@@ -114,7 +114,7 @@ test "the suggestion allows for a thin shelf slowing the sales" {
     4_00,
   )
   restock(edit booth, [1, 29, 20, 33, 0, 0])
-  booth.pay(booth.cash)
+  set_till(edit booth, 0)
   risk = Forecast(booth, :holiday).risk()
   restock(edit booth, [0; 6])
   expect Forecast(stocked(booth, :holiday), :holiday).risk() <= risk + 5
@@ -128,7 +128,7 @@ test "the owner's own stock stays if it's safer than what the search finds" {
   booth.fit(1, 0, :right_ramp)
   booth.fit(6, 4, :left_ramp)
   restock(edit booth, [5, 11, 24, 18, 1, 0])
-  booth.pay(booth.cash - 9)
+  set_till(edit booth, 9)
   expect stocked(booth, :holiday) == booth
 }
 
@@ -136,7 +136,7 @@ test "the owner's own stock stays if it's safer than what the search finds" {
 // of a lucky day's.
 fn bare_and_short(occasion: Occasion, edit rng: random.Rng) -> Booth {
   var booth = short_of_money(occasion, edit rng)
-  booth.pay(-10_000_00)
+  booth.receive(10_000_00)
   for _ in 0..rng.below(6) {
     row = rng.below(booth.board.rows())
     booth.fit(row, rng.below(row + 1), Peg.all[rng.below(Peg.all.size)])
@@ -145,7 +145,7 @@ fn bare_and_short(occasion: Occasion, edit rng: random.Rng) -> Booth {
   lucky = stocked(booth, occasion).stock_value()
   opening = Prize.all.filter(prize => booth.can_award(prize)).sum(prize => prize.cost)
   restock(edit booth, [0; 6])
-  booth.pay(booth.cash - opening - (lucky - opening) * rng.below(85) / 100)
+  set_till(edit booth, opening + (lucky - opening) * rng.below(85) / 100)
   booth
 }
 

@@ -1,5 +1,5 @@
 import test_tabs { css }
-import ./helpers/booths { overbuilt_booth_with }
+import ./helpers/booths { overbuilt_booth_with, set_till }
 import ./helpers/starts { open_morning }
 
 with test_tabs
@@ -22,7 +22,7 @@ test "the page gives up on a season just when selling everything wouldn't buy a 
   var booth = overbuilt_booth_with(10_00)
   if has_sticker { booth.set_stock(:sticker, 1) }
   if has_deflector { booth.fit(0, 0, :left_deflector) }
-  booth.pay(booth.cash - cash)
+  set_till(edit booth, cash)
   tab = open_morning(booth)
   tab.click("Stock for a lucky day")
 

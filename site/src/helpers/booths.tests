@@ -5,49 +5,42 @@ import ../challenges { Challenge }
 import ../prizes { Prize }
 import ../stocking
 
+pub fn set_till(edit booth: Booth, cash: Int) {
+  booth.pay(booth.cash) catch _ { panic("a marble is falling") }
+  booth.receive(cash)
+}
+
 // The first booth, with this much in the till.
 pub fn booth_with(cash: Int) -> Booth {
   var booth = Booth()
-  booth.pay(booth.cash - cash) catch _ { panic("the till can't be overdrawn") }
+  set_till(edit booth, cash)
   booth
 }
 
 // The same, with nothing on its shelves.
 pub fn bare_booth_with(cash: Int) -> Booth {
   var booth = Booth()
-  {
-    for prize in Prize.all { booth.set_stock(prize, 0) }
-    booth.pay(booth.cash - cash)
-  } catch _ {
-    panic("the till can't be overdrawn")
-  }
-
+  stocking.restock(edit booth, [0; 6]) catch _ { panic("stock can always go back") }
+  set_till(edit booth, cash)
   booth
 }
 
 // Five rows of plain pegs and bare shelves, as buying a row could once leave a season.
 pub fn overbuilt_booth_with(cash: Int) -> Booth {
   var booth = bare_booth_with(100_00)
-  {
-    booth.add_row()
-    booth.pay(booth.cash - cash)
-  } catch _ {
-    panic("the till can't be overdrawn")
-  }
-
+  booth.add_row() catch _ { panic("the till can pay for a row") }
+  set_till(edit booth, cash)
   booth
 }
 
 // The first booth, grown to this many rows, with $1,000 left in the till.
 pub fn booth_of(rows: Int) -> Booth {
   var booth = booth_with(10_000_00)
-  {
-    while booth.board.rows() < rows { booth.add_row() }
-    booth.pay(booth.cash - 1000_00)
-  } catch _ {
-    panic("there's no board of {rows} rows")
+  while booth.board.rows() < rows {
+    booth.add_row() catch _ { panic("there's no board of {rows} rows") }
   }
 
+  set_till(edit booth, 1000_00)
   booth
 }
 
@@ -68,13 +61,8 @@ pub fn hunting_booth() -> Booth {
 // crowd. A turn is $3, and its till has $100.
 pub fn pier_booth() -> Booth {
   var booth = booth_meeting(:one_in_a_million)
-  {
-    stocking.restock(edit booth, [0, 0, 0, 240, 0, 5])
-    booth.pay(booth.cash - 100_00)
-  } catch _ {
-    panic("the till can pay for less stock")
-  }
-
+  stocking.restock(edit booth, [0, 0, 0, 240, 0, 5]) catch _ { panic("the till can pay for less") }
+  set_till(edit booth, 100_00)
   booth
 }
 
@@ -99,8 +87,8 @@ pub fn million_booth(short: Int) -> Booth {
 pub fn booth_meeting(challenge: Challenge) -> Booth {
   (pegs, slots) = answer_to(challenge)
   var booth = booth_of(min_rows + Int(challenge.venue))
+  booth.receive(6000_00)
   {
-    booth.pay(-6000_00)
     for (row, column, peg) in pegs { booth.fit(row, column, peg) }
     for slot, prize in slots { booth.offer(slot, prize) }
     for prize in Prize.all { booth.set_stock(prize, 200) }
