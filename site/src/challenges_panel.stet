@@ -2,6 +2,7 @@
 import fields
 import extra/data_table
 import ./challenges { Challenge }
+import ./columns { unsorted_column }
 import ./game
 import ./money { short_dollars }
 import ./season { winning_profit }
@@ -10,16 +11,12 @@ data Listing { challenge: Challenge }
 
 Listing is fields.Fields
 
-fn column(field: Str, label: Str, numeric: Bool = false) -> data_table.Column {
-  data_table.column(field, label, sortable: false, numeric: numeric, has_data: field == "challenge")
-}
-
 pub view ChallengesPanel() {
   live columns = [
-    column("challenge", "Challenge and odds"),
-    column("turns", "Turns", numeric: true),
-    column("purse", "Purse", numeric: true),
-    column("entry", "Entry"),
+    unsorted_column("challenge", "Challenge and odds"),
+    unsorted_column("turns", "Turns", numeric: true, has_data: false),
+    unsorted_column("purse", "Purse", numeric: true, has_data: false),
+    unsorted_column("entry", "Entry", has_data: false),
   ]
   live listings = Challenge.all.map(challenge => Listing { challenge })
   live table = data_table.table(@listings, listing => listing.challenge.name, @columns)

@@ -3,6 +3,7 @@ import fields
 import extra/data_table
 import ./afternoon { Afternoon }
 import ./challenges { Challenge, Standing }
+import ./columns { unsorted_column }
 import ./game
 import ./money { short_dollars }
 import ./odds
@@ -13,16 +14,12 @@ data Comparison { prize: Prize, wanted: Text, posted: Text, standing: Standing }
 
 Comparison is fields.Fields
 
-fn column(field: Str, label: Str) -> data_table.Column {
-  data_table.column(field, label, sortable: false)
-}
-
 pub view EntryPanel(entry: Challenge) {
   live columns = [
-    column("prize", "Prize"),
-    column("wanted", "Wanted"),
-    column("posted", "Posted"),
-    column("standing", "The odds are"),
+    unsorted_column("prize", "Prize"),
+    unsorted_column("wanted", "Wanted"),
+    unsorted_column("posted", "Posted"),
+    unsorted_column("standing", "The odds are"),
   ]
   live comparisons = entry.wants().map(want => Comparison {
     prize: want.prize,

@@ -81,6 +81,13 @@ pub table chance_text(percent: Int) -> Text {
   else => "{percent}%"
 }
 
+// How worrying a percent chance of running out is, which decides its color.
+pub type RiskLevel = low | middling | high
+
+pub fn risk_level(percent: Int) -> RiskLevel {
+  if percent <= 5 { :low } else if percent <= 20 { :middling } else { :high }
+}
+
 // A bar of the chart, which counts the rehearsals whose profit was at least `from` and below `to`.
 pub data Bar { from: Int, to: Int, stocked: Int = 0, ran_out: Int = 0 }
 

@@ -101,3 +101,5 @@ test "the purse is in just those rehearsals that sell enough turns and empty no 
 test "an entry whose odds aren't met makes no difference to the forecast" {
   expect Forecast(Booth(), :sunny, entry: :bear_hunt) == Forecast(Booth(), :sunny)
 }
+
+expect [0, 5, 6, 20, 21, 100].map(risk_level) == [:low, :low, :middling, :middling, :high, :high]

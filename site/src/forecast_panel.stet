@@ -2,7 +2,7 @@
 import ./amount { Amount }
 import ./challenges { Challenge }
 import ./crowd
-import ./forecast { Bar, Forecast, chance_text }
+import ./forecast { Bar, Forecast, chance_text, risk_level }
 import ./game
 import ./money { dollars, short_dollars }
 import ./room { Room }
@@ -10,6 +10,7 @@ import ./room { Room }
 pub view ForecastPanel() {
   live forecast = game.forecast
   live risk = @forecast.risk()
+  live level = risk_level(@risk)
 
   <section class="panel forecast" aria-label="Forecast">
     <dl>
@@ -21,7 +22,7 @@ pub view ForecastPanel() {
       </div>
       <div>
         <dt>"Chance of running out"</dt>
-        <dd class="figure risk" class.bad={@risk > 20} class.uneasy={5 < @risk <= 20}>
+        <dd class="figure risk" class.bad={@level == :high} class.uneasy={@level == :middling}>
           {chance_text(@risk)}
         </dd>
       </div>

@@ -6,7 +6,8 @@ import extra/data_table
 import widgets/toasts
 import ./afternoon
 import ./booth { Count, shelf_size }
-import ./forecast { chance_text }
+import ./columns { unsorted_column }
+import ./forecast { chance_text, risk_level }
 import ./game
 import ./money { dollars }
 import ./odds
@@ -18,16 +19,16 @@ data Shelf { prize: Prize }
 
 Shelf is fields.Fields
 
-fn column(field: Str, label: Str) -> data_table.Column {
-  data_table.column(field, label, sortable: false, has_data: field == "prize")
-}
-
 pub view ShelvesPanel() {
   live columns = [
-    column("prize", "Prize"),
-    column("odds", "Posted odds"),
-    column("stock", "In stock"),
-    column("risk", if game.is_morning { "Runs out first" } else { "Won today" }),
+    unsorted_column("prize", "Prize"),
+    unsorted_column("odds", "Posted odds", has_data: false),
+    unsorted_column("stock", "In stock", has_data: false),
+    unsorted_column(
+      "risk",
+      if game.is_morning { "Runs out first" } else { "Won today" },
+      has_data: false,
+    ),
   ]
   live shelves = Prize.all.reversed().map(prize => Shelf { prize })
   live table = data_table.table(@shelves, shelf => shelf.prize.name, @columns)
@@ -126,13 +127,18 @@ fn read_count(typed: Str) -> Count? {
 
 view Risk(prize: Prize) {
   live risk = game.forecast.risk_of(prize)
+  live level = risk_level(@risk)
 
   if not game.booth.can_award(prize) {
     <span class="shelf-risk muted">"–"</span>
   } else if game.booth.stock(prize) == 0 {
     <span class="shelf-risk badge danger">"Empty"</span>
   } else {
-    <span class="shelf-risk badge" class.warning={5 < @risk <= 20} class.danger={@risk > 20}>
+    <span
+      class="shelf-risk badge"
+      class.warning={@level == :middling}
+      class.danger={@level == :high}
+    >
       {chance_text(@risk)}
     </span>
   }
