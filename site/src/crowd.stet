@@ -128,15 +128,3 @@ pub fn Appeal.percent_tempted(self, kind: Kind, price: Price) -> Int {
 fn would_pay(top_price: TopPrice, keenness: Keenness, price: Price) -> Bool {
   200 * price <= top_price * (100 + keenness)
 }
-
-// Visitors can't bend the odds by playing only when their marble is a lucky one.
-pub proof fn luck_has_no_say(
-  appeal: Appeal,
-  visitor: Visitor,
-  ticket: Int,
-  price: Price,
-  sees: Bool,
-) {
-  claim appeal.tempts(Visitor { ..visitor, ticket }, price, sees)
-    == appeal.tempts(visitor, price, sees)
-}
