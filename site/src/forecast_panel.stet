@@ -38,8 +38,8 @@ type Phrase = words(Text) | amount(cents: Int) | key(Text)
 
 fn summary(turns: Int, usual: (Int, Int)) -> List<Phrase> {
   [
-    :words("Forecast from {forecast.rehearsals} rehearsals: "),
-    :words("about {turns.with_noun("turn", "turns")}, and nine in ten made "),
+    :words("Forecast from {forecast.rehearsals} rehearsals: about "),
+    :words("{turns.with_noun("turn", "turns")}, and nine in ten made "),
     :amount(usual.0),
     :words(" to "),
     :amount(usual.1),
