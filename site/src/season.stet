@@ -326,6 +326,11 @@ pub fn Season.skip_ahead(edit self) {
   // The owner never has to press Skip twice to get there.
   claim if @phase is :open(afternoon) { afternoon.is_stalled() }
 
+  // It never spends the owner's money on the runner.
+  claim if old @phase is :open(earlier) {
+    @phase is :open(later) | :evening(later) and later.accounts.runner == earlier.accounts.runner
+  }
+
   @play_out()
 
   // Playing out leaves the booth open, even once everyone has gone home.
