@@ -1,4 +1,4 @@
-import test_tabs { css, open_tab, wait }
+import test_tabs { BrowserTab, css, open_tab, wait }
 import ./helpers/booths { booth_with, hunting_booth }
 import ./helpers/starts { open_morning }
 import ./helpers/steps { till }
@@ -13,6 +13,24 @@ test "the first board shows its pegs, prizes, odds and shelves" {
   expect tab.texts(css(".shelf[data-prize=bear] > text")) == ["2 giant bears"]
   expect tab.count(css(".shelf .prize[data-prize=bear]")) == 2
   expect tab.texts(css(".till strong")) == ["$30.00"]
+}
+
+// The till, the bear's odds, the average profit and the chance of running out.
+fn figures(tab: BrowserTab) -> List<Text> {
+  [till(tab), tab.texts(css(".odds b"))[0]] + tab.texts(css(".figure"))
+}
+
+test "the README's first morning goes as it says" {
+  tab = open_tab("/")
+  expect tab.is_visible("A sunny afternoon will bring 40 visitors.")
+  expect figures(tab) == ["$30.00", "1/16", "$23.97", "51%"]
+  for press in ["Row 1, peg 1: Plain peg", "Left deflector"] { tab.click(press) }
+  expect figures(tab) == ["$26.00", "1/32", "$21.70", "13%"]
+  tab.click("Buy a giant bear")
+  expect figures(tab) == ["$6.00", "1/32", "$21.68", "7%"] and tab.is_visible("3 giant bears")
+
+  for press in ["Open the booth", "Skip", "Next morning"] { tab.click(press) }
+  expect tab.is_visible("Day 2 · Village Green")
 }
 
 test "the help opens and closes" {
